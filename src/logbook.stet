@@ -1,0 +1,37 @@
+// The lines of the log files, and the inspections that they describe.
+import ./inspection { Inspection }
+import ./reader
+
+// A line without its comment. Its location is FILE:LINE, for messages.
+pub data Line { location: Text, text: List<u8> }
+
+// Everything that's wrong with a log, with a message for each fault.
+pub data Refused { messages: List<Text> }
+
+// Returns the lines of a file that aren't blank or only a comment.
+pub fn lines_of(file_name: Str, contents: [u8]) -> List<Line> {
+  var lines = List<Line>(), number = 0
+  for line in (contents.strip_prefix("\u{feff}") else contents).split('\n') {
+    number += 1
+    text = line.cut('#').0.trim()
+    if not text.is_empty() { lines.push(Line { location: "{file_name}:{number}", text }) }
+  }
+
+  lines
+}
+
+// Returns an inspection for each line, or fails with all the lines that are wrong.
+pub fn read(lines: [Line]) -> List<Inspection> {
+  var inspections = List<Inspection>(), messages = List<Text>()
+  for line in lines {
+    inspection = reader.read(line.text) catch e {
+      messages.push("{line.location}: {e.message()}")
+      continue
+    }
+
+    inspections.push(inspection)
+  }
+
+  if not messages.is_empty() { fail Refused { messages } }
+  inspections
+}
