@@ -2,13 +2,15 @@
 import cli
 import io
 import system
+import ./legacy
 import ./logbook { Line }
 
 // Follows mooring chains and shackles through the harbor's inspection logs.
 data Options { command: Command }
 
 type Command =
-  | check(logs: Logs)  // check every line of the logs
+  | check(logs: Logs)    // check every line of the logs
+  | compare(logs: Logs)  // confirm that the old Python reader reads each line the same way
 
 type Logs = List<cli.File> where it.size > 0
 
@@ -28,6 +30,11 @@ fn run(command: Command) -> Text {
     :check(logs) => {
       inspections = logbook.read(read_lines(logs))
       "{inspections.size.with_noun("inspection", "inspections")}, no faults\n"
+    }
+    :compare(logs) => {
+      lines = read_lines(logs)
+      legacy.compare_readers(lines)
+      "{lines.size.with_noun("line", "lines")}, no differences\n"
     }
   }
 }
