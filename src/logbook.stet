@@ -1,4 +1,5 @@
 // The lines of the log files, and the inspections that they describe.
+import ./fields
 import ./inspection { Inspection }
 import ./reader
 
@@ -27,6 +28,10 @@ pub fn read(lines: [Line]) -> List<Inspection> {
     inspection = reader.read(line.text) catch e {
       messages.push("{line.location}: {e.message()}")
       continue
+    }
+
+    for (label, fault) in fields.faults(inspection) {
+      messages.push("{line.location}: {label} {fault.message()}")
     }
 
     inspections.push(inspection)

@@ -26,6 +26,19 @@ test "every unreadable line is reported, in every file" with scenarios {
   })
 }
 
+test "every senseless field is reported" with scenarios {
+  with_log(["2024-10-03 B7: C1 20x8 new 20@9; S1 25 new 52"], () => {
+    expect run_command("check log") == CommandResult {
+      exit_code: 1,
+      stderr: """
+        log:1: C1 is measured at 9.00 m, which is past its end
+        log:1: S1 measures 52.0 mm, which is too thick for its size
+
+        """,
+    }
+  })
+}
+
 test "a missing file or a wrong command line exits with 2" with scenarios {
   with_log([], () => {
     expect run_command("check x")
