@@ -1,0 +1,161 @@
+// One piece of metal, and every inspection that listed it.
+import time { Date }
+import ./hanging { Hanging }
+import ./inspection { Cut, Entry, Kind, Length, Millimeters, Reading, Thickness, kind_of }
+
+// How much thicker than before a spot may measure. Rust and calipers explain this much, but more
+// suggests a replacement or a turn that nobody marked.
+const tolerance: Millimeters = 1
+
+pub data Place { mooring: Text, label: Text }
+
+Place is Shown {
+  fn text(self) -> Text { "{@mooring}/{@label}" }
+}
+
+// An inspection that listed the part, and the time that it then spent in that place.
+pub data Visit {
+  date: Date,
+  mooring: Text,
+  entry: Entry,
+  hanging: Hanging,
+  days_in_water: Int,   // before this date, and since the part's first visit
+  until: Date? = none,  // when it was next inspected or taken out, or none if it's still there
+}
+
+pub fn Visit.place(self) -> Place { Place { mooring: @mooring, label: @entry.label } }
+
+pub fn Visit.spot_of(self, reading: Reading) -> Length { @hanging.spot_at(reading.height) }
+
+pub type Part { pub readonly visits: List<Visit>, thinnest: Map<Length, Thickness> }
+  claim @visits.size > 0
+  claim every visit in @visits { if visit.until is some(end) { visit.date < end } }
+
+  // **One place at a time.** Each visit has ended by the time that any later one begins, and no
+  // two are on the same day.
+  claim every later in 0..@visits.size {
+    every earlier in 0..later { is_over_by(@visits[earlier], @visits[later].date) }
+  }
+
+  // **Measurements stay with the metal,** from each visit to the next.
+  claim every at in 1..@visits.size {
+    is_same_metal(@visits[at - 1].hanging, @visits[at].entry, @visits[at].hanging)
+  }
+
+spec fn is_over_by(visit: Visit, date: Date) -> Bool {
+  visit.date < date and visit.until is some(end) and end <= date
+}
+
+// Every height on the chain has the metal that the entry's marks brought there.
+spec fn is_same_metal(before: Hanging, entry: Entry, after: Hanging) -> Bool {
+  cut = entry.cut else Cut { bottom: 0, top: 0 }
+  after.length() == before.length() - cut.bottom - cut.top and every height: Length {
+    if height <= after.length() {
+      uncut = height + cut.bottom
+      after.spot_at(height)
+        == before.spot_at(if entry.is_reversed { before.length() - uncut } else { uncut })
+    }
+  }
+}
+
+// The ways in which an entry can contradict what's known of the part.
+pub type Mismatch =
+  | listed_that_day(Place)
+  | other_kind(Kind)
+  | other_size(Thickness)
+  | cut_away(Length)
+  | other_length(Length)
+  | grew(Reading, Thickness)
+
+pub fn Mismatch.message(self) -> Text {
+  match self {
+    :listed_that_day(place) => "is also listed as {place} that day, and can't be in two places"
+    :other_kind(kind) => "was a {kind.name} before"
+    :other_size(size) => "was of size {size} mm before: is a mark missing?"
+    :cut_away(length) => "was only {length} m long, so its cuts leave nothing"
+    :other_length(length) => "should be {length} m long: is a mark missing?"
+    :grew(reading, before) =>
+      "measures {reading.thickness} mm where it once measured {before} mm: is a mark missing?"
+  }
+}
+
+// Starts the history of a part that the log hasn't seen before.
+pub fn Part.new(date: Date, mooring: Str, entry: Entry) -> Part {
+  claim result.visits.size == 1 and result.last().entry == entry
+  claim result.last().days_in_water == 0
+
+  visit = Visit { date, mooring, entry, hanging: Hanging.whole(entry.length), days_in_water: 0 }
+  var thinnest = Map<Length, Thickness>()
+  note_thinnest(edit thinnest, visit)
+  Part { visits: [visit], thinnest }
+}
+
+pub fn Part.first(self) -> read Visit { @visits[0] }
+
+pub fn Part.last(self) -> read Visit { @visits[@visits.size - 1] }
+
+pub fn Part.size(self) -> Thickness { @first().entry.size }
+
+pub fn Part.kind(self) -> Kind { kind_of(@first().entry.label) }
+
+pub fn Part.is_in(self, mooring: Str) -> Bool {
+  @last().until is none and @last().mooring == mooring
+}
+
+// Adds an inspection, which takes the part out of wherever it was. Inspections come in date order.
+pub fn Part.inspect(edit self, date: Date, mooring: Str, entry: Entry) {
+  require (@last().until else @last().date) <= date
+  claim if fails { identical(self, old self) }
+  claim if succeeds {
+    @visits.size == old @visits.size + 1 and @last().entry == entry and @is_in(mooring)
+  }
+
+  // Earlier measurements are kept, and stay on the same spots.
+  claim every at, visit in old @visits {
+    @visits[at].entry == visit.entry and @visits[at].hanging == visit.hanging
+  }
+
+  before = @last()
+  if before.date == date { fail Mismatch.listed_that_day(before.place()) }
+  if kind_of(entry.label) != @kind() { fail Mismatch.other_kind(@kind()) }
+  if entry.size != @size() { fail Mismatch.other_size(@size()) }
+
+  until = before.until else date
+  days_in_water = before.days_in_water + time.days_between(before.date, until)
+  visit = Visit { date, mooring, entry, hanging: rehung(before.hanging, entry), days_in_water }
+  for reading in entry.readings {
+    thinnest = @thinnest.get(visit.spot_of(reading)) else continue
+    if reading.thickness > thinnest + tolerance { fail Mismatch.grew(reading, thinnest) }
+  }
+
+  note_thinnest(edit @thinnest, visit)
+  @visits[@visits.size - 1].until = until
+  @visits.push(visit)
+}
+
+pub fn Part.take_ashore(edit self, date: Date) {
+  require @last().until is none and @last().date < date
+
+  @visits[@visits.size - 1].until = date
+}
+
+fn rehung(before: Hanging, entry: Entry) -> Hanging {
+  claim if succeeds {
+    is_same_metal(before, entry, result) and result.length() == entry.length
+  }
+
+  var hanging = if entry.is_reversed { before.turned() } else { before }
+  if entry.cut is some(cut) {
+    hanging = hanging.shortened(cut) else fail Mismatch.cut_away(before.length())
+  }
+
+  if hanging.length() != entry.length { fail Mismatch.other_length(hanging.length()) }
+  hanging
+}
+
+fn note_thinnest(edit thinnest: Map<Length, Thickness>, visit: Visit) {
+  for reading in visit.entry.readings {
+    edit least = thinnest.get_or_insert(visit.spot_of(reading), reading.thickness)
+    least = min(least, reading.thickness)
+  }
+}
