@@ -1,5 +1,6 @@
-// The lines of the log files, and the inspections that they describe.
+// The lines of the log files, and the harbor that they describe.
 import ./fields
+import ./harbor { Harbor }
 import ./inspection { Inspection }
 import ./reader
 
@@ -22,7 +23,7 @@ pub fn lines_of(file_name: Str, contents: [u8]) -> List<Line> {
 }
 
 // Returns an inspection for each line, or fails with all the lines that are wrong.
-pub fn read(lines: [Line]) -> List<Inspection> {
+fn read_inspections(lines: [Line]) -> List<Inspection> {
   var inspections = List<Inspection>(), messages = List<Text>()
   for line in lines {
     inspection = reader.read(line.text) catch e {
@@ -39,4 +40,21 @@ pub fn read(lines: [Line]) -> List<Inspection> {
 
   if not messages.is_empty() { fail Refused { messages } }
   inspections
+}
+
+// The lines may be in any order. This stops at the first conflict, since later ones may only be
+// its consequences.
+pub fn follow(lines: [Line]) -> Harbor {
+  inspections = read_inspections(lines)
+  var order = List.filled_by(lines.size, at => at)
+  order.sort_by(at => (inspections[at].date, inspections[at].mooring[..]))
+
+  var harbor = Harbor()
+  for at in order {
+    harbor.record(inspections[at]) catch conflict {
+      fail Refused { messages: ["{lines[at].location}: {conflict.message()}"] }
+    }
+  }
+
+  harbor
 }

@@ -28,8 +28,9 @@ fn read_lines(logs: Logs) -> List<Line> {
 fn run(command: Command) -> Text {
   match command {
     :check(logs) => {
-      inspections = logbook.read(read_lines(logs))
-      "{inspections.size.with_noun("inspection", "inspections")}, no faults\n"
+      lines = read_lines(logs)
+      parts = logbook.follow(lines).parts.size.with_noun("part", "parts")
+      "{lines.size.with_noun("inspection", "inspections")}, {parts}, no faults\n"
     }
     :compare(logs) => {
       lines = read_lines(logs)

@@ -8,7 +8,7 @@ fn with_log(lines: [Str], scene: fn()) {
 
 test "comments, blank lines, a byte-order mark and CR LF are allowed" with scenarios {
   with_log(["\u{feff}# Søndre quay\r", "\r", "2024-10-03 B7: S1 25 new # greased\r"], () => {
-    expect run_command("check log") == CommandResult { stdout: "1 inspection, no faults\n" }
+    expect run_command("check log") == CommandResult { stdout: "1 inspection, 1 part, no faults\n" }
   })
 }
 
@@ -35,6 +35,18 @@ test "every senseless field is reported" with scenarios {
         log:1: S1 measures 52.0 mm, which is too thick for its size
 
         """,
+    }
+  })
+}
+
+test "lines are followed in date order, up to the first conflict" with scenarios {
+  with_log(["2023-10-01 A: S1 20", "2022-10-01 A: S1 20", "2020-10-01 A: S1 20 new"], () => {
+    write_file("more", "2021-10-01 B: S4 20 from:A/S1")
+    expect run_command("check log")
+      == CommandResult { stdout: "3 inspections, 1 part, no faults\n" }
+    expect run_command("check log more") == CommandResult {
+      exit_code: 1,
+      stderr: "log:2: S1 went to B/S4 on 2021-10-01, and can't be in two places\n",
     }
   })
 }

@@ -29,7 +29,9 @@ pub fn Visit.spot_of(self, reading: Reading) -> Length { @hanging.spot_at(readin
 
 pub type Part { pub readonly visits: List<Visit>, thinnest: Map<Length, Thickness> }
   claim @visits.size > 0
-  claim every visit in @visits { if visit.until is some(end) { visit.date < end } }
+  claim every visit in @visits {
+    if visit.until is some(end) { visit.date < end }
+  }
 
   // **One place at a time.** Each visit has ended by the time that any later one begins, and no
   // two are on the same day.

@@ -3,5 +3,5 @@
 set -eu
 
 echo '2024-10-03 B7: C1 20x8 new 20@0; S1 25 new' > log
-test "$("$PROGRAM" check log)" = '1 inspection, no faults'
+test "$("$PROGRAM" check log)" = '1 inspection, 2 parts, no faults'
 test "$("$PROGRAM" compare log)" = '1 line, no differences'

@@ -1,0 +1,142 @@
+// Works out which piece of metal each entry of each inspection is about.
+//
+// A mark always refers to how things stood before that day's work. So two moorings can swap parts
+// in one day, and it doesn't matter which of their lines is recorded first.
+import time { Date }
+import ./inspection { Entry, Inspection, Source }
+import ./part { Mismatch, Part, Place }
+
+// An index into a Harbor's parts.
+pub type PartId = Size
+
+// The parts that one inspection listed, by label, from the seabed to the buoy.
+data Listing { date: Date, parts: Map<Text, PartId> }
+
+pub type Harbor {
+  pub readonly parts: List<Part> = [],         // in the order that they first appear
+  listings: Map<Text, List<Listing>> = Map(),  // each mooring's, in date order
+}
+
+// The subject is the label of the entry at fault, or the mooring's name.
+pub data Conflict { subject: Text, reason: Reason }
+
+pub type Reason =
+  | inspected_twice
+  | unmarked
+  | moved_away(Place, Date)
+  | no_inspection(Source)
+  | not_listed(Source, Date)
+  | ambiguous(Source, Date, Date)
+  | in_use(Place)
+  | mismatch(Mismatch)
+
+pub fn Conflict.message(self) -> Text {
+  "{@subject} " + match @reason {
+    :inspected_twice => "has another inspection on the same day"
+    :unmarked => "wasn't in this mooring at its last inspection: mark it new, used or from:"
+    :moved_away(place, date) => "went to {place} on {date}, and can't be in two places"
+    :no_inspection(source) => "is from {source.mooring}, but the log has no such earlier inspection"
+    :not_listed(source, date) => "is from {source.mooring}, which had no {source.label} on {date}"
+    :ambiguous(source, before, after) => {
+      place = place_of(source)
+      "is from {place}, which was just replaced: write from:{place}@{before} for the part that "
+        + "came off, or from:{place}@{after} for its replacement"
+    }
+    :in_use(place) => "is borrowed, but that part was in use as {place}"
+    :mismatch(mismatch) => mismatch.message()
+  }
+}
+
+fn place_of(source: Source) -> Place { Place { mooring: source.mooring, label: source.label } }
+
+pub fn Harbor.new() -> Harbor { Harbor {} }
+
+// Inspections have to come in date order. A conflict leaves the line partly recorded, so the
+// Harbor is of no use afterward.
+pub fn Harbor.record(edit self, inspection: Inspection) {
+  (date, mooring) = (inspection.date, inspection.mooring)
+  if @listings.get(mooring)?.last() is some(last) and last.date == date {
+    fail Conflict { subject: mooring, reason: :inspected_twice }
+  }
+
+  var parts = Map<Text, PartId>()
+  for entry in inspection.entries {
+    parts[entry.label] = @fit(date, mooring, entry) catch e {
+      fail Conflict { subject: entry.label, reason: e }
+    }
+  }
+
+  // Whatever the line didn't mention has come off.
+  edit listings = @listings.get_or_insert(mooring, [])
+  if listings.last() is some(previous) {
+    for _, id in previous.parts {
+      edit part = @parts[id]
+      if part.is_in(mooring) and part.last().date < date { part.take_ashore(date) }
+    }
+  }
+
+  listings.push(Listing { date, parts })
+}
+
+// Records an entry in the history of the part that it's about, and returns that part.
+fn Harbor.fit(edit self, date: Date, mooring: Str, entry: Entry) -> PartId {
+  // **A new part inherits nothing.** It gets a history of its own, with only this entry in it.
+  claim if entry.origin is :new {
+    succeeds and result == old @parts.size and @parts[result].visits.size == 1
+  }
+
+  claim if succeeds {
+    @parts[result].last().entry == entry and @parts[result].is_in(mooring)
+  }
+
+  claim if succeeds {
+    every other, part in old @parts { other == result or identical(@parts[other], part) }
+  }
+
+  id = match entry.origin {
+    :same => @part_left_at(date, Place { mooring, label: entry.label })
+    :borrowed(source) => @part_to_borrow(date, source)
+    :new | :used => {
+      @parts.push(Part(date, mooring, entry))
+      return @parts.size - 1
+    }
+  }
+
+  @parts[id].inspect(date, mooring, entry) catch e { fail Reason.mismatch(e) }
+  id
+}
+
+fn Harbor.listings_before(self, date: Date, mooring: Str) -> [Listing] {
+  listings = @listings.get(mooring) else return []
+  listings[..listings.partition_point(listing => listing.date < date)]
+}
+
+fn Harbor.part_left_at(self, date: Date, place: Place) -> PartId {
+  previous = @listings_before(date, place.mooring).last() else fail Reason.unmarked
+  id = previous.parts.get(place.label) else fail Reason.unmarked
+  last = @parts[id].last()
+  if last.date != previous.date { fail Reason.moved_away(last.place(), last.date) }
+  id
+}
+
+fn Harbor.part_to_borrow(self, date: Date, source: Source) -> PartId {
+  listings = @listings_before(date, source.mooring)
+  at = listings.find_last_where(listing => source.date is none or source.date == listing.date)
+    else fail Reason.no_inspection(source)
+  id = listings[at].parts.get(source.label) else fail Reason.not_listed(source, listings[at].date)
+
+  // Just after a replacement, the label could mean either part, and a wrong guess would put the
+  // old one's wear on the new one.
+  if source.date is none and at > 0 and listings[at - 1].parts.get(source.label) is some(former) {
+    since = listings[at - 1].date
+    if not @parts[former].visits.any(visit => since < visit.date < date) {
+      fail Reason.ambiguous(source, since, listings[at].date)
+    }
+  }
+
+  // A part that's in the water has to be borrowed from where it is.
+  last = @parts[id].last()
+  was_ashore = last.until is some(until) and until < date
+  if not was_ashore and last.place() != place_of(source) { fail Reason.in_use(last.place()) }
+  id
+}
