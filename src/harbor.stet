@@ -51,6 +51,8 @@ fn place_of(source: Source) -> Place { Place { mooring: source.mooring, label: s
 
 pub fn Harbor.new() -> Harbor { Harbor {} }
 
+pub fn Harbor.has_mooring(self, name: Str) -> Bool { @listings.has(name) }
+
 // Inspections have to come in date order. A conflict leaves the line partly recorded, so the
 // Harbor is of no use afterward.
 pub fn Harbor.record(edit self, inspection: Inspection) {

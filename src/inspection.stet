@@ -42,3 +42,5 @@ pub type Kind = chain | shackle
 pub fn kind_of(label: Str) -> Kind {
   if label.starts_with("C") { :chain } else { :shackle }
 }
+
+pub fn describe_length(length: Meters) -> Text { "{length.text().without_trailing_zeros()} m" }

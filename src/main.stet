@@ -2,6 +2,7 @@
 import cli
 import io
 import system
+import ./history
 import ./legacy
 import ./logbook { Line }
 
@@ -9,12 +10,20 @@ import ./logbook { Line }
 data Options { command: Command }
 
 type Command =
-  | check(logs: Logs)    // check every line of the logs
-  | compare(logs: Logs)  // confirm that the old Python reader reads each line the same way
+  | check(logs: Logs)             // check every line of the logs
+  | history(logs: Logs, History)  // print each part's wear history
+  | compare(logs: Logs)           // confirm that the old Python reader reads each line the same way
 
 type Logs = List<cli.File> where it.size > 0
 
+data History {
+  mooring: Text?,  // only the parts that have been in this mooring
+}
+
 Options is cli.Cli { command as "COMMAND" }
+History is cli.Cli { mooring as "--mooring NAME" }
+
+data UnknownMooring { name: Text }
 
 fn read_lines(logs: Logs) -> List<Line> {
   var lines = List<Line>()
@@ -32,6 +41,12 @@ fn run(command: Command) -> Text {
       parts = logbook.follow(lines).parts.size.with_noun("part", "parts")
       "{lines.size.with_noun("inspection", "inspections")}, {parts}, no faults\n"
     }
+    :history(logs, options) => {
+      harbor = logbook.follow(read_lines(logs))
+      mooring = options.mooring.map(name => name.upper_ascii())
+      if mooring is some(name) and not harbor.has_mooring(name) { fail UnknownMooring { name } }
+      history.report(harbor.parts, mooring)
+    }
     :compare(logs) => {
       lines = read_lines(logs)
       legacy.compare_readers(lines)
@@ -45,6 +60,7 @@ fn main() -> u8 {
   report = run(options.command) catch e {
     match e {
       io.Error(reason) => return io.report(2, "moorings: {reason}")
+      UnknownMooring(unknown) => return io.report(2, "moorings: the logs have no {unknown.name}")
       logbook.Refused(refused) => {
         for message in refused.messages { Log.line(system.unquoted_line(message)) }
         return 1

@@ -51,6 +51,23 @@ test "lines are followed in date order, up to the first conflict" with scenarios
   })
 }
 
+test "history takes a mooring's name in either case, if the logs have it" with scenarios {
+  with_log(["2020-10-01 A: S1 20 new", "2020-10-01 B: S1 25 new"], () => {
+    expect run_command("history log").stdout.count("shackle") == 2
+    expect run_command("history log --mooring b") == CommandResult {
+      stdout: """
+        B/S1@2020-10-01: 25.0 mm shackle, now at B/S1
+        date        place  work
+        2020-10-01  B/S1   new
+
+        """,
+    }
+
+    expect run_command("history log --mooring C")
+      == CommandResult { exit_code: 2, stderr: "moorings: the logs have no C\n" }
+  })
+}
+
 test "a missing file or a wrong command line exits with 2" with scenarios {
   with_log([], () => {
     expect run_command("check x")

@@ -100,6 +100,9 @@ pub fn Part.size(self) -> Thickness { @first().entry.size }
 
 pub fn Part.kind(self) -> Kind { kind_of(@first().entry.label) }
 
+// Returns every spot that has been measured, in order, including those since cut off.
+pub fn Part.spots(self) -> List<Length> { @thinnest.keys().sorted() }
+
 pub fn Part.is_in(self, mooring: Str) -> Bool {
   @last().until is none and @last().mooring == mooring
 }

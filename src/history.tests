@@ -1,0 +1,44 @@
+import ./logbook
+
+const log = """
+  2019-10-01 A: C1 20x8 new 20@0 20@4 20@8; S1 25 used 23
+  2020-10-01 A: C1 20x8 rev 19.8@0 19.5@4 18@8; S1 25 new
+  2021-10-01 A: S1 25 24.5
+  2022-04-01 B: C2 20x6.5 from:A/C1@2020-10-01 cut:0/1.5 18.1@0 19.3@4 19@6.5
+  """
+
+fn histories(mooring: Str?) -> Text {
+  report(logbook.follow(logbook.lines_of("log", log)).parts, mooring)
+}
+
+const chain = """
+  A/C1@2019-10-01: 20.0 mm chain, now at B/C2
+  date        place   work                  0 m  1.5 m   4 m   8 m
+  2019-10-01  A/C1    new                  20.0      -  20.0  20.0
+  2020-10-01  A/C1    turned               18.0      -  19.5  19.8
+  2021-10-01  ashore
+  2022-04-01  B/C2    moved, cut to 6.5 m     -   19.0  19.3  18.1
+  height now                                cut  6.5 m   4 m   0 m
+
+  """
+
+const shackles = """
+  A/S1@2019-10-01: 25.0 mm shackle, ashore since 2020-10-01
+  date        place   work    mm
+  2019-10-01  A/S1    used  23.0
+  2020-10-01  ashore
+
+  A/S1@2020-10-01: 25.0 mm shackle, now at A/S1
+  date        place  work    mm
+  2020-10-01  A/S1   new      -
+  2021-10-01  A/S1         24.5
+
+  """
+
+test "each column follows one spot of metal, and a replacement has its own table" {
+  expect histories(none) == "{chain}\n{shackles}"
+}
+
+test "a mooring's parts are shown with their time in other moorings" {
+  expect histories("B") == chain
+}
