@@ -1,0 +1,56 @@
+import ./logbook
+
+// Returns the height and the yearly wear of each spot of the part that the log saw last.
+fn rates(lines: [Str]) -> List<Text> {
+  parts = logbook.follow(logbook.lines_of("log", lines.join("\n"))).parts
+  of(parts[parts.size - 1]).map(wear => {
+    "{wear.height}: {wear.rate.map(rate => rate.per_year().to_fixed(1)) else "unknown"}"
+  })
+}
+
+test "a new part wears from its full size, and a used one needs two measurements" {
+  expect rates(["2020-10-01 A: S1 20 new", "2022-10-01 A: S1 20 19"]) == ["0.00: 0.5"]
+  expect rates(["2020-10-01 A: S1 20 used", "2022-10-01 A: S1 20 19"]) == ["0.00: unknown"]
+  expect rates(["2020-10-01 A: S1 20 used 19.4", "2022-10-01 A: S1 20 19"]) == ["0.00: 0.2"]
+}
+
+test "a replacement has no rate from the part before it" {
+  expect rates(["2020-10-01 A: S1 20 new", "2021-10-01 A: S1 20 17", "2022-10-01 A: S1 20 new 20"])
+    == ["0.00: unknown"]
+}
+
+test "neither quiet early years nor a quiet last year hide fast wear" {
+  expect rates(["2010-10-01 A: S1 20 new", "2020-10-01 A: S1 20 20", "2021-10-01 A: S1 20 19"])
+    == ["0.00: 1.0"]
+  expect rates(["2019-10-01 A: S1 20 new", "2020-10-01 A: S1 20 18", "2021-10-01 A: S1 20 18"])
+    == ["0.00: 1.0"]
+}
+
+test "a thicker measurement doesn't undo wear" {
+  expect rates(["2019-10-01 A: S1 20 new", "2020-10-01 A: S1 20 18", "2021-10-01 A: S1 20 19"])
+    == ["0.00: 1.0"]
+  expect rates(["2019-10-01 A: S1 20 new", "2020-10-01 A: S1 20 21"]) == ["0.00: 0.0"]
+}
+
+test "years ashore don't water the rate down" {
+  expect rates([
+    "2010-10-01 A: S1 20 new",
+    "2011-10-01 A: lifted",
+    "2020-10-01 B: S1 20 from:A/S1@2010-10-01",
+    "2021-10-01 B: S1 20 18",
+  ]) == ["0.00: 1.0"]
+}
+
+test "a turned chain gets its fastest rate all over, until it's measured again" {
+  (fitted, turned) = ("2019-10-01 A: C1 20x8 new", "2020-10-01 A: C1 20x8 rev 19.8@0 18@8")
+  expect rates([fitted, turned]) == ["8.00: 2.0", "0.00: 2.0"]
+  expect rates([fitted, turned, "2021-10-01 A: C1 20x8 18.3@0 18@8"]) == ["8.00: 1.0", "0.00: 1.5"]
+}
+
+test "metal that's cut off is left out, but shows how fast the rest may wear" {
+  expect rates([
+    "2019-10-01 A: C1 20x8 new",
+    "2020-10-01 A: C1 20x8 15@0 19@8",
+    "2020-10-02 A: C1 20x6 cut:2/0",
+  ]) == ["6.00: 5.0"]
+}
