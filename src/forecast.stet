@@ -1,0 +1,86 @@
+// When a part is expected to reach its limit.
+import time { Date }
+import ./inspection { Thickness }
+import ./part { Part }
+import ./wear { Rate, Wear }
+
+// A part is at its limit when no more than this percentage of its size is left.
+pub type Percent = Int where 1 <= it <= 99
+
+// From the most urgent to the least.
+pub type Outlook =
+  | worn_out   // it has been measured at its limit or below
+  | due(Date)  // it's expected to reach its limit on this date, which may have passed
+  | unknown    // there aren't enough measurements
+  | steady     // it shows no wear, or too little to reach its limit within the calendar
+
+// The wear is that of the spot that will get there first, and is none if no spot has been measured.
+pub data Forecast { label: Text, size: Thickness, outlook: Outlook, wear: Wear? }
+
+pub fn of(part: Part, limit: Percent) -> Forecast {
+  (label, size) = (part.last().entry.label, part.size())
+  spots = wear.of(part).map(spot => {
+    Forecast { label, size, outlook: outlook_of(part, spot, limit), wear: spot }
+  })
+
+  soonest(spots) else Forecast { label, size, outlook: :unknown, wear: none }
+}
+
+fn outlook_of(part: Part, spot: Wear, limit: Percent) -> Outlook {
+  claim (result is :worn_out) == (spot.latest.thickness * 100 <= part.size() * limit)
+
+  margin = spot.latest.thickness.units * 100 - part.size().units * limit
+  if margin <= 0 { return :worn_out }
+  rate = spot.rate else return :unknown
+  if rate.loss == 0 { return :steady }
+
+  // The spot has gone on wearing through any later inspections that didn't measure it.
+  last = part.last()
+  days_left = days_to_lose(margin, rate) - (last.days_in_water - spot.latest.days_in_water)
+  if last.date.plus_days(days_left) is some(date) { :due(date) } else { :steady }
+}
+
+// The margin is in thousandths of a millimeter. This rounds down, so that a date is never late.
+fn days_to_lose(margin: Int, rate: Rate) -> Int {
+  require margin > 0 and rate.loss > 0
+  claim result * rate.loss.units * 100 <= margin * rate.days < (result + 1) * rate.loss.units * 100
+
+  margin * rate.days / (rate.loss.units * 100)
+}
+
+pub spec fn is_due_by(outlook: Outlook, date: Date) -> Bool {
+  outlook is :worn_out or (outlook is :due(due) and due <= date)
+}
+
+// Returns the forecast that reaches its limit first.
+pub fn soonest(forecasts: [Forecast]) -> Forecast? {
+  claim (result is none) == forecasts.is_empty()
+  claim if result is some(chosen) {
+    forecasts.has(chosen) and every other in forecasts {
+      match other.outlook {
+        :worn_out => chosen.outlook is :worn_out
+        :due(date) => is_due_by(chosen.outlook, date)
+        :unknown => chosen.outlook is not :steady
+        :steady => true
+      }
+    }
+  }
+
+  forecasts.min_by(forecast => forecast.urgency())
+}
+
+// A key that sorts the most urgent first. A tie goes to the one with the least of its size left.
+pub fn Forecast.urgency(self) -> (Int, Int, Int) {
+  share_left = if @wear is some(spot) {
+    spot.latest.thickness.units * 10_000 / @size.units
+  } else {
+    0
+  }
+
+  match @outlook {
+    :worn_out => (0, 0, share_left)
+    :due(date) => (1, date.day_number(), share_left)
+    :unknown => (2, 0, share_left)
+    :steady => (3, 0, share_left)
+  }
+}

@@ -1,0 +1,53 @@
+import ./logbook
+
+fn forecast_from(lines: [Str], limit: Percent = 80) -> Forecast {
+  of(logbook.follow(logbook.lines_of("log", lines.join("\n"))).parts[0], limit)
+}
+
+fn due(date: Str) -> Outlook { :due(Date.parse(date) else panic("that's a date")) }
+
+test "wear is carried on in a straight line to the limit" {
+  lines = ["2021-01-01 A: S1 20 new", "2022-01-01 A: S1 20 18"]
+  expect forecast_from(lines).outlook == due("2023-01-01")
+  expect forecast_from(lines, limit: 70).outlook == due("2024-01-01")
+  expect forecast_from(lines, limit: 90).outlook == :worn_out
+}
+
+test "a part at its limit is worn out, even if it later measures a little more" {
+  expect forecast_from(["2021-01-01 A: S1 20 used 16.1"]).outlook == :unknown
+  expect forecast_from(["2021-01-01 A: S1 20 used 16"]).outlook == :worn_out
+  expect forecast_from(["2021-01-01 A: S1 20 used 16", "2022-01-01 A: S1 20 16.8"]).outlook
+    == :worn_out
+}
+
+test "a spot that's wearing fast comes before a thinner one that isn't" {
+  first =
+    forecast_from(["2021-01-01 A: C1 20x8 used 17.1@0 20@8", "2022-01-01 A: C1 20x8 17@0 18@8"])
+  expect first.wear?.height == 8 and first.outlook == due("2023-01-01")
+}
+
+test "turning doesn't save a worn-out chain, but cutting off the worn end does" {
+  worn = "2021-01-01 A: C1 20x8 used 15@0 19@8"
+  turned = forecast_from([worn, "2021-01-02 A: C1 20x8 rev"])
+  expect turned.outlook == :worn_out and turned.wear?.height == 8
+  expect forecast_from([worn, "2021-01-02 A: C1 20x7 rev cut:1/0"]).outlook == :worn_out
+  expect forecast_from([worn, "2021-01-02 A: C1 20x7 rev cut:0/1"]).outlook == :unknown
+}
+
+test "a spot goes on wearing while nobody measures it, but not while it's ashore" {
+  (fitted, measured) = ("2021-01-01 A: S1 20 new", "2022-01-01 A: S1 20 18")
+  expect forecast_from([fitted, measured, "2026-01-01 A: S1 20"]).outlook == due("2023-01-01")
+  expect forecast_from([
+    fitted,
+    measured,
+    "2022-01-11 A: lifted",
+    "2026-01-11 B: S1 20 from:A/S1@2022-01-01",
+  ]).outlook == due("2027-01-01")
+}
+
+test "a part with no measurements, no wear or next to none has no date" {
+  expect forecast_from(["2021-01-01 A: S1 20 new"]).outlook == :unknown
+  expect forecast_from(["2021-01-01 A: S1 20 new", "2022-01-01 A: S1 20 20"]).outlook == :steady
+  expect forecast_from(["0001-01-01 A: S1 9999 new", "9999-01-01 A: S1 9999 9998.9"]).outlook
+    == :steady
+}
