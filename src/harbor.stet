@@ -142,3 +142,37 @@ fn Harbor.part_to_borrow(self, date: Date, source: Source) -> PartId {
   if not was_ashore and last.place() != place_of(source) { fail Reason.in_use(last.place()) }
   id
 }
+
+// A mooring as it stands now: its last inspection's parts, less any that were borrowed since.
+pub data Standing { name: Text, fitted: List<PartId>, loans: List<Loan> }
+
+pub data Loan { label: Text, to: Place, date: Date }
+
+pub fn Loan.message(self) -> Text { "{@label} went to {@to} on {@date}" }
+
+// Returns the moorings in order of name, leaving out those that have been lifted.
+pub fn Harbor.moorings(self) -> List<Standing> {
+  names = @listings.keys().sorted()
+  names.map(name => @standing(name)).filter(mooring => mooring.fitted.size + mooring.loans.size > 0)
+}
+
+fn Harbor.standing(self, name: Str) -> Standing {
+  // A part has only one latest visit, so no two moorings can both have it.
+  claim every id in result.fitted {
+    @parts[id].last().mooring == name and @parts[id].last().until is none
+  }
+
+  listing = @listings.get(name)?.last() else panic("a mooring is known from its inspections")
+  var standing = Standing { name, fitted: [], loans: [] }
+  for label, id in listing.parts {
+    if @parts[id].is_in(name) {
+      standing.fitted.push(id)
+    } else {
+      next = @parts[id].visits.first_where(visit => visit.date > listing.date)
+        else panic("only another mooring can have taken it")
+      standing.loans.push(Loan { label, to: next.place(), date: next.date })
+    }
+  }
+
+  standing
+}

@@ -2,9 +2,12 @@
 import cli
 import io
 import system
+import time { Date }
+import ./forecast { Percent }
 import ./history
 import ./legacy
 import ./logbook { Line }
+import ./worklist
 
 // Follows mooring chains and shackles through the harbor's inspection logs.
 data Options { command: Command }
@@ -12,6 +15,7 @@ data Options { command: Command }
 type Command =
   | check(logs: Logs)             // check every line of the logs
   | history(logs: Logs, History)  // print each part's wear history
+  | work(logs: Logs, Work)        // print the winter work list
   | compare(logs: Logs)           // confirm that the old Python reader reads each line the same way
 
 type Logs = List<cli.File> where it.size > 0
@@ -20,8 +24,14 @@ data History {
   mooring: Text?,  // only the parts that have been in this mooring
 }
 
+data Work {
+  limit: Percent = 80,  // the percentage of its size at which a part is worn out
+  until: Date?,  // the date that parts have to last until (default: 1 November after this winter)
+}
+
 Options is cli.Cli { command as "COMMAND" }
 History is cli.Cli { mooring as "--mooring NAME" }
+Work is cli.Cli { limit as "--limit PERCENT", until as "--until DATE" }
 
 data UnknownMooring { name: Text }
 
@@ -46,6 +56,10 @@ fn run(command: Command) -> Text {
       mooring = options.mooring.map(name => name.upper_ascii())
       if mooring is some(name) and not harbor.has_mooring(name) { fail UnknownMooring { name } }
       history.report(harbor.parts, mooring)
+    }
+    :work(logs, options) => {
+      deadline = options.until else worklist.default_deadline(time.date(Clock.now()))
+      worklist.report(logbook.follow(read_lines(logs)), options.limit, deadline)
     }
     :compare(logs) => {
       lines = read_lines(logs)

@@ -68,6 +68,32 @@ test "history takes a mooring's name in either case, if the logs have it" with s
   })
 }
 
+test "work takes a limit and a deadline" with scenarios {
+  with_log(["2021-01-01 A: S1 20 new", "2022-01-01 A: S1 20 18"], () => {
+    expect run_command("work log").stdout.starts_with("Work list for a limit of 80% of size")
+    expect run_command("work log --limit 70 --until 2023-11-01") == CommandResult {
+      stdout: """
+        Work list for a limit of 70% of size, to last until 2023-11-01
+
+        mooring  work   part  size    mm  measured    mm/year  reaches limit  notes
+        A        later  S1    20.0  18.0  2022-01-01     2.00  2024-01-01
+
+        """,
+    }
+
+    expect run_command("work log --limit 100").exit_code == 2
+  })
+}
+
+test "no report is made from a log that contradicts itself" with scenarios {
+  with_log(["2021-01-01 A: S1 20 new", "2022-01-01 A: S1 25"], () => {
+    expect run_command(each("history log", "work log")) == CommandResult {
+      exit_code: 1,
+      stderr: "log:2: S1 was of size 20.0 mm before: is a mark missing?\n",
+    }
+  })
+}
+
 test "a missing file or a wrong command line exits with 2" with scenarios {
   with_log([], () => {
     expect run_command("check x")

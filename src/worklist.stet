@@ -1,0 +1,108 @@
+// The winter work list: for each mooring, the part that's expected to reach its limit first.
+import time { Date }
+import unicode
+import ./forecast { Forecast, Percent, is_due_by }
+import ./harbor { Harbor, Loan, Standing }
+import ./inspection { describe_length, kind_of }
+
+// Winter work runs from November to March.
+const first_winter_month = 11
+const last_winter_month = 3
+
+table Action  | title: Str {
+  now         | "now"
+  this_winter | "this winter"
+  measure     | "measure"
+  later       | "later"
+}
+
+// `first` is none if all of the mooring's parts have been borrowed.
+data Job { mooring: Text, action: Action, first: Forecast?, notes: List<Text> }
+
+// Whatever is left in the water this winter, or the coming one, has to last until the next begins.
+pub fn default_deadline(today: Date) -> Date {
+  year = if today.month <= last_winter_month { today.year } else { today.year + 1 }
+  Date.of(year, first_winter_month, 1) else panic("the clock is past the end of the calendar")
+}
+
+fn action_for(forecasts: [Forecast], loans: [Loan], deadline: Date) -> Action {
+  claim (result is :now) == (loans.size > 0 or any part in forecasts { part.outlook is :worn_out })
+
+  // **Nothing that's due is put off,** and nor is a part that nobody can vouch for.
+  claim (result is :now | :this_winter)
+    == (loans.size > 0 or any part in forecasts { is_due_by(part.outlook, deadline) })
+  claim if result is :later {
+    every part in forecasts { part.outlook is not :unknown }
+  }
+
+  if not loans.is_empty() or forecasts.any(part => part.outlook is :worn_out) { return :now }
+  if forecasts.any(part => part.outlook is :due(date) and date <= deadline) { return :this_winter }
+  if forecasts.any(part => part.outlook is :unknown) { :measure } else { :later }
+}
+
+fn job_for(harbor: Harbor, mooring: Standing, limit: Percent, deadline: Date) -> Job {
+  forecasts = mooring.fitted.map(id => forecast.of(harbor.parts[id], limit))
+  first = forecast.soonest(forecasts)
+
+  // One visit should deal with everything, so the notes name the other parts that need it.
+  var notes = mooring.loans.map(loan => loan.message())
+  for other in forecasts {
+    if other.label == first?.label { continue }
+    match other.outlook {
+      :worn_out => notes.push("{other.label} is at its limit too")
+      :due(date) => if date <= deadline { notes.push("{other.label} is due {date}") }
+      :unknown => notes.push("{other.label} has no rate yet")
+      :steady => {}
+    }
+  }
+
+  Job {
+    mooring: mooring.name,
+    action: action_for(forecasts, mooring.loans, deadline),
+    first,
+    notes,
+  }
+}
+
+pub fn report(harbor: Harbor, limit: Percent, deadline: Date) -> Text {
+  var jobs = harbor.moorings().map(mooring => job_for(harbor, mooring, limit, deadline))
+  jobs.sort_by(job => (Int(job.action), job.first?.urgency() else (0, 0, 0)))
+
+  var rows: List<List<Text>> = [
+    ["mooring", "work", "part", "size", "mm", "measured", "mm/year", "reaches limit", "notes"],
+  ]
+  for job in jobs { rows.push(row(job)) }
+
+  "Work list for a limit of {limit}% of size, to last until {deadline}\n\n"
+    + unicode.format_table(rows, [:left, :left, :left, :right, :right, :left, :right])
+}
+
+fn row(job: Job) -> List<Text> {
+  notes = job.notes.join("; ")
+  first = job.first else return [job.mooring, job.action.title, "-", "-", "-", "-", "-", "-", notes]
+
+  part = if kind_of(first.label) is :chain and first.wear is some(spot) {
+    "{first.label} at {describe_length(spot.height)}"
+  } else {
+    first.label
+  }
+
+  outlook: Text = match first.outlook {
+    :worn_out => "already"
+    :due(date) => "{date}"
+    :unknown => "unknown"
+    :steady => "not wearing"
+  }
+
+  [
+    job.mooring,
+    job.action.title,
+    part,
+    "{first.size}",
+    first.wear.map(spot => "{spot.latest.thickness}") else "-",
+    first.wear.map(spot => "{spot.latest.date}") else "-",
+    first.wear?.rate.map(rate => rate.per_year().to_fixed(2)) else "-",
+    outlook,
+    notes,
+  ]
+}

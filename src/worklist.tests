@@ -1,0 +1,69 @@
+import ./logbook
+
+fn day(text: Str) -> Date { Date.parse(text) else panic("that's a date") }
+
+fn harbor_of(text: Str) -> Harbor { logbook.follow(logbook.lines_of("log", text)) }
+
+const log = """
+  2021-01-01 A: C1 20x8 new; S1 20 new
+  2022-01-01 A: C1 20x8 19.9@0 19.5@4; S1 20 19.9
+  2021-01-01 B: C1 20x8 new; S1 20 new
+  2022-01-01 B: C1 20x8 18@0 19@8; S1 20 17
+  2022-01-01 C: S1 20 used 16; S2 30 used 21
+  2021-01-01 D: S1 20 new
+  2022-01-01 D: S1 20 19.9; S2 20 used 16.1
+  2021-01-01 E: S1 20 new
+  2022-01-01 F: S1 20 from:E/S1 20
+  2021-01-01 G: S1 20 used 1
+  2022-01-01 G: lifted
+  2022-01-01 H: C1 20x8 new
+  """
+
+test "each mooring in the water has a row, and the most urgent come first" {
+  expect report(harbor_of(log), 80, day("2023-11-01")) == """
+    Work list for a limit of 80% of size, to last until 2023-11-01
+
+    mooring  work         part       size    mm  measured    mm/year  reaches limit  notes
+    E        now          -             -     -  -                 -  -              S1 went to F/S1 on 2022-01-01
+    C        now          S2         30.0  21.0  2022-01-01        -  already        S1 is at its limit too
+    B        this winter  S1         20.0  17.0  2022-01-01     3.00  2022-05-02     C1 is due 2023-01-01
+    D        measure      S1         20.0  19.9  2022-01-01     0.10  2060-12-22     S2 has no rate yet
+    H        measure      C1         20.0     -  -                 -  unknown
+    A        later        C1 at 4 m  20.0  19.5  2022-01-01     0.50  2028-12-30
+    F        later        S1         20.0  20.0  2022-01-01     0.00  not wearing
+
+    """
+}
+
+test "a part that's due on the deadline itself is this winter's work" {
+  harbor = harbor_of("2021-01-01 A: S1 20 new\n2022-01-01 A: S1 20 18")
+  expect job_for(harbor, harbor.moorings()[0], 80, day("2023-01-01")).action == :this_winter
+  expect job_for(harbor, harbor.moorings()[0], 80, day("2022-12-31")).action == :later
+}
+
+test "the deadline is the start of the winter after this one or the coming one" {
+  expect default_deadline(day(each("2026-04-01", "2026-11-15", "2027-03-31"))) == day("2027-11-01")
+  expect default_deadline(day("2027-04-01")) == day("2028-11-01")
+}
+
+type Loss = Int where 0 <= it <= 15
+data Year { is_turned: Bool, is_measured: Bool, bottom_loss: Loss, top_loss: Loss }
+
+test "a chain needs work now exactly if it has ever measured at its limit" (years: List<Year>) {
+  var lines = "2000-01-01 A: C1 99x8 new; S1 20 new 20\n", bottom = 99, top = 99, thinnest = 99
+  for at, year in years {
+    bottom = max(bottom - year.bottom_loss, 0)
+    top = max(top - year.top_loss, 0)
+    if year.is_turned { swap(edit bottom, edit top) }
+    if year.is_measured { thinnest = min(bottom, top) }
+
+    mark = if year.is_turned { "rev" } else { "" }
+    readings = if year.is_measured { "{bottom}@0 {top}@8" } else { "" }
+    lines += "{2001 + at}-01-01 A: C1 99x8 {mark} {readings}; S1 20 19\n"
+  }
+
+  harbor = harbor_of(lines)
+  job = job_for(harbor, harbor.moorings()[0], 80, day("2000-01-01"))
+  expect (job.action == :now) == (thinnest <= 79)
+  if thinnest <= 79 { expect job.first?.label == "C1" }
+}
