@@ -9,6 +9,15 @@ pub port Legacy {
   write(inspection: Inspection) readonly -> Text
 }
 
+pub data Miswritten { line: Text }
+
+// Has Python write a line, and reads it back, since nothing is proved about the Python.
+pub fn write_checked(inspection: Inspection) -> Text {
+  line = Legacy.write(inspection)
+  if read_or_none(line) != inspection { fail Miswritten { line } }
+  line
+}
+
 // Fails with each line that the two readers take differently. Refusing a line counts as agreeing
 // if both do it.
 pub fn compare_readers(lines: [Line]) {

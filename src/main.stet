@@ -7,16 +7,18 @@ import ./forecast { Percent }
 import ./history
 import ./legacy
 import ./logbook { Line }
+import ./sheet
 import ./worklist
 
 // Follows mooring chains and shackles through the harbor's inspection logs.
 data Options { command: Command }
 
 type Command =
-  | check(logs: Logs)             // check every line of the logs
+  | check(logs: Logs)  // check every line of the logs
   | history(logs: Logs, History)  // print each part's wear history
-  | work(logs: Logs, Work)        // print the winter work list
-  | compare(logs: Logs)           // confirm that the old Python reader reads each line the same way
+  | work(logs: Logs, Work)  // print the winter work list
+  | sheet(logs: Logs, Sheet)  // print a line for each mooring, to fill in at its next inspection
+  | compare(logs: Logs)  // confirm that the old Python reader reads each line the same way
 
 type Logs = List<cli.File> where it.size > 0
 
@@ -29,9 +31,14 @@ data Work {
   until: Date?,  // the date that parts have to last until (default: 1 November after this winter)
 }
 
+data Sheet {
+  date: Date,  // the day of the inspection
+}
+
 Options is cli.Cli { command as "COMMAND" }
 History is cli.Cli { mooring as "--mooring NAME" }
 Work is cli.Cli { limit as "--limit PERCENT", until as "--until DATE" }
+Sheet is cli.Cli { date as "--date DATE" }
 
 data UnknownMooring { name: Text }
 
@@ -61,6 +68,7 @@ fn run(command: Command) -> Text {
       deadline = options.until else worklist.default_deadline(time.date(Clock.now()))
       worklist.report(logbook.follow(read_lines(logs)), options.limit, deadline)
     }
+    :sheet(logs, options) => sheet.report(logbook.follow(read_lines(logs)), options.date)
     :compare(logs) => {
       lines = read_lines(logs)
       legacy.compare_readers(lines)
@@ -75,6 +83,10 @@ fn main() -> u8 {
     match e {
       io.Error(reason) => return io.report(2, "moorings: {reason}")
       UnknownMooring(unknown) => return io.report(2, "moorings: the logs have no {unknown.name}")
+      sheet.TooEarly(early) =>
+        return io.report(2, "moorings: {early.mooring} needs a --date after {early.inspected}")
+      legacy.Miswritten(wrong) =>
+        return io.report(3, "moorings: the Python module wrote a wrong line: {wrong.line}")
       logbook.Refused(refused) => {
         for message in refused.messages { Log.line(system.unquoted_line(message)) }
         return 1

@@ -1,0 +1,42 @@
+import ./legacy { Legacy }
+import ./logbook
+
+const log = """
+  2020-10-01 A: C1 20x8 new 20@0; S1 25 new; C2 16x4 used
+  2020-10-01 B: S1 19 new
+  2020-10-01 C: S1 19 new
+  2021-10-01 A: C1 20x6.5 rev cut:1.5/0 19@0; S1 25 24; C2 16x4
+  2021-10-01 C: lifted
+  2021-10-02 D: S1 25 from:A/S1; S2 19 from:B/S1
+
+  """
+
+const next_year = Date { year: 2022, month: 10, day: 1 }
+
+fn harbor_of(text: Str) -> Harbor { logbook.follow(logbook.lines_of("log", text)) }
+
+test "a sheet has what is in each mooring now, without the old marks and measurements" {
+  expect report(harbor_of(log), next_year) == """
+    # A: S1 went to D/S1 on 2021-10-02
+    2022-10-01 A: C1 20x6.5; C2 16x4
+    # B: S1 went to D/S2 on 2021-10-02
+    2022-10-01 D: S1 25; S2 19
+
+    """
+}
+
+test "a sheet can be added to the log as it is" {
+  expect harbor_of(log + report(harbor_of(log), next_year)).parts.size == 5
+}
+
+test "a sheet has to come after the last inspection" {
+  expect report(harbor_of(log), Date { year: 2021, month: 10, day: 2 }) fails TooEarly {
+    mooring: "D",
+    ..,
+  }
+}
+
+test "a line that Python gets wrong isn't printed" {
+  Legacy.write.answer_next(each("nonsense", "2022-10-01 A: C1 20x8; C2 16x4"))
+  expect report(harbor_of(log), next_year) fails legacy.Miswritten { .. }
+}
