@@ -1,4 +1,5 @@
 // The lines of the log files, and the harbor that they describe.
+import time { Date }
 import ./fields
 import ./harbor { Harbor }
 import ./inspection { Inspection }
@@ -23,12 +24,17 @@ pub fn lines_of(file_name: Str, contents: [u8]) -> List<Line> {
 }
 
 // Returns an inspection for each line, or fails with all the lines that are wrong.
-fn read_inspections(lines: [Line]) -> List<Inspection> {
+fn read_inspections(lines: [Line], today: Date?) -> List<Inspection> {
   var inspections = List<Inspection>(), messages = List<Text>()
   for line in lines {
     inspection = reader.read(line.text) catch e {
       messages.push("{line.location}: {e.message()}")
       continue
+    }
+
+    // A mistyped year would spread a part's wear over centuries. The spare day is for time zones.
+    if today is some(now) and time.days_between(now, inspection.date) > 1 {
+      messages.push("{line.location}: {inspection.date} is in the future")
     }
 
     for (label, fault) in fields.faults(inspection) {
@@ -44,8 +50,8 @@ fn read_inspections(lines: [Line]) -> List<Inspection> {
 
 // The lines may be in any order. This stops at the first conflict, since later ones may only be
 // its consequences.
-pub fn follow(lines: [Line]) -> Harbor {
-  inspections = read_inspections(lines)
+pub fn follow(lines: [Line], today: Date? = none) -> Harbor {
+  inspections = read_inspections(lines, today)
   var order = List.filled_by(lines.size, at => at)
   order.sort_by(at => (inspections[at].date, inspections[at].mooring[..]))
 

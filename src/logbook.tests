@@ -129,3 +129,9 @@ test "every measurement ends up on the link that was measured" (years: List<List
   expect found.sorted() == yard.chains.map(chain => chain.truth).sorted()
   expect parts.count(part => part.last().until is not none) == yard.spares.size
 }
+
+test "an inspection may be dated tomorrow, but no later" {
+  lines = lines_of("log", "2024-10-03 A: S1 20 new")
+  expect follow(lines, Date { year: 2024, month: 10, day: 2 }).parts.size == 1
+  expect follow(lines, Date { year: 2024, month: 10, day: 1 }) fails Refused { .. }
+}

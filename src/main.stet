@@ -51,24 +51,24 @@ fn read_lines(logs: Logs) -> List<Line> {
   lines
 }
 
-fn run(command: Command) -> Text {
+fn run(command: Command, today: Date) -> Text {
   match command {
     :check(logs) => {
       lines = read_lines(logs)
-      parts = logbook.follow(lines).parts.size.with_noun("part", "parts")
+      parts = logbook.follow(lines, today).parts.size.with_noun("part", "parts")
       "{lines.size.with_noun("inspection", "inspections")}, {parts}, no faults\n"
     }
     :history(logs, options) => {
-      harbor = logbook.follow(read_lines(logs))
+      harbor = logbook.follow(read_lines(logs), today)
       mooring = options.mooring.map(name => name.upper_ascii())
       if mooring is some(name) and not harbor.has_mooring(name) { fail UnknownMooring { name } }
       history.report(harbor.parts, mooring)
     }
     :work(logs, options) => {
-      deadline = options.until else worklist.default_deadline(time.date(Clock.now()))
-      worklist.report(logbook.follow(read_lines(logs)), options.limit, deadline)
+      deadline = options.until else worklist.default_deadline(today)
+      worklist.report(logbook.follow(read_lines(logs), today), options.limit, deadline)
     }
-    :sheet(logs, options) => sheet.report(logbook.follow(read_lines(logs)), options.date)
+    :sheet(logs, options) => sheet.report(logbook.follow(read_lines(logs), today), options.date)
     :compare(logs) => {
       lines = read_lines(logs)
       legacy.compare_readers(lines)
@@ -79,7 +79,7 @@ fn run(command: Command) -> Text {
 
 fn main() -> u8 {
   options = cli.read<Options>("moorings") catch e { return cli.report(e) }
-  report = run(options.command) catch e {
+  report = run(options.command, time.date(Clock.now())) catch e {
     match e {
       io.Error(reason) => return io.report(2, "moorings: {reason}")
       UnknownMooring(unknown) => return io.report(2, "moorings: the logs have no {unknown.name}")

@@ -94,6 +94,14 @@ test "no report is made from a log that contradicts itself" with scenarios {
   })
 }
 
+test "an inspection with a mistyped year isn't used" with scenarios {
+  with_log(["2021-01-01 A: S1 20 new", "2202-01-01 A: S1 20 17"], () => {
+    command = each("check log", "history log", "work log", "sheet log --date 2300-01-01")
+    expect run_command(command)
+      == CommandResult { exit_code: 1, stderr: "log:2: 2202-01-01 is in the future\n" }
+  })
+}
+
 test "a missing file or a wrong command line exits with 2" with scenarios {
   with_log([], () => {
     expect run_command("check x")
