@@ -1,0 +1,41 @@
+#!/usr/bin/env python3
+"""Runs every command of the built program on 2,000 moorings with 40 years of inspections."""
+
+import os
+import subprocess
+import time
+
+MOORINGS = 2000
+YEARS = 40
+
+
+def line(mooring, year):
+    """The riser is replaced every 8 years, and in between is turned and passed to a neighbor."""
+    first = "new" if year == 0 else ""
+    age = year % 8
+    marks = {0: "new", 4: f"from:B{(mooring + 1) % MOORINGS}/C2 rev"}.get(age, "")
+    ground = " ".join(f"{38 - year / 10:.1f}@{height}" for height in range(0, 21, 5))
+    riser = " ".join(f"{20 - age / 2:.1f}@{height}" for height in range(0, 9, 2))
+    return (
+        f"{1980 + year}-10-01 B{mooring}: S1 40 {first} {40 - year / 10:.1f}; "
+        f"C1 38x20 {first} {ground}; S2 25 new 25; C2 20x8 {marks} {riser}\n"
+    )
+
+
+def run(*arguments):
+    start = time.monotonic()
+    command = [os.environ["PROGRAM"], *arguments, "log"]
+    output = subprocess.run(command, check=True, stdout=subprocess.PIPE, text=True).stdout
+    print(f"{arguments[0]}: {time.monotonic() - start:.1f} s")
+    return output
+
+
+with open("log", "w") as log:
+    log.writelines(line(mooring, year) for mooring in range(MOORINGS) for year in range(YEARS))
+
+lines, parts = MOORINGS * YEARS, MOORINGS * (2 + YEARS + YEARS // 8)
+assert run("check") == f"{lines:,} inspections, {parts:,} parts, no faults\n"
+assert run("compare") == f"{lines:,} lines, no differences\n"
+assert run("history").count(", now at ") == MOORINGS * 4
+assert run("work", "--until", "2020-11-01").count("this winter  C2 at ") == MOORINGS
+assert run("sheet", "--date", "2020-10-01").count("C1 38x20; S2 25; C2 20x8\n") == MOORINGS
