@@ -44,7 +44,8 @@ fn wear_table(part: Part) -> Text {
       }
     })
 
-    rows.push(row("height now", "", "", heights))
+    title = if part.last().until is none { "height now" } else { "last height" }
+    rows.push(row(title, "", "", heights))
   }
 
   unicode.format_table(rows, List.filled_by(3 + spots.size, at => if at < 3 {

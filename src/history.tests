@@ -42,3 +42,8 @@ test "each column follows one spot of metal, and a replacement has its own table
 test "a mooring's parts are shown with their time in other moorings" {
   expect histories("B") == chain
 }
+
+test "a chain that's ashore has no height now" {
+  parts = logbook.follow(logbook.lines_of("log", "{log}\n2023-04-01 B: lifted")).parts
+  expect report(parts, "B").contains("2023-04-01   ashore\nlast height ")
+}
