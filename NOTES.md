@@ -20,3 +20,36 @@
    part that is already at its limit is never left for another winter.
 5. A log that contradicts itself is refused, with the line at fault. No report is made from it.
 6. A line means the same to the command as it did to the Python reader.
+
+## Other rules that a user would notice
+Checking a log:
+- Every unreadable line and senseless field is reported. After that, only the earliest conflict
+  between lines is, since later ones may just follow from it.
+- A mooring has at most one line a day, and no line is dated later than tomorrow in UTC.
+- A line has one measurement for each spot, and so one for a shackle.
+- A measurement above 110% of the part's size is refused, and so is one below 95% on a `new` part.
+- A spot may measure up to 1 mm more than its thinnest so far. More is refused, as a sign of a turn
+  or a replacement that wasn't marked. Only measurements of exactly the same spot are compared.
+- A part keeps its kind and size, and its length changes only by what `cut:` says.
+- A part that's `new` or `used` can't also be marked `rev` or `cut:`.
+- A chain is never split in two. An offcut that goes back into service is entered as `used`.
+
+Borrowing:
+- A part leaves the lender on the day that it's borrowed, even if the lender has no line that day.
+  The lender's next line can't list it unmarked.
+- If the lender's last line replaced the part, and the old one is still ashore, `from:` needs a date
+  to say which of the two is meant.
+- A part that's in the water can only be borrowed from the place where it is.
+
+Forecasts:
+- A spot's thickness is the least that it has ever measured. Only time in the water counts as wear.
+- A spot's rate is the fastest average from any earlier measurement to its latest. A `new` part
+  starts at its full size. Two measurements a few days apart can therefore give an alarming rate.
+- Until a spot has two such points since its part was last fitted, moved, turned or cut, it gets the
+  fastest rate of any spot on that part, even one that has been cut off.
+- Dates are rounded to the earlier day, and may be in the past if nobody has measured since.
+- A part with a date is named before one whose rate is unknown, and the notes name the latter. A tie
+  goes to the part with the smaller share of its size left.
+- By default, parts have to last until the 1 November after this winter. From 1 April, "this winter"
+  is the coming one.
+- A lifted mooring isn't on the work list or the sheets.
