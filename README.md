@@ -63,8 +63,9 @@ Proved:
 - In a part's history, each stay ends before or as the next begins, and no two entries are on one
   day. A mooring is only said to hold a part whose latest stay is there and hasn't ended.
 - From each entry in a part's history to the next, every height on the chain maps to the metal that
-  the `rev` and `cut:` marks brought there. A later inspection changes no earlier measurement.
-- An entry marked `new` starts a history that holds only that entry, and changes no other part's.
+  the `rev` and `cut:` marks brought there. Adding an entry to a part, or taking it ashore, changes
+  none of its earlier measurements.
+- An entry marked `new` starts a history that holds only that entry, and adds nothing to any other.
 - Of a mooring's forecasts, the one that's chosen is the soonest. If any is worn out, or due by the
   deadline, the work is "now" or "this winter".
 

@@ -111,6 +111,7 @@ pub fn Part.is_in(self, mooring: Str) -> Bool {
 pub fn Part.inspect(edit self, date: Date, mooring: Str, entry: Entry) {
   require (@last().until else @last().date) <= date
   claim if fails { identical(self, old self) }
+  claim if succeeds { @last().date == date }
   claim if succeeds {
     @visits.size == old @visits.size + 1 and @last().entry == entry and @is_in(mooring)
   }
@@ -140,6 +141,10 @@ pub fn Part.inspect(edit self, date: Date, mooring: Str, entry: Entry) {
 
 pub fn Part.take_ashore(edit self, date: Date) {
   require @last().until is none and @last().date < date
+  claim @visits.size == old @visits.size and @last().until == date
+  claim every at, visit in old @visits {
+    @visits[at] == Visit { ..visit, until: @visits[at].until }
+  }
 
   @visits[@visits.size - 1].until = date
 }
