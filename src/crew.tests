@@ -1,0 +1,248 @@
+// A model of the real harbor, in which a chain is a list of numbered links, a meter apart, and a
+// shackle is one link. A crew handles the metal and writes the log. Other tests compare what the
+// program makes of that log with what really happened.
+import random
+import time { Date }
+import ./harbor { Harbor }
+import ./logbook
+
+type BuoyId = Int where 0 <= it < 3
+type Position = Int where 0 <= it < 4  // The even ones are for chains, and the odd for shackles.
+type Offcut = Int where 0 <= it <= 2
+data Berth { buoy: BuoyId, position: Position }
+
+pub type Job =
+  | inspect(BuoyId)
+  | lift(BuoyId)
+  | turn(Berth)
+  | cut(Berth, bottom: Offcut, top: Offcut)
+  | replace(Berth, is_new: Bool)
+  | remove(Berth)
+  | swap(Berth, Berth)
+  | borrow(Berth, lender: Berth)
+  | refit(Berth, spare: u8)
+
+// Thicknesses are in tenths of a millimeter.
+pub data Measurement { date: Date, place: Text, days_in_water: Int, thickness: Int }
+
+pub data Link { number: Int, thickness: Int, measurements: List<Measurement> = [] }
+
+pub data Piece {
+  is_chain: Bool,
+  size: Int,
+  is_new: Bool,       // whether it was new when it was bought
+  links: List<Link>,  // from the seabed up
+  offcuts: List<Link> = [],
+  days_in_water: Int = 0,
+  hung_at: Int = 0,  // its days in the water when it was last fitted, moved, turned or cut
+  marks: Text = "",  // what today's line has to say about it
+  listed: Listed? = none,
+}
+
+// A piece's last entry in the log.
+pub data Listed {
+  buoy: BuoyId,
+  place: Text,
+  date: Date,
+  days_in_water: Int,
+  was_there_before: Bool,
+}
+
+pub data Buoy {
+  pieces: List<Int?> = [none, none, none, none],  // by position
+  loans: List<Text?> = [none, none, none, none],  // what was borrowed since its last line
+  last_line: Date? = none,
+  is_visited: Bool = false,
+}
+
+pub data Yard {
+  rng: random.Rng,
+  today: Date = Date { year: 2000, month: 10, day: 1 },
+  pieces: List<Piece> = [],
+  buoys: List<Buoy> = [Buoy {}, Buoy {}, Buoy {}],
+  spares: List<Int> = [],
+  log: List<Text> = [],
+}
+
+// Lays the moorings, and then does each day's jobs. The lines of the log are shuffled.
+pub fn yard_after(days: [List<Job>], seed: u32) -> Yard {
+  var yard = Yard { rng: random.new(seed) }
+  for buoy in 0..3 {
+    for position in 0..4 {
+      is_new = yard.rng.chance(0.7)
+      yard.work(:replace(Berth { buoy, position }, is_new))
+    }
+  }
+
+  yard.write_lines()
+  for jobs in days {
+    yard.pass_time()
+    for job in jobs { yard.work(job) }
+    yard.write_lines()
+  }
+
+  yard.rng.shuffle(edit yard.log)
+  yard
+}
+
+pub fn Yard.harbor(self) -> Harbor { logbook.follow(logbook.lines_of("log", @log.join("\n"))) }
+
+pub fn label_at(position: Int) -> Text {
+  if position % 2 == 0 { "C{position}" } else { "S{position}" }
+}
+
+pub fn millimeters(tenths: Int) -> Text { "{tenths / 10}.{tenths % 10}" }
+
+fn Berth.place(self) -> Text { "B{@buoy}/{label_at(@position)}" }
+
+fn Berth.is_for_chain(self) -> Bool { @position % 2 == 0 }
+
+// A piece may be moved and then turned and cut on one day. Jobs in any other order are skipped.
+fn Yard.work(edit self, job: Job) {
+  match job {
+    :inspect(buoy) => @buoys[buoy].is_visited = true
+    :lift(buoy) => for position in 0..4 { @work(:remove(Berth { buoy, position })) }
+    :turn(berth) => {
+      id = @chain_without(berth, ["new", "used", "rev", "cut"]) else return
+      @pieces[id].links.reverse()
+      @mark(berth, id, "rev")
+    }
+    :cut(berth, bottom, top) => {
+      id = @chain_without(berth, ["new", "used", "cut"]) else return
+      edit chain = @pieces[id]
+      if bottom + top == 0 or chain.links.size - bottom - top < 2 { return }
+      for _ in 0..bottom { chain.offcuts.push(chain.links.remove(0)) }
+      for _ in 0..top { chain.offcuts.push(chain.links.remove(chain.links.size - 1)) }
+      @mark(berth, id, "cut:{bottom}/{top}")
+    }
+    :replace(berth, is_new) => {
+      if not @is_free(berth) { return }
+      @work(:remove(berth))
+      @mark(berth, @buy(berth.is_for_chain(), is_new), if is_new { "new" } else { "used" })
+    }
+    :remove(berth) => {
+      if not @is_free(berth) { return }
+      if @unhook(berth) is some(id) { @spares.push(id) }
+      @buoys[berth.buoy].is_visited = true
+    }
+    :swap(one, other) => {
+      if not @can_move(other, one) or @piece_at(one) is none { return }
+      ids = [@unhook(other), @unhook(one)]
+      for at, berth in [one, other] { @fit_again(berth, ids[at] else panic("both were there")) }
+    }
+    :borrow(berth, lender) => {
+      if not @can_move(lender, berth) { return }
+      @work(:remove(berth))
+      @fit_again(berth, @unhook(lender) else panic("it was there"))
+      @buoys[lender.buoy].loans[lender.position] =
+        "{label_at(lender.position)} went to {berth.place()} on {@today}"
+    }
+    :refit(berth, spare) => {
+      fitting = @spares.filter(id => @pieces[id].is_chain == berth.is_for_chain())
+      if fitting.is_empty() or not @is_free(berth) { return }
+      id = fitting[Int(spare) % fitting.size]
+      @spares.retain(other => other != id)
+      @work(:remove(berth))
+      @fit_again(berth, id)
+    }
+  }
+}
+
+fn Yard.piece_at(self, berth: Berth) -> Int? { @buoys[berth.buoy].pieces[berth.position] }
+
+fn Yard.unhook(edit self, berth: Berth) -> Int? { @buoys[berth.buoy].pieces[berth.position].take() }
+
+// Whether the berth is empty, or its piece hasn't been worked on today.
+fn Yard.is_free(self, berth: Berth) -> Bool {
+  @piece_at(berth).map(id => @pieces[id].marks.is_empty()) else true
+}
+
+fn Yard.can_move(self, from: Berth, to: Berth) -> Bool {
+  from != to
+    and from.is_for_chain() == to.is_for_chain()
+    and @piece_at(from) is not none
+    and @is_free(from)
+    and @is_free(to)
+}
+
+fn Yard.chain_without(self, berth: Berth, marks: [Str]) -> Int? {
+  id = try @piece_at(berth)
+  if berth.is_for_chain() and not marks.any(mark => @pieces[id].marks.contains(mark)) {
+    id
+  } else {
+    none
+  }
+}
+
+fn Yard.buy(edit self, is_chain: Bool, is_new: Bool) -> Int {
+  size = @rng.between(20, 22) * 10
+  var links = List<Link>()
+  for number in 0..if is_chain { 6 } else { 1 } {
+    links.push(Link { number, thickness: size - if is_new { 0 } else { @rng.below(30) } })
+  }
+
+  @pieces.push(Piece { is_chain, size, is_new, links })
+  @pieces.size - 1
+}
+
+// The crew may leave out the date if the lender's last two lines both had the piece.
+fn Yard.fit_again(edit self, berth: Berth, id: Int) {
+  listed = @pieces[id].listed else panic("a piece isn't moved on the day that it's bought")
+  is_plain = listed.was_there_before and @buoys[listed.buoy].last_line == listed.date
+  date: Text = if is_plain and @rng.chance(0.7) { "" } else { "@{listed.date}" }
+  @mark(berth, id, "from:{listed.place}{date}")
+}
+
+// Leaves the piece in the berth, with a mark for today's line.
+fn Yard.mark(edit self, berth: Berth, id: Int, mark: Str) {
+  @pieces[id].marks += " {mark}"
+  @pieces[id].hung_at = @pieces[id].days_in_water
+  @buoys[berth.buoy].pieces[berth.position] = id
+  @buoys[berth.buoy].is_visited = true
+}
+
+// Lets a day or many months go by, in which each link in the water wears by its own amount.
+fn Yard.pass_time(edit self) {
+  days = if @rng.chance(0.2) { 1 } else { @rng.between(100, 500) }
+  @today = @today.plus_days(days) else panic("the calendar is long enough")
+  for id, edit piece in @pieces {
+    if @spares.has(id) { continue }
+    piece.days_in_water += days
+    for edit link in piece.links {
+      link.thickness = max(link.thickness - @rng.below(days / 50 + 1), 0)
+    }
+  }
+}
+
+fn Yard.write_lines(edit self) {
+  for buoy in 0..3 {
+    if not @buoys[buoy].is_visited { continue }
+    var entries = List<Text>()
+    for position in 0..4 {
+      berth = Berth { buoy, position }
+      if @piece_at(berth) is some(id) { entries.push(@write_entry(berth, id)) }
+    }
+
+    @log.push("{@today} B{buoy}: " + if entries.is_empty() { "lifted" } else { entries.join("; ") })
+    @buoys[buoy] = Buoy { pieces: @buoys[buoy].pieces, last_line: @today }
+  }
+}
+
+// Measures about half of the links. Rust sometimes makes one seem up to a millimeter thicker.
+fn Yard.write_entry(edit self, berth: Berth, id: Int) -> Text {
+  edit piece = @pieces[id]
+  (date, place, days_in_water) = (@today, berth.place(), piece.days_in_water)
+  length: Text = if piece.is_chain { "x{piece.links.size - 1}" } else { "" }
+  var entry = "{label_at(berth.position)} {millimeters(piece.size)}{length}{piece.marks}"
+  for height, edit link in piece.links {
+    if @rng.chance(0.5) { continue }
+    thickness = link.thickness + if @rng.chance(0.2) { @rng.between(1, 10) } else { 0 }
+    link.measurements.push(Measurement { date, place, days_in_water, thickness })
+    entry += " {millimeters(thickness)}" + if piece.is_chain { "@{height}" } else { "" }
+  }
+
+  was_there_before = not ["new", "used", "from"].any(mark => piece.marks.contains(mark))
+  piece.listed = Listed { buoy: berth.buoy, place, date, days_in_water, was_there_before }
+  piece.marks = ""
+  entry
+}
