@@ -49,6 +49,30 @@ test "a part borrowed after it was replaced needs a date" {
     == ["A/S1 ashore", "B/S1 ashore", "A/S1 B/S1"]
 }
 
+test "a date is still needed if the old part is taken on the same day, whichever line is first" {
+  replaced = start + ["2021-10-01 A: S1 20 new"]
+  (dated, undated) = ("2022-10-01 B: S1 20 from:A/S1@2020-10-01", "2022-10-01 C: S1 20 from:A/S1")
+  expect recorded(replaced + each([dated, undated], [undated, dated])) fails Conflict {
+    reason: :ambiguous(_, _, _),
+    ..,
+  }
+
+  expect travels(replaced + [dated, "2022-10-02 C: S1 20 from:A/S1"])
+    == ["A/S1 B/S1", "B/S1 ashore", "A/S1 C/S1"]
+}
+
+test "a part that comes ashore today is borrowed from where it was, whichever line is first" {
+  lent = start + ["2021-10-01 B: S1 20 from:A/S1"]
+  (lifted, stale) = ("2022-10-01 B: lifted", "2022-10-01 C: S1 20 from:A/S1")
+  expect recorded(lent + each([lifted, stale], [stale, lifted])) fails Conflict {
+    reason: :in_use(_),
+    ..,
+  }
+
+  expect travels(lent + [lifted, "2022-10-02 C: S1 20 from:A/S1"])
+    == ["A/S1 B/S1 C/S1", "B/S1 ashore"]
+}
+
 test "a part that was lent is no longer in the lender" {
   lent = start + ["2021-10-01 B: S1 20 from:A/S1"]
   expect recorded(lent + [each("2021-10-01", "2022-10-01") + " A: S1 20"]) fails Conflict {

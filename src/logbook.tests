@@ -1,5 +1,6 @@
+import random
 import ./crew { Job }
-import ./inspection { Meters }
+import ./inspection { Meters, Origin, Source }
 
 test "every measurement ends up on the link that was measured" (days: List<List<Job>>, seed: u32) {
   yard = crew.yard_after(days, seed)
@@ -30,4 +31,164 @@ test "an inspection may be dated tomorrow, but no later" {
   lines = lines_of("log", "2024-10-03 A: S1 20 new")
   expect follow(lines, Date { year: 2024, month: 10, day: 2 }).parts.size == 1
   expect follow(lines, Date { year: 2024, month: 10, day: 1 }) fails Refused { .. }
+}
+
+// A plain model of what the marks mean, written from README.md and NOTES.md. Its logs list only
+// shackles of one size with no measurements, so nothing but a mark can get one refused. It reads a
+// whole day at once, against how things stood that morning.
+data Draft { date: Date, mooring: Text, entries: List<(Text, Origin)> }
+
+// An entry that has been accepted, and the number of the piece that it's about.
+data Sighting { date: Date, mooring: Text, label: Text, piece: Int }
+
+data Past { lines: List<Draft> = [], sightings: List<Sighting> = [], piece_count: Int = 0 }
+
+// The lines that may be blamed, on the first day that has a contradiction.
+data Blamed { lines: List<Draft> }
+
+fn Draft.text(self) -> Text {
+  entries = @entries.map(
+    ((label, origin)) => "{label} 20 " + match origin {
+      :same => ""
+      :new => "new"
+      :used => "used"
+      :borrowed(from) =>
+        "from:{from.mooring}/{from.label}" + (from.date.map(day => "@{day}") else "")
+    }
+  )
+
+  "{@date} {@mooring}: " + if entries.is_empty() { "lifted" } else { entries.join("; ") }
+}
+
+// Returns the dates of a mooring's lines, the latest first.
+fn Past.dates_of(self, mooring: Str) -> List<Date> {
+  @lines.filter(line => line.mooring == mooring).map(line => line.date).reversed()
+}
+
+fn Past.piece_at(self, date: Date?, mooring: Str, label: Str) -> Int? {
+  @sightings.first_where(
+    seen => seen.date == date and seen.mooring == mooring and seen.label == label
+  )?.piece
+}
+
+fn Past.last_seen(self, piece: Int) -> Sighting {
+  @sightings.last_where(seen => seen.piece == piece) else panic("every piece has been seen")
+}
+
+fn Past.is_ashore(self, piece: Int) -> Bool {
+  seen = @last_seen(piece)
+  @dates_of(seen.mooring)[0] != seen.date
+}
+
+fn Past.is_at(self, piece: Int, mooring: Str, label: Str) -> Bool {
+  seen = @last_seen(piece)
+  not @is_ashore(piece) and seen.mooring == mooring and seen.label == label
+}
+
+fn Past.kept_piece(self, mooring: Str, label: Str) -> Int? {
+  @sightings.first_where(seen => @is_at(seen.piece, mooring, label))?.piece
+}
+
+fn Past.borrowed_piece(self, from: Source) -> Int? {
+  dates = @dates_of(from.mooring)
+  piece = try @piece_at(from.date else dates.first(), from.mooring, from.label)
+  if from.date is none and @piece_at(dates.get(1), from.mooring, from.label) is some(replaced) {
+    if @last_seen(replaced).date == dates[1] { return none }
+  }
+
+  if @is_ashore(piece) or @is_at(piece, from.mooring, from.label) { piece } else { none }
+}
+
+fn Past.add_day(edit self, lines: [Draft]) {
+  var today = List<Sighting>(), blamed = List<Draft>(), piece_count = @piece_count
+  for line in lines {
+    for (label, origin) in line.entries {
+      piece: Int? = match origin {
+        :same => @kept_piece(line.mooring, label)
+        :borrowed(from) => @borrowed_piece(from)
+        :new | :used => {
+          piece_count += 1
+          piece_count - 1
+        }
+      }
+
+      if piece is some(known) {
+        today.push(Sighting { date: line.date, mooring: line.mooring, label, piece: known })
+      } else {
+        blamed.push(line)
+      }
+    }
+  }
+
+  for line in lines {
+    is_repeat = lines.count(other => other.mooring == line.mooring) > 1
+    shares_a_piece = today.any(seen => {
+      seen.mooring == line.mooring and today.count(other => other.piece == seen.piece) > 1
+    })
+
+    if is_repeat or shares_a_piece { blamed.push(line) }
+  }
+
+  if not blamed.is_empty() { fail Blamed { lines: blamed } }
+  @lines.extend(lines)
+  @sightings.append(today)
+  @piece_count = piece_count
+}
+
+// Returns where each piece has been, and since when it has been ashore.
+fn plain_travels(lines: [Draft]) -> List<Text> {
+  var past = Past {}
+  for _, day in lines.sorted_by(line => line.date).group_by(line => line.date) { past.add_day(day) }
+
+  List
+    .filled_by(past.piece_count, piece => {
+      last = past.last_seen(piece)
+      landed = past.dates_of(last.mooring).last_where(date => date > last.date)
+      stays = past.sightings.filter(seen => seen.piece == piece)
+      stays.map(seen => "{seen.date} {seen.mooring}/{seen.label}").join(", ")
+        + (landed.map(date => ", ashore {date}") else "")
+    })
+    .sorted()
+}
+
+fn travels(lines: [Draft]) -> List<Text> {
+  follow(lines.map(line => Line { location: line.text(), text: copy line.text().bytes })).parts
+    .map(part => {
+      part.visits.map(visit => "{visit.date} {visit.place()}").join(", ")
+        + (part.last().until.map(date => ", ashore {date}") else "")
+    })
+    .sorted()
+}
+
+// Returns a line for the given day, whose marks may well make no sense. Most lines use just one
+// label, so that they often name the same piece.
+fn random_line(day: Int, edit rng: random.Rng) -> Draft {
+  labels: List<List<Text>> = [[], ["S1"], ["S2"], ["S1", "S2"], ["S2", "S1"]]
+  var entries = List<(Text, Origin)>()
+  for label in labels[rng.weighted([2, 12, 1, 1, 1]) else 0] {
+    from = Source { mooring: "B{rng.below(3)}", label: if rng.chance(0.9) { "S1" } else { "S2" } }
+    dated = Source { ..from, date: Date.from_day_number(day - rng.below(4)) }
+    origins: List<Origin> = [:same, :new, :used, :borrowed(from), :borrowed(dated)]
+    entries.push((label, origins[rng.weighted([2, 1, 1, 6, 6]) else 0]))
+  }
+
+  Draft { date: Date.from_day_number(day), mooring: "B{rng.below(3)}", entries }
+}
+
+// Each attempt adds one line to the log, now and then for an earlier day. Only some of the lines
+// that make sense are kept, so that many are tried while a day is still half written.
+test "marks mean what a plain model says, and a line at fault is blamed" (seed: u32) {
+  var rng = random.new(seed), log = List<Draft>()
+  for attempt in 0..240 {
+    day = attempt / 30 - if rng.chance(0.1) { rng.below(4) } else { 0 }
+    longer = log + [random_line(day, edit rng)]
+    expected = plain_travels(longer) catch blamed {
+      expect travels(longer) fails Refused { messages: [message] }
+        and blamed.lines.any(line => message.starts_with("{line.text()}: "))
+      continue
+    }
+
+    expect travels(longer) == expected
+    if rng.chance(0.4) { log = longer }
+  }
 }
