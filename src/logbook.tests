@@ -1,6 +1,9 @@
 import random
 import ./crew { Job }
+import ./history
 import ./inspection { Meters, Origin, Source }
+import ./sheet
+import ./worklist
 
 test "every measurement ends up on the link that was measured" (days: List<List<Job>>, seed: u32) {
   yard = crew.yard_after(days, seed)
@@ -25,6 +28,34 @@ test "every measurement ends up on the link that was measured" (days: List<List<
 
   expect found.sorted() == truth.sorted()
   expect parts.count(part => part.last().until is not none) == yard.spares.size
+}
+
+// Returns all that the commands print for a log, or why it's refused.
+fn reports(lines: [Line], day: Date) -> Text {
+  harbor = follow(lines) catch refused { return refused.messages.join("\n") }
+  history.report(harbor.parts, none) + worklist.report(harbor, 80, day) + sheet.report(harbor, day)
+}
+
+// A log that has lost a line often contradicts itself.
+test "the same lines in any order give the same reports, or the same conflict" (
+  days: List<List<Job>>,
+  seed: u32,
+  is_line_lost: Bool,
+) {
+  yard = crew.yard_after(days, seed)
+  day = yard.today.plus_days(365) else panic("the calendar is long enough")
+  var lines = lines_of("log", yard.log.join("\n"))
+  if is_line_lost { _ = lines.pop() }
+
+  in_order = reports(lines.sorted_by(line => line.text), day)
+  expect reports(lines, day) == in_order
+  expect reports(lines.reversed(), day) == in_order
+}
+
+test "of two conflicts on one day, the same one is reported in either order" {
+  lines = lines_of("log", "2020-10-01 A: S1 20\n2020-10-01 B: S2 20")
+  expect follow(each(lines, lines.reversed())) fails Refused { messages: [message] }
+    and message.starts_with("log:1: S1 ")
 }
 
 test "an inspection may be dated tomorrow, but no later" {

@@ -51,6 +51,16 @@ test "lines are followed in date order, up to the first conflict" with scenarios
   })
 }
 
+test "the order of the files doesn't change a report" with scenarios {
+  with_log(["2020-10-01 B: S1 20 new", "2021-10-01 A: S1 20 from:B/S1 19"], () => {
+    write_file("more", "2020-10-01 A: S1 25 new\n2021-10-01 B: S1 25 from:A/S1 24")
+    command = each("check", "history", "work")
+    forward = run_command("{command} log more")
+    expect forward.exit_code == 0
+    expect run_command("{command} more log") == forward
+  })
+}
+
 test "history takes a mooring's name in either case, if the logs have it" with scenarios {
   with_log(["2020-10-01 A: S1 20 new", "2020-10-01 B: S1 25 new"], () => {
     expect run_command("history log").stdout.count("shackle") == 2
