@@ -43,8 +43,9 @@ Borrowing:
 
 Forecasts:
 - A spot's thickness is the least that it has ever measured. Only time in the water counts as wear.
-- A spot's rate is the fastest average from any earlier measurement to its latest. A `new` part
-  starts at its full size. Two measurements a few days apart can therefore give an alarming rate.
+- A spot's rate is the fastest average from any earlier measurement to its latest, so two that are a
+  few days apart can give an alarming rate. A spot that wasn't measured when its part was `new`
+  starts at the part's full size.
 - Until a spot has two such points since its part was last fitted, moved, turned or cut, it gets the
   fastest rate of any spot on that part, even one that has been cut off.
 - Dates are rounded to the earlier day, and may be in the past if nobody has measured since.

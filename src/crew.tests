@@ -5,6 +5,7 @@ import random
 import time { Date }
 import ./harbor { Harbor }
 import ./logbook
+import ./part { Part }
 
 type BuoyId = Int where 0 <= it < 3
 type Position = Int where 0 <= it < 4  // The even ones are for chains, and the odd for shackles.
@@ -86,6 +87,20 @@ pub fn yard_after(days: [List<Job>], seed: u32) -> Yard {
 }
 
 pub fn Yard.harbor(self) -> Harbor { logbook.follow(logbook.lines_of("log", @log.join("\n"))) }
+
+// Pairs each piece that's in the water with the part that the program has in its place.
+pub fn Yard.fitted(self) -> List<(Piece, Part)> {
+  parts = @harbor().parts.filter(part => part.last().until is none)
+  var pairs = List<(Piece, Part)>()
+  for id, piece in @pieces {
+    if @spares.has(id) { continue }
+    part = parts.first_where(part => piece.listed?.place == "{part.last().place()}")
+      else panic("the program has nothing in that place")
+    pairs.push((piece, part))
+  }
+
+  pairs
+}
 
 pub fn label_at(position: Int) -> Text {
   if position % 2 == 0 { "C{position}" } else { "S{position}" }

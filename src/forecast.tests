@@ -1,4 +1,6 @@
+import ./crew { Job }
 import ./logbook
+import ./plain
 
 fn forecast_from(lines: [Str], limit: Percent = 80) -> Forecast {
   of(logbook.follow(logbook.lines_of("log", lines.join("\n"))).parts[0], limit)
@@ -50,4 +52,15 @@ test "a part with no measurements, no wear or next to none has no date" {
   expect forecast_from(["2021-01-01 A: S1 20 new", "2022-01-01 A: S1 20 20"]).outlook == :steady
   expect forecast_from(["0001-01-01 A: S1 9999 new", "9999-01-01 A: S1 9999 9998.9"]).outlook
     == :steady
+}
+
+test "each part's outlook is that of a plain model" (days: List<List<Job>>, seed: u32) {
+  yard = crew.yard_after(days, seed)
+  for (piece, part) in yard.fitted() {
+    for limit in [1, 80, 90, 99] {
+      (found, expected) = (of(part, limit), plain.verdict(yard, piece, limit))
+      expect found.outlook == expected.outlook
+      expect found.wear?.height.units == expected.spot.map(spot => spot.height * 100)
+    }
+  }
 }

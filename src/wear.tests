@@ -1,4 +1,6 @@
+import ./crew { Job }
 import ./logbook
+import ./plain
 
 // Returns the height and the yearly wear of each spot of the part that the log saw last.
 fn rates(lines: [Str]) -> List<Text> {
@@ -47,10 +49,37 @@ test "a turned chain gets its fastest rate all over, until it's measured again" 
   expect rates([fitted, turned, "2021-10-01 A: C1 20x8 18.3@0 18@8"]) == ["8.00: 1.0", "0.00: 1.5"]
 }
 
+test "a moved chain gets its fastest rate all over, until it's measured again" {
+  (fitted, moved) = ("2019-10-01 A: C1 20x8 new", "2020-10-01 B: C1 20x8 from:A/C1 18@0 19.8@8")
+  expect rates([fitted, moved]) == ["0.00: 2.0", "8.00: 2.0"]
+  expect rates([fitted, moved, "2021-10-01 B: C1 20x8 19.6@8"]) == ["0.00: 2.0", "8.00: 0.2"]
+  expect rates([fitted, "2020-10-01 A: C1 20x8 18@0 19.8@8"]) == ["0.00: 2.0", "8.00: 0.2"]
+}
+
+test "a spot that was measured when new wears from that measurement" {
+  expect rates(["2020-10-01 A: S1 20 new 19.4", "2022-10-01 A: S1 20 19"]) == ["0.00: 0.2"]
+}
+
 test "metal that's cut off is left out, but shows how fast the rest may wear" {
   expect rates([
     "2019-10-01 A: C1 20x8 new",
     "2020-10-01 A: C1 20x8 15@0 19@8",
     "2020-10-02 A: C1 20x6 cut:2/0",
   ]) == ["6.00: 5.0"]
+}
+
+test "each spot's thickness and rate are those of a plain model" (
+  days: List<List<Job>>,
+  seed: u32,
+) {
+  for (piece, part) in crew.yard_after(days, seed).fitted() {
+    found = of(part).map(spot => {
+      per_day = spot.rate.map(rate => F64(rate.loss.units) / F64(rate.days))
+      (spot.height.units, spot.latest.thickness.units, spot.latest.date, per_day)
+    })
+
+    expect found == plain.spots(piece).map(spot => {
+      (spot.height * 100, spot.thickness, spot.measured, spot.pace.map(pace => pace.per_day()))
+    })
+  }
 }

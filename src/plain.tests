@@ -1,0 +1,92 @@
+// A plain model of the forecasts, written from NOTES.md. It works from the crew's own record of
+// each link, and never sees the log or a Part.
+import time { Date }
+import ./crew { Link, Piece, Yard }
+import ./forecast { Outlook }
+
+// Tenths of a millimeter lost in a number of days in the water.
+pub data Pace { loss: Int, days: Int }
+
+pub data Spot {
+  number: Int,
+  height: Int,
+  size: Int,
+  thickness: Int,
+  measured: Date,
+  days_since: Int,  // in the water, up to today
+  pace: Pace?,
+}
+
+// A piece's outlook, and the spot that decides it.
+pub data Verdict { outlook: Outlook, spot: Spot? }
+
+pub fn Pace.per_day(self) -> F64 { F64(@loss) / F64(@days) }
+
+// Returns the days in the water at each measurement of a link, and its thinnest up to then.
+fn points(piece: Piece, link: Link) -> List<(Int, Int)> {
+  taken = link.measurements
+  measured = List.filled_by(taken.size, at => {
+    (taken[at].days_in_water, taken[..=at].map(one => one.thickness).min() else 0)
+  })
+
+  if piece.is_new and measured.first() is some((days, thickness)) and days > 0 {
+    return [(0, max(piece.size, thickness))] + measured
+  }
+
+  measured
+}
+
+// Returns the average wear from each earlier point to the latest.
+fn paces(piece: Piece, link: Link) -> List<Pace> {
+  var earlier = points(piece, link)
+  (now, left) = earlier.pop() else return []
+  earlier.map(((then, thickness)) => Pace { loss: thickness - left, days: now - then })
+}
+
+// Returns the measured links that are still on the piece, in order of number.
+pub fn spots(piece: Piece) -> List<Spot> {
+  var found = List<Spot>()
+  for height, link in piece.links {
+    last = link.measurements.last() else continue
+    is_watched = points(piece, link).count(((days, _)) => days >= piece.hung_at) >= 2
+    judged_by: List<Link> = if is_watched { [link] } else { piece.links + piece.offcuts }
+    found.push(Spot {
+      number: link.number,
+      height,
+      size: piece.size,
+      thickness: link.measurements.map(one => one.thickness).min() else 0,
+      measured: last.date,
+      days_since: piece.days_in_water - last.days_in_water,
+      pace: judged_by.flat_map(other => paces(piece, other)).max_by(pace => pace.per_day()),
+    })
+  }
+
+  found.sorted_by(spot => spot.number)
+}
+
+fn outlook(spot: Spot, limit: Int, today: Date) -> Outlook {
+  if spot.thickness * 100 <= spot.size * limit { return :worn_out }
+  pace = spot.pace else return :unknown
+  if pace.loss == 0 { return :steady }
+
+  days = (spot.thickness * 100 - spot.size * limit) * pace.days / (100 * pace.loss)
+  today.plus_days(days - spot.days_since).map(date => Outlook.due(date)) else :steady
+}
+
+// A key that puts the most urgent first.
+pub fn Verdict.rank(self) -> (Text, F64) {
+  outlook: Text = match @outlook {
+    :worn_out => "1"
+    :due(date) => "2 {date}"
+    :unknown => "3"
+    :steady => "4"
+  }
+
+  (outlook, @spot.map(spot => F64(spot.thickness) / F64(spot.size)) else 0.0)
+}
+
+// The piece has to be in the water.
+pub fn verdict(yard: Yard, piece: Piece, limit: Int) -> Verdict {
+  verdicts = spots(piece).map(spot => Verdict { outlook: outlook(spot, limit, yard.today), spot })
+  verdicts.min_by(one => one.rank()) else Verdict { outlook: :unknown, spot: none }
+}
