@@ -1,4 +1,6 @@
+import ./crew { Yard }
 import ./logbook
+import ./plain { Verdict }
 
 fn day(text: Str) -> Date { Date.parse(text) else panic("that's a date") }
 
@@ -66,4 +68,77 @@ test "a chain needs work now exactly if it has ever measured at its limit" (year
   job = job_for(harbor, harbor.moorings()[0], 80, day("2000-01-01"))
   expect (job.action == :now) == (thinnest <= 79)
   if thinnest <= 79 { expect job.first?.label == "C1" }
+}
+
+test "the part that wears out first is named, wherever it hangs in a long mooring" {
+  worn = each(1..=8)
+  entries = List.filled_by(8, at => "S{at + 1} 20 used {if at + 1 == worn { 16 } else { 19 }}")
+  harbor = harbor_of("2021-01-01 A: {entries.join("; ")}")
+  job = job_for(harbor, harbor.moorings()[0], 80, day("2023-01-01"))
+  expect job.action == :now and job.first?.label == "S{worn}" and job.notes.size == 7
+}
+
+// A row of the work list as the crew's own records give it, with a space between its cells.
+data PlainRow { rank: (Int, Text, F64), text: Text }
+
+fn plain_cells(label: Str, size: Int, verdict: Verdict) -> Text {
+  spot = verdict.spot else return "{label} {crew.millimeters(size)} - - - unknown"
+  height: Text = if label.starts_with("C") { " at {spot.height} m" } else { "" }
+  rate =
+    spot.pace.map(pace => (F64(pace.loss) / 10.0 * 365.25 / F64(pace.days)).to_fixed(2)) else "-"
+  outlook: Text = match verdict.outlook {
+    :worn_out => "already"
+    :due(date) => "{date}"
+    :unknown => "unknown"
+    :steady => "not wearing"
+  }
+
+  "{label}{height} {crew.millimeters(size)} {crew.millimeters(spot.thickness)} {spot.measured} {rate} {outlook}"
+}
+
+fn plain_row(yard: Yard, number: Int, limit: Int, deadline: Date) -> PlainRow? {
+  var parts = List<(Text, Int, Verdict)>()
+  var notes = yard.buoys[number].loans.filter_map(loan => loan)
+  for position, fitted in yard.buoys[number].pieces {
+    piece = yard.pieces[fitted else continue]
+    parts.push((crew.label_at(position), piece.size, plain.verdict(yard, piece, limit)))
+  }
+
+  if parts.is_empty() and notes.is_empty() { return none }
+  (first_label, size, first) = parts.min_by(((_, _, verdict)) => verdict.rank())
+    else return PlainRow {
+      rank: (0, "", 0.0),
+      text: "B{number} now - - - - - - {notes.join("; ")}",
+    }
+
+  var level = if notes.is_empty() { 3 } else { 0 }
+  for (label, _, verdict) in parts {
+    (need, note): (Int, Text) = match verdict.outlook {
+      :worn_out => (0, "is at its limit too")
+      :due(date) if date <= deadline => (1, "is due {date}")
+      :unknown => (2, "has no rate yet")
+      :due(_) | :steady => continue
+    }
+
+    level = min(level, need)
+    if label != first_label { notes.push("{label} {note}") }
+  }
+
+  work = ["now", "this winter", "measure", "later"][level]
+  PlainRow {
+    rank: (level, first.rank().0, first.rank().1),
+    text: "B{number} {work} {plain_cells(first_label, size, first)} {notes.join("; ")}".trim(),
+  }
+}
+
+test "the printed work list is that of a plain model" (days: List<List<crew.Job>>, seed: u32) {
+  yard = crew.yard_after(days, seed)
+  harbor = yard.harbor()
+  for limit in [50, 80, 90] {
+    deadline = yard.today.plus_days(400) else panic("the calendar is long enough")
+    rows = [0, 1, 2].filter_map(number => plain_row(yard, number, limit, deadline))
+    printed =
+      report(harbor, limit, deadline).lines()[3..].map(line => line.words().list().join(" "))
+    expect printed == rows.sorted_by(one => one.rank).map(one => one.text)
+  }
 }
