@@ -19,6 +19,10 @@ pub fn Hanging.spot_at(self, height: Meters) -> Length {
   if @is_upside_down { @last - height } else { @first + height }
 }
 
+pub spec fn Hanging.has_at(self, height: Length, spot: Length) -> Bool {
+  height <= @length() and @spot_at(height) == spot
+}
+
 // Returns none if that metal has been cut off.
 pub fn Hanging.height_of(self, spot: Length) -> Length? {
   claim (result is not none) == (@first <= spot <= @last)

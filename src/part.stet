@@ -44,6 +44,39 @@ pub type Part { pub readonly visits: List<Visit>, thinnest: Map<Length, Thicknes
     is_same_metal(@visits[at - 1].hanging, @visits[at].entry, @visits[at].hanging)
   }
 
+  // **A replacement inherits nothing.** An entry marked new or used only ever begins a history.
+  claim every at, visit in @visits { (visit.entry.origin is :new | :used) == (at == 0) }
+
+  // Only the time that it spent in a mooring counts toward its wear.
+  claim @visits[0].days_in_water == 0
+  claim every at in 1..@visits.size {
+    @visits[at].days_in_water == @visits[at - 1].days_in_water + days_stayed(@visits[at - 1])
+  }
+
+  // `thinnest` has the least measurement of each spot, and nothing else.
+  claim every visit in @visits { is_noted(@thinnest, visit) }
+  claim every spot, least in @thinnest {
+    any visit in @visits { visit.has_measured(spot, least) }
+  }
+
+pub spec fn Visit.has_measured(self, spot: Length, thickness: Thickness) -> Bool {
+  any reading in @entry.readings {
+    @hanging.has_at(reading.height, spot) and reading.thickness == thickness
+  }
+}
+
+spec fn is_noted(thinnest: Map<Length, Thickness>, visit: Visit) -> Bool {
+  every reading in visit.entry.readings {
+    reading.height <= visit.hanging.length()
+      and thinnest.get(visit.hanging.spot_at(reading.height)) is some(least)
+      and least <= reading.thickness
+  }
+}
+
+spec fn days_stayed(visit: Visit) -> Int {
+  time.days_between(visit.date, visit.until else visit.date)
+}
+
 spec fn is_over_by(visit: Visit, date: Date) -> Bool {
   visit.date < date and visit.until is some(end) and end <= date
 }
@@ -83,6 +116,7 @@ pub fn Mismatch.message(self) -> Text {
 
 // Starts the history of a part that the log hasn't seen before.
 pub fn Part.new(date: Date, mooring: Str, entry: Entry) -> Part {
+  proved require entry.origin is :new | :used
   claim result.visits.size == 1 and result.last().entry == entry
   claim result.last().days_in_water == 0
 
@@ -101,7 +135,13 @@ pub fn Part.size(self) -> Thickness { @first().entry.size }
 pub fn Part.kind(self) -> Kind { kind_of(@first().entry.label) }
 
 // Returns every spot that has been measured, in order, including those since cut off.
-pub fn Part.spots(self) -> List<Length> { @thinnest.keys().sorted() }
+pub fn Part.spots(self) -> List<Length> {
+  claim every visit in @visits {
+    every reading in visit.entry.readings { result.has(visit.hanging.spot_at(reading.height)) }
+  }
+
+  @thinnest.keys().sorted()
+}
 
 pub fn Part.is_in(self, mooring: Str) -> Bool {
   @last().until is none and @last().mooring == mooring
@@ -110,6 +150,7 @@ pub fn Part.is_in(self, mooring: Str) -> Bool {
 // Adds an inspection, which takes the part out of wherever it was. Inspections come in date order.
 pub fn Part.inspect(edit self, date: Date, mooring: Str, entry: Entry) {
   require (@last().until else @last().date) <= date
+  proved require entry.origin is :same | :borrowed(_)
   claim if fails { identical(self, old self) }
   claim if succeeds { @last().date == date }
   claim if succeeds {
@@ -118,7 +159,11 @@ pub fn Part.inspect(edit self, date: Date, mooring: Str, entry: Entry) {
 
   // Earlier measurements are kept, and stay on the same spots.
   claim every at, visit in old @visits {
-    @visits[at].entry == visit.entry and @visits[at].hanging == visit.hanging
+    @visits[at] == Visit { ..visit, until: @visits[at].until }
+  }
+
+  claim if succeeds {
+    @visits[@visits.size - 2].until == ((old self).last().until else date)
   }
 
   before = @last()
@@ -164,6 +209,12 @@ fn rehung(before: Hanging, entry: Entry) -> Hanging {
 }
 
 fn note_thinnest(edit thinnest: Map<Length, Thickness>, visit: Visit) {
+  claim is_noted(thinnest, visit)
+  claim every spot, before in old thinnest { thinnest.get(spot) is some(least) and least <= before }
+  claim every spot, least in thinnest {
+    (old thinnest).get(spot) == least or visit.has_measured(spot, least)
+  }
+
   for reading in visit.entry.readings {
     edit least = thinnest.get_or_insert(visit.spot_of(reading), reading.thickness)
     least = min(least, reading.thickness)
