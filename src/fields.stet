@@ -30,10 +30,37 @@ pub fn Fault.message(self) -> Text {
   }
 }
 
+// Each entry makes sense by itself, and has its own label.
+pub spec fn are_sound(entries: [Entry]) -> Bool {
+  every at, entry in entries {
+    is_sound(entry) and every earlier in 0..at { entries[earlier].label != entry.label }
+  }
+}
+
+spec fn is_sound(entry: Entry) -> Bool {
+  entry.size > 0
+    and (entry.length > 0 or kind_of(entry.label) is :shackle)
+    and (entry.origin is :same | :borrowed(_) or (not entry.is_reversed and entry.cut is none))
+    and every at, reading in entry.readings {
+      reading.height <= entry.length
+        and reading.thickness * 100 <= entry.size * 110
+        and (entry.origin is not :new or reading.thickness * 100 >= entry.size * 95)
+        and every earlier in 0..at { entry.readings[earlier].height != reading.height }
+    }
+}
+
 // Returns the label and the first fault of each entry that has one.
 pub fn faults(inspection: Inspection) -> List<(Text, Fault)> {
+  claim result.is_empty() == are_sound(inspection.entries)
+
   var found = List<(Text, Fault)>(), labels = Set<Text>()
-  for entry in inspection.entries {
+  for at, entry in inspection.entries {
+    invariant every label: Text {
+      labels.has(label) == any earlier in inspection.entries[..at] { earlier.label == label }
+    }
+
+    invariant found.is_empty() == are_sound(inspection.entries[..at])
+
     fault: Fault? = if labels.has(entry.label) { :repeated_label } else { fault_of(entry) }
     if fault is some(first) { found.push((entry.label, first)) }
     labels.add(entry.label)
@@ -43,6 +70,8 @@ pub fn faults(inspection: Inspection) -> List<(Text, Fault)> {
 }
 
 fn fault_of(entry: Entry) -> Fault? {
+  claim (result is none) == is_sound(entry)
+
   if entry.size == 0 { return :no_size }
   if kind_of(entry.label) is :chain and entry.length == 0 { return :no_length }
   if entry.origin is :new | :used and (entry.is_reversed or entry.cut is not none) {
@@ -50,7 +79,11 @@ fn fault_of(entry: Entry) -> Fault? {
   }
 
   var heights = Set<Length>()
-  for reading in entry.readings {
+  for at, reading in entry.readings {
+    invariant every height in heights {
+      any earlier in 0..at { entry.readings[earlier].height == height }
+    }
+
     if reading.height > entry.length { return :past_the_end(reading) }
     if heights.has(reading.height) { return :repeated_height(reading) }
     if reading.thickness * 100 > entry.size * thickest_percent { return :too_thick(reading) }

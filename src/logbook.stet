@@ -25,8 +25,20 @@ pub fn lines_of(file_name: Str, contents: [u8]) -> List<Line> {
 
 // Returns an inspection for each line, or fails with all the lines that are wrong.
 fn read_inspections(lines: [Line], today: Date?) -> List<Inspection> {
+  claim if succeeds {
+    result.size == lines.size and every at, inspection in result {
+      reader.read(lines[at].text) == inspection and fields.are_sound(inspection.entries)
+    }
+  }
+
   var inspections = List<Inspection>(), messages = List<Text>()
-  for line in lines {
+  for done, line in lines {
+    invariant if messages.is_empty() {
+      inspections.size == done and every at, inspection in inspections {
+        reader.read(lines[at].text) == inspection and fields.are_sound(inspection.entries)
+      }
+    }
+
     inspection = reader.read(line.text) catch e {
       messages.push("{line.location}: {e.message()}")
       continue

@@ -93,6 +93,27 @@ spec fn is_same_metal(before: Hanging, entry: Entry, after: Hanging) -> Bool {
   }
 }
 
+// The entry has the part's kind and size, and the length that its cuts leave.
+spec fn Part.has_shape_of(self, entry: Entry) -> Bool {
+  cut = entry.cut else Cut { bottom: 0, top: 0 }
+  kind_of(entry.label) == @kind()
+    and entry.size == @size()
+    and entry.length == @last().hanging.length() - cut.bottom - cut.top
+    and (entry.cut is none or entry.length > 0)
+}
+
+// The reading is over a millimeter more than an earlier one of the same metal.
+spec fn Part.has_grown(self, entry: Entry, reading: Reading) -> Bool {
+  before = @last().hanging
+  uncut = reading.height + (entry.cut?.bottom else 0)
+  spot = before.spot_at(if entry.is_reversed { before.length() - uncut } else { uncut })
+  any visit in @visits {
+    any earlier in visit.entry.readings {
+      visit.hanging.has_at(earlier.height, spot) and reading.thickness > earlier.thickness + 1
+    }
+  }
+}
+
 // The ways in which an entry can contradict what's known of the part.
 pub type Mismatch =
   | listed_that_day(Place)
@@ -151,6 +172,15 @@ pub fn Part.is_in(self, mooring: Str) -> Bool {
 pub fn Part.inspect(edit self, date: Date, mooring: Str, entry: Entry) {
   require (@last().until else @last().date) <= date
   proved require entry.origin is :same | :borrowed(_)
+
+  // An entry is refused if it contradicts the part's history, and only then.
+  claim if every reading in entry.readings { reading.height <= entry.length } {
+    succeeds
+      == ((old self).last().date != date
+        and (old self).has_shape_of(entry)
+        and not any reading in entry.readings { (old self).has_grown(entry, reading) })
+  }
+
   claim if fails { identical(self, old self) }
   claim if succeeds { @last().date == date }
   claim if succeeds {
