@@ -61,26 +61,27 @@ pub fn Harbor.record(edit self, inspection: Inspection) {
     fail Conflict { subject: mooring, reason: :inspected_twice }
   }
 
-  var parts = Map<Text, PartId>()
+  @begin_listing(date, mooring)
   for entry in inspection.entries {
-    parts[entry.label] = @fit(date, mooring, entry) catch e {
-      fail Conflict { subject: entry.label, reason: e }
-    }
+    _ = @fit(date, mooring, entry) catch e { fail Conflict { subject: entry.label, reason: e } }
   }
+}
 
-  // Whatever the line didn't mention has come off.
+// Takes everything off the mooring. The line's entries then put back the parts that it still has.
+fn Harbor.begin_listing(edit self, date: Date, mooring: Str) {
   edit listings = @listings.get_or_insert(mooring, [])
   if listings.last() is some(previous) {
     for _, id in previous.parts {
       edit part = @parts[id]
-      if part.is_in(mooring) and part.last().date < date { part.take_ashore(date) }
+      if part.is_in(mooring) { part.take_ashore(date) }
     }
   }
 
-  listings.push(Listing { date, parts })
+  listings.push(Listing { date, parts: Map() })
 }
 
-// Records an entry in the history of the part that it's about, and returns that part.
+// Records an entry in the history of the part that it's about and in today's listing, and returns
+// that part.
 fn Harbor.fit(edit self, date: Date, mooring: Str, entry: Entry) -> PartId {
   // **A new part inherits nothing.** It gets a history of its own, with only this entry in it.
   claim if entry.origin is :new {
@@ -98,13 +99,17 @@ fn Harbor.fit(edit self, date: Date, mooring: Str, entry: Entry) -> PartId {
   id = match entry.origin {
     :same => @part_left_at(date, Place { mooring, label: entry.label })
     :borrowed(source) => @part_to_borrow(date, source)
-    :new | :used => {
-      @parts.push(Part(date, mooring, entry))
-      return @parts.size - 1
-    }
+    :new | :used => @parts.size
   }
 
-  @parts[id].inspect(date, mooring, entry) catch e { fail Reason.mismatch(e) }
+  if entry.origin is :new | :used {
+    @parts.push(Part(date, mooring, entry))
+  } else {
+    @parts[id].inspect(date, mooring, entry) catch e { fail Reason.mismatch(e) }
+  }
+
+  edit listings = @listings.get(mooring) else panic("the line's listing has been begun")
+  listings[listings.size - 1].parts[entry.label] = id
   id
 }
 
