@@ -3,8 +3,9 @@
 // A mark always refers to how things stood before that day's work. So two moorings can swap parts
 // in one day, and it doesn't matter which of their lines is recorded first.
 import time { Date }
+import ./fields
 import ./inspection { Entry, Inspection, Source }
-import ./part { Mismatch, Part, Place }
+import ./part { Mismatch, Part, Place, Visit }
 
 // An index into a Harbor's parts.
 pub type PartId = Size
@@ -12,9 +13,64 @@ pub type PartId = Size
 // The parts that one inspection listed, by label, from the seabed to the buoy.
 data Listing { date: Date, parts: Map<Text, PartId> }
 
+type Listings = Map<Text, List<Listing>>
+
 pub type Harbor {
-  pub readonly parts: List<Part> = [],         // in the order that they first appear
-  listings: Map<Text, List<Listing>> = Map(),  // each mooring's, in date order
+  pub readonly parts: List<Part> = [],  // in the order that they first appear
+  listings: Listings = Map(),           // each mooring's, in date order
+}
+  claim every _, listings in @listings { listings.size > 0 and is_in_date_order(listings) }
+
+  // The listings and the parts' histories say the same, so a label on a line is just one part.
+  claim every mooring, listings in @listings {
+    every listing in listings {
+      every label, id in listing.parts {
+        id < @parts.size and @parts[id].was_at(mooring, label, listing.date)
+      }
+    }
+  }
+  claim every id, part in @parts {
+    every visit in part.visits { is_listed(@listings, id, visit) }
+  }
+
+  // **A part is in the water until a line leaves it out,** and no longer.
+  claim every part in @parts {
+    (part.last().until is none)
+      == (last_inspected(@listings, part.last().mooring) == part.last().date)
+  }
+
+spec fn is_in_date_order(listings: [Listing]) -> Bool {
+  every later in 0..listings.size {
+    every earlier in 0..later { listings[earlier].date < listings[later].date }
+  }
+}
+
+spec fn listings_of(listings: Listings, mooring: Str) -> [Listing] { listings.get(mooring) else [] }
+
+spec fn is_listed(listings: Listings, id: Int, visit: Visit) -> Bool {
+  any listing in listings_of(listings, visit.mooring) {
+    listing.date == visit.date
+      and listing.parts.get(visit.entry.label) is some(listed)
+      and listed == id
+  }
+}
+
+spec fn last_inspected(listings: Listings, mooring: Str) -> Date? {
+  listings_of(listings, mooring).last()?.date
+}
+
+// No inspection that has been recorded is later than the date.
+pub spec fn Harbor.is_up_to(self, date: Date) -> Bool {
+  every _, listings in @listings {
+    every listing in listings { listing.date <= date }
+  }
+}
+
+// The mooring's latest listing is of this date, and doesn't have the label yet.
+spec fn Harbor.awaits(self, date: Date, mooring: Str, label: Str) -> Bool {
+  listings_of(@listings, mooring).last() is some(listing)
+    and listing.date == date
+    and not listing.parts.has(label)
 }
 
 // The subject is the label of the entry at fault, or the mooring's name.
@@ -56,22 +112,45 @@ pub fn Harbor.has_mooring(self, name: Str) -> Bool { @listings.has(name) }
 // Inspections have to come in date order. A conflict leaves the line partly recorded, so the
 // Harbor is of no use afterward.
 pub fn Harbor.record(edit self, inspection: Inspection) {
+  proved require @is_up_to(inspection.date) and fields.are_sound(inspection.entries)
+  claim @is_up_to(inspection.date)
+
   (date, mooring) = (inspection.date, inspection.mooring)
   if @listings.get(mooring)?.last() is some(last) and last.date == date {
     fail Conflict { subject: mooring, reason: :inspected_twice }
   }
 
   @begin_listing(date, mooring)
-  for entry in inspection.entries {
+  for at, entry in inspection.entries {
+    invariant @is_up_to(date)
+    invariant every later in at..inspection.entries.size {
+      @awaits(date, mooring, inspection.entries[later].label)
+    }
+
     _ = @fit(date, mooring, entry) catch e { fail Conflict { subject: entry.label, reason: e } }
   }
 }
 
 // Takes everything off the mooring. The line's entries then put back the parts that it still has.
 fn Harbor.begin_listing(edit self, date: Date, mooring: Str) {
+  proved require @is_up_to(date)
+  proved require every listing in listings_of(@listings, mooring) { listing.date < date }
+  claim @is_up_to(date)
+  claim every label: Text { @awaits(date, mooring, label) }
+
   edit listings = @listings.get_or_insert(mooring, [])
   if listings.last() is some(previous) {
     for _, id in previous.parts {
+      invariant @parts.size == old @parts.size
+      invariant every at, before in old @parts {
+        identical(@parts[at], before)
+          or (before.is_in(mooring) and @parts[at].is_landed(before, date))
+      }
+
+      invariant every part in @parts {
+        if part.is_in(mooring) { _rest.has(part.last().entry.label) }
+      }
+
       edit part = @parts[id]
       if part.is_in(mooring) { part.take_ashore(date) }
     }
@@ -83,6 +162,14 @@ fn Harbor.begin_listing(edit self, date: Date, mooring: Str) {
 // Records an entry in the history of the part that it's about and in today's listing, and returns
 // that part.
 fn Harbor.fit(edit self, date: Date, mooring: Str, entry: Entry) -> PartId {
+  proved require @is_up_to(date) and @awaits(date, mooring, entry.label)
+  claim @is_up_to(date)
+  claim every label: Text {
+    if label != entry.label and (old self).awaits(date, mooring, label) {
+      @awaits(date, mooring, label)
+    }
+  }
+
   // **A new part inherits nothing.** It gets a history of its own, with only this entry in it.
   claim if entry.origin is :new {
     succeeds and result == old @parts.size and @parts[result].visits.size == 1

@@ -139,6 +139,8 @@ pub fn Mismatch.message(self) -> Text {
 pub fn Part.new(date: Date, mooring: Str, entry: Entry) -> Part {
   proved require entry.origin is :new | :used
   claim result.visits.size == 1 and result.last().entry == entry
+  claim result.last().date == date and result.is_in(mooring)
+  claim result.was_at(mooring, entry.label, date)
   claim result.last().days_in_water == 0
 
   visit = Visit { date, mooring, entry, hanging: Hanging.whole(entry.length), days_in_water: 0 }
@@ -168,6 +170,23 @@ pub fn Part.is_in(self, mooring: Str) -> Bool {
   @last().until is none and @last().mooring == mooring
 }
 
+pub spec fn Part.was_at(self, mooring: Str, label: Str, date: Date) -> Bool {
+  opaque
+  any visit in @visits {
+    visit.mooring == mooring and visit.entry.label == label and visit.date == date
+  }
+}
+
+pub spec fn Part.has_past_of(self, before: Part) -> Bool {
+  every mooring: Text {
+    every label: Text {
+      every date: Date {
+        if before.was_at(mooring, label, date) { @was_at(mooring, label, date) }
+      }
+    }
+  }
+}
+
 // Adds an inspection, which takes the part out of wherever it was. Inspections come in date order.
 pub fn Part.inspect(edit self, date: Date, mooring: Str, entry: Entry) {
   require (@last().until else @last().date) <= date
@@ -182,7 +201,8 @@ pub fn Part.inspect(edit self, date: Date, mooring: Str, entry: Entry) {
   }
 
   claim if fails { identical(self, old self) }
-  claim if succeeds { @last().date == date }
+  claim if succeeds { @last().date == date and @was_at(mooring, entry.label, date) }
+  claim @has_past_of(old self)
   claim if succeeds {
     @visits.size == old @visits.size + 1 and @last().entry == entry and @is_in(mooring)
   }
@@ -214,12 +234,19 @@ pub fn Part.inspect(edit self, date: Date, mooring: Str, entry: Entry) {
   @visits.push(visit)
 }
 
+// This is the same part with the same history, but taken ashore on the date.
+pub spec fn Part.is_landed(self, before: Part, date: Date) -> Bool {
+  @visits.size == before.visits.size
+    and @last().until == date
+    and @has_past_of(before)
+    and every at, visit in before.visits {
+      @visits[at] == Visit { ..visit, until: @visits[at].until }
+    }
+}
+
 pub fn Part.take_ashore(edit self, date: Date) {
   require @last().until is none and @last().date < date
-  claim @visits.size == old @visits.size and @last().until == date
-  claim every at, visit in old @visits {
-    @visits[at] == Visit { ..visit, until: @visits[at].until }
-  }
+  claim @is_landed(old self, date)
 
   @visits[@visits.size - 1].until = date
 }
