@@ -242,10 +242,41 @@ pub data Loan { label: Text, to: Place, date: Date }
 
 pub fn Loan.message(self) -> Text { "{@label} went to {@to} on {@date}" }
 
+// Some part that the mooring's last line listed is no longer there.
+pub spec fn Harbor.has_lent(self, name: Str) -> Bool {
+  listings_of(@listings, name).last() is some(listing)
+    and any _, id in listing.parts { id < @parts.size and not @parts[id].is_in(name) }
+}
+
+// The standing has all the parts that are in its mooring and no others, and loans if any are gone.
+pub spec fn Harbor.agrees_with(self, mooring: Standing) -> Bool {
+  every id in mooring.fitted { id < @parts.size and @parts[id].is_in(mooring.name) }
+    and every id, part in @parts {
+      if part.is_in(mooring.name) { mooring.fitted.has(id) }
+    }
+    and (mooring.loans.size > 0) == @has_lent(mooring.name)
+}
+
 // Returns the moorings in order of name, leaving out those that have been lifted.
 pub fn Harbor.moorings(self) -> List<Standing> {
+  claim every mooring in result { @agrees_with(mooring) }
+  claim every part in @parts {
+    if part.last().until is none {
+      any mooring in result { part.is_in(mooring.name) }
+    }
+  }
+
   names = @listings.keys().sorted()
-  names.map(name => @standing(name)).filter(mooring => mooring.fitted.size + mooring.loans.size > 0)
+  all = names.map(name => @standing(name))
+  prove every id, part in @parts {
+    if part.last().until is none {
+      any mooring in all { mooring.fitted.has(id) and part.is_in(mooring.name) }
+    }
+  } by {
+    prove names.has(part.last().mooring)
+  }
+
+  all.filter(mooring => mooring.fitted.size + mooring.loans.size > 0)
 }
 
 fn Harbor.standing(self, name: Str) -> Standing {
@@ -254,9 +285,20 @@ fn Harbor.standing(self, name: Str) -> Standing {
     @parts[id].last().mooring == name and @parts[id].last().until is none
   }
 
+  claim result.name == name and @agrees_with(result)
+
   listing = @listings.get(name)?.last() else panic("a mooring is known from its inspections")
   var standing = Standing { name, fitted: [], loans: [] }
   for label, id in listing.parts {
+    invariant every done, listed in listing.parts {
+      _rest.has(done)
+        or if @parts[listed].is_in(name) {
+          standing.fitted.has(listed)
+        } else {
+          standing.loans.size > 0
+        }
+    }
+
     if @parts[id].is_in(name) {
       standing.fitted.push(id)
     } else {
