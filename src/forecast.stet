@@ -17,7 +17,23 @@ pub type Outlook =
 // The wear is that of the spot that will get there first, and is none if no spot has been measured.
 pub data Forecast { label: Text, size: Thickness, outlook: Outlook, wear: Wear? }
 
+// Some inspection found the part at its limit, on metal that hasn't been cut off since.
+pub spec fn has_reached_limit(part: Part, limit: Percent) -> Bool {
+  any visit in part.visits {
+    any reading in visit.entry.readings {
+      reading.thickness * 100 <= part.size() * limit
+        and part.last().hanging.height_of(visit.hanging.spot_at(reading.height)) is not none
+    }
+  }
+}
+
 pub fn of(part: Part, limit: Percent) -> Forecast {
+  claim result.label == part.last().entry.label and result.size == part.size()
+  claim (result.outlook is :worn_out) == has_reached_limit(part, limit)
+
+  // No spot is expected to get there before the part is.
+  claim every spot in wear.of(part) { is_as_urgent(result.outlook, outlook_of(part, spot, limit)) }
+
   (label, size) = (part.last().entry.label, part.size())
   spots = wear.of(part).map(spot => {
     Forecast { label, size, outlook: outlook_of(part, spot, limit), wear: spot }
@@ -26,8 +42,26 @@ pub fn of(part: Part, limit: Percent) -> Forecast {
   soonest(spots) else Forecast { label, size, outlook: :unknown, wear: none }
 }
 
+// At this rate, the spot isn't yet below the limit so many days in the water after it was measured.
+spec fn lasts(part: Part, spot: Wear, rate: Rate, limit: Percent, days: Int) -> Bool {
+  (spot.latest.thickness.units * rate.days - rate.loss.units * days) * 100
+    >= part.size().units * limit * rate.days
+}
+
 fn outlook_of(part: Part, spot: Wear, limit: Percent) -> Outlook {
   claim (result is :worn_out) == (spot.latest.thickness * 100 <= part.size() * limit)
+  claim (result is :unknown) == (result is not :worn_out and spot.rate is none)
+
+  // A spot that's wearing is due on the last day before its straight line goes below the limit.
+  claim if result is not :worn_out and spot.rate is some(rate) {
+    every date: Date {
+      days = part.last().days_in_water
+        - spot.latest.days_in_water
+        + time.days_between(part.last().date, date)
+      (result == :due(date))
+        == (lasts(part, spot, rate, limit, days) and not lasts(part, spot, rate, limit, days + 1))
+    }
+  }
 
   margin = spot.latest.thickness.units * 100 - part.size().units * limit
   if margin <= 0 { return :worn_out }
@@ -52,18 +86,21 @@ pub spec fn is_due_by(outlook: Outlook, date: Date) -> Bool {
   outlook is :worn_out or (outlook is :due(due) and due <= date)
 }
 
+pub spec fn is_as_urgent(outlook: Outlook, other: Outlook) -> Bool {
+  match other {
+    :worn_out => outlook is :worn_out
+    :due(date) => is_due_by(outlook, date)
+    :unknown => outlook is not :steady
+    :steady => true
+  }
+}
+
 // Returns the forecast that reaches its limit first.
 pub fn soonest(forecasts: [Forecast]) -> Forecast? {
   claim (result is none) == forecasts.is_empty()
   claim if result is some(chosen) {
-    forecasts.has(chosen) and every other in forecasts {
-      match other.outlook {
-        :worn_out => chosen.outlook is :worn_out
-        :due(date) => is_due_by(chosen.outlook, date)
-        :unknown => chosen.outlook is not :steady
-        :steady => true
-      }
-    }
+    forecasts.has(chosen)
+      and every other in forecasts { is_as_urgent(chosen.outlook, other.outlook) }
   }
 
   forecasts.min_by(forecast => forecast.urgency())

@@ -170,6 +170,13 @@ pub fn Part.is_in(self, mooring: Str) -> Bool {
   @last().until is none and @last().mooring == mooring
 }
 
+// Some inspection found this thickness on the metal that's now at this height.
+pub spec fn Part.measured_at(self, height: Length, thickness: Thickness) -> Bool {
+  height <= @last().hanging.length() and any visit in @visits {
+    visit.has_measured(@last().hanging.spot_at(height), thickness)
+  }
+}
+
 pub spec fn Part.was_at(self, mooring: Str, label: Str, date: Date) -> Bool {
   opaque
   any visit in @visits {

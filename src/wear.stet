@@ -17,13 +17,36 @@ pub data Wear { height: Length, latest: Point, rate: Rate? }
 
 // Returns the wear of each measured spot that hasn't been cut off.
 pub fn of(part: Part) -> List<Wear> {
+  // **No measurement is overlooked** while its metal is still on the part.
+  claim every visit in part.visits {
+    every reading in visit.entry.readings {
+      if part.last().hanging.height_of(visit.hanging.spot_at(reading.height)) is some(height) {
+        any wear in result {
+          wear.height == height and wear.latest.thickness <= reading.thickness
+        }
+      }
+    }
+  }
+
+  // Each thickness was measured on this part, on the metal that's now at that height.
+  claim every wear in result { part.measured_at(wear.height, wear.latest.thickness) }
+
   trails = trails_of(part)
   var fastest: Rate? = none
   for _, trail in trails { fastest = faster(fastest, rate_of(trail)) }
 
   hung_at = part.visits.last_where(visit => is_rehung(visit))?.days_in_water else 0
   var spots = List<Wear>()
-  for spot in part.spots() {
+  measured = part.spots()
+  for done, spot in measured {
+    invariant every earlier in measured[..done] {
+      if part.last().hanging.height_of(earlier) is some(height) {
+        any wear in spots {
+          wear.height == height and trails.get(earlier)?.last() == wear.latest
+        }
+      }
+    }
+
     height = part.last().hanging.height_of(spot) else continue
     trail = trails.get(spot) else panic("every measured spot has a trail")
 
@@ -41,12 +64,44 @@ fn is_rehung(visit: Visit) -> Bool {
   visit.entry.origin is not :same or visit.entry.is_reversed or visit.entry.cut is not none
 }
 
+// The trails end no thicker than any of the visit's first `count` readings.
+spec fn has_readings(trails: Map<Length, List<Point>>, visit: Visit, count: Int) -> Bool {
+  every at, reading in visit.entry.readings {
+    if at < count {
+      reading.height <= visit.hanging.length()
+        and trails.get(visit.hanging.spot_at(reading.height))?.last() is some(latest)
+        and latest.thickness <= reading.thickness
+    }
+  }
+}
+
+spec fn ends_in_reading(part: Part, spot: Length, trail: [Point]) -> Bool {
+  trail.last() is some(latest)
+    and any visit in part.visits { visit.has_measured(spot, latest.thickness) }
+}
+
 // Returns each spot's measurements, oldest first.
 fn trails_of(part: Part) -> Map<Length, List<Point>> {
+  claim every visit in part.visits { has_readings(result, visit, visit.entry.readings.size) }
+  claim every spot, trail in result { ends_in_reading(part, spot, trail) }
+
   first = part.first()
   var trails = Map<Length, List<Point>>()
-  for visit in part.visits {
-    for reading in visit.entry.readings {
+  for done, visit in part.visits {
+    invariant every earlier in part.visits[..done] {
+      has_readings(trails, earlier, earlier.entry.readings.size)
+    }
+
+    invariant every spot, trail in trails { ends_in_reading(part, spot, trail) }
+
+    for count, reading in visit.entry.readings {
+      invariant every earlier in part.visits[..done] {
+        has_readings(trails, earlier, earlier.entry.readings.size)
+      }
+
+      invariant has_readings(trails, visit, count)
+      invariant every spot, trail in trails { ends_in_reading(part, spot, trail) }
+
       edit trail = trails.get_or_insert(visit.spot_of(reading), [])
       thickness = min(reading.thickness, trail.last()?.thickness else reading.thickness)
 
@@ -66,12 +121,37 @@ fn trails_of(part: Part) -> Map<Length, List<Point>> {
   trails
 }
 
+// The rate is the average from one of the points to the latest, and no other is faster.
+spec fn is_fastest(rate: Rate, points: [Point], latest: Point) -> Bool {
+  is_an_average = any point in points {
+    rate.loss == point.thickness - latest.thickness
+      and rate.days == latest.days_in_water - point.days_in_water
+  }
+
+  is_an_average and every point in points {
+    loss = point.thickness.units - latest.thickness.units
+    days = latest.days_in_water - point.days_in_water
+    days > 0 and loss * rate.days <= rate.loss.units * days
+  }
+}
+
 // Returns the fastest average wear from any earlier point to the latest. So quiet early years
 // can't hide wear that has sped up, and one quiet year can't hide a bad record.
 fn rate_of(trail: [Point]) -> Rate? {
+  claim (result is none) == (trail.size < 2)
+  claim if result is some(fastest) {
+    is_fastest(fastest, trail[..trail.size - 1], trail[trail.size - 1])
+  }
+
   latest = try trail.last()
   var rate: Rate? = none
-  for earlier in trail[..trail.size - 1] {
+  for done, earlier in trail[..trail.size - 1] {
+    invariant if rate is some(so_far) {
+      is_fastest(so_far, trail[..done], latest)
+    } else {
+      done == 0
+    }
+
     loss: Millimeters = earlier.thickness - latest.thickness
     rate = faster(rate, Rate { loss, days: latest.days_in_water - earlier.days_in_water })
   }
