@@ -1,7 +1,7 @@
 // The winter work list: for each mooring, the part that's expected to reach its limit first.
 import time { Date }
 import unicode
-import ./forecast { Forecast, Percent, is_due_by }
+import ./forecast { Forecast, Outlook, Percent, has_reached_limit, is_as_urgent, is_due_by }
 import ./harbor { Harbor, Loan, Standing }
 import ./inspection { describe_length, kind_of }
 
@@ -40,7 +40,32 @@ fn action_for(forecasts: [Forecast], loans: [Loan], deadline: Date) -> Action {
   if forecasts.any(part => part.outlook is :unknown) { :measure } else { :later }
 }
 
+// The job takes account of a part that's in its mooring.
+spec fn covers(job: Job, outlook: Outlook, deadline: Date) -> Bool {
+  job.first is some(first)
+    and is_as_urgent(first.outlook, outlook)
+    and (job.action is :now or outlook is not :worn_out)
+    and (job.action is :now | :this_winter or not is_due_by(outlook, deadline))
+    and (job.action is not :later or outlook is not :unknown)
+}
+
 fn job_for(harbor: Harbor, mooring: Standing, limit: Percent, deadline: Date) -> Job {
+  proved require harbor.agrees_with(mooring)
+  claim result.mooring == mooring.name
+  claim every part in harbor.parts {
+    if part.is_in(mooring.name) { covers(result, forecast.of(part, limit).outlook, deadline) }
+  }
+
+  claim if result.first is some(first) {
+    any part in harbor.parts {
+      part.is_in(mooring.name) and forecast.of(part, limit) == first
+    }
+  }
+
+  claim (result.action is :now)
+    == (harbor.has_lent(mooring.name)
+      or any part in harbor.parts { part.is_in(mooring.name) and has_reached_limit(part, limit) })
+
   forecasts = mooring.fitted.map(id => forecast.of(harbor.parts[id], limit))
   first = forecast.soonest(forecasts)
 
@@ -64,14 +89,43 @@ fn job_for(harbor: Harbor, mooring: Standing, limit: Percent, deadline: Date) ->
   }
 }
 
-pub fn report(harbor: Harbor, limit: Percent, deadline: Date) -> Text {
+// Returns a job for each mooring that hasn't been lifted, the most urgent first.
+fn jobs_for(harbor: Harbor, limit: Percent, deadline: Date) -> List<Job> {
+  // **No part in the water is left off the list.**
+  claim every part in harbor.parts {
+    if part.last().until is none {
+      any job in result {
+        part.is_in(job.mooring) and covers(job, forecast.of(part, limit).outlook, deadline)
+      }
+    }
+  }
+
+  // **A part that has measured at its limit is never left for another winter.**
+  claim every part in harbor.parts {
+    if part.last().until is none and has_reached_limit(part, limit) {
+      any job in result { part.is_in(job.mooring) and job.action is :now }
+    }
+  }
+
+  // The part that a job names is in its mooring.
+  claim every job in result {
+    if job.first is some(first) {
+      any part in harbor.parts {
+        part.is_in(job.mooring) and forecast.of(part, limit) == first
+      }
+    }
+  }
+
   var jobs = harbor.moorings().map(mooring => job_for(harbor, mooring, limit, deadline))
   jobs.sort_by(job => (Int(job.action), job.first?.urgency() else (0, 0, 0)))
+  jobs
+}
 
+pub fn report(harbor: Harbor, limit: Percent, deadline: Date) -> Text {
   var rows: List<List<Text>> = [
     ["mooring", "work", "part", "size", "mm", "measured", "mm/year", "reaches limit", "notes"],
   ]
-  for job in jobs { rows.push(row(job)) }
+  for job in jobs_for(harbor, limit, deadline) { rows.push(row(job)) }
 
   "Work list for a limit of {limit}% of size, to last until {deadline}\n\n"
     + unicode.format_table(rows, [:left, :left, :left, :right, :right, :left, :right])
