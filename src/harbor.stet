@@ -59,6 +59,18 @@ spec fn last_inspected(listings: Listings, mooring: Str) -> Date? {
   listings_of(listings, mooring).last()?.date
 }
 
+// The date of the mooring's last inspection before the given day.
+spec fn inspected_before(listings: Listings, mooring: Str, date: Date) -> Date? {
+  listings_of(listings, mooring).last_where(listing => listing.date < date)?.date
+}
+
+// The part had the source's label at the inspection that the source names.
+spec fn is_named(listings: Listings, part: Part, source: Source, date: Date) -> Bool {
+  (source.date else inspected_before(listings, source.mooring, date)) is some(then)
+    and then < date
+    and part.was_at(source.mooring, source.label, then)
+}
+
 // No inspection that has been recorded is later than the date.
 pub spec fn Harbor.is_up_to(self, date: Date) -> Bool {
   every _, listings in @listings {
@@ -201,11 +213,30 @@ fn Harbor.fit(edit self, date: Date, mooring: Str, entry: Entry) -> PartId {
 }
 
 fn Harbor.listings_before(self, date: Date, mooring: Str) -> [Listing] {
+  claim result.is_prefix_of(listings_of(@listings, mooring))
+  claim every at, listing in listings_of(@listings, mooring) {
+    (listing.date < date) == (at < result.size)
+  }
+
   listings = @listings.get(mooring) else return []
   listings[..listings.partition_point(listing => listing.date < date)]
 }
 
+// The part was in this place at the mooring's last inspection, and hasn't been listed since.
+spec fn Harbor.is_left_at(self, part: Part, place: Place, date: Date) -> Bool {
+  part.last().place() == place
+    and inspected_before(@listings, place.mooring, date) == part.last().date
+}
+
 fn Harbor.part_left_at(self, date: Date, place: Place) -> PartId {
+  claim if succeeds {
+    result < @parts.size and @is_left_at(@parts[result], place, date)
+  }
+
+  claim every id, part in @parts {
+    if @is_left_at(part, place, date) { succeeds and result == id }
+  }
+
   previous = @listings_before(date, place.mooring).last() else fail Reason.unmarked
   id = previous.parts.get(place.label) else fail Reason.unmarked
   last = @parts[id].last()
@@ -213,11 +244,43 @@ fn Harbor.part_left_at(self, date: Date, place: Place) -> PartId {
   id
 }
 
+// The lender's last line replaced the part with this label, which then stayed ashore until today.
+spec fn Harbor.is_just_replaced(self, source: Source, date: Date) -> Bool {
+  last = inspected_before(@listings, source.mooring, date) else return false
+  since = inspected_before(@listings, source.mooring, last) else return false
+  any former in @parts {
+    former.was_at(source.mooring, source.label, since)
+      and every visit in former.visits { visit.date <= since or visit.date >= date }
+  }
+}
+
+// The source names the part beyond doubt, and it was ashore or in that place this morning.
+spec fn Harbor.can_lend(self, part: Part, source: Source, date: Date) -> Bool {
+  last = part.last()
+  is_named(@listings, part, source, date)
+    and (source.date is not none or not @is_just_replaced(source, date))
+    and ((last.until is some(until) and until < date)
+      or (last.mooring == source.mooring and last.entry.label == source.label))
+}
+
 fn Harbor.part_to_borrow(self, date: Date, source: Source) -> PartId {
+  claim if succeeds {
+    result < @parts.size and @can_lend(@parts[result], source, date)
+  }
+
+  claim every id, part in @parts {
+    if @can_lend(part, source, date) { succeeds and result == id }
+  }
+
   listings = @listings_before(date, source.mooring)
   at = listings.find_last_where(listing => source.date is none or source.date == listing.date)
     else fail Reason.no_inspection(source)
+  proof only_listed_part_was_there(self, source.mooring, at, source.label)
   id = listings[at].parts.get(source.label) else fail Reason.not_listed(source, listings[at].date)
+
+  if at > 0 {
+    proof only_listed_part_was_there(self, source.mooring, at - 1, source.label)
+  }
 
   // Just after a replacement, the label could mean either part, and a wrong guess would put the
   // old one's wear on the new one.
@@ -309,4 +372,14 @@ fn Harbor.standing(self, name: Str) -> Standing {
   }
 
   standing
+}
+
+// A label on a line is about one part, and no other part was in that place that day.
+proof fn only_listed_part_was_there(harbor: Harbor, mooring: Text, at: Int, label: Text) {
+  require 0 <= at < listings_of(harbor.listings, mooring).size
+  claim every id, part in harbor.parts {
+    listing = listings_of(harbor.listings, mooring)[at]
+    part.was_at(mooring, label, listing.date)
+      == (listing.parts.get(label) is some(listed) and listed == id)
+  }
 }
