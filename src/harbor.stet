@@ -39,6 +39,11 @@ pub type Harbor {
       == (last_inspected(@listings, part.last().mooring) == part.last().date)
   }
 
+  // **Every entry is filed with the part that its mark names.**
+  claim every part in @parts {
+    every visit in part.visits { is_filed_rightly(@listings, part, visit) }
+  }
+
 spec fn is_in_date_order(listings: [Listing]) -> Bool {
   every later in 0..listings.size {
     every earlier in 0..later { listings[earlier].date < listings[later].date }
@@ -69,6 +74,19 @@ spec fn is_named(listings: Listings, part: Part, source: Source, date: Date) -> 
   (source.date else inspected_before(listings, source.mooring, date)) is some(then)
     and then < date
     and part.was_at(source.mooring, source.label, then)
+}
+
+spec fn is_filed_rightly(listings: Listings, part: Part, visit: Visit) -> Bool {
+  match visit.entry.origin {
+    :same => is_named(
+      listings,
+      part,
+      Source { mooring: visit.mooring, label: visit.entry.label },
+      visit.date,
+    )
+    :borrowed(source) => is_named(listings, part, source, visit.date)
+    :new | :used => true
+  }
 }
 
 // No inspection that has been recorded is later than the date.
@@ -169,6 +187,7 @@ fn Harbor.begin_listing(edit self, date: Date, mooring: Str) {
   }
 
   listings.push(Listing { date, parts: Map() })
+  prove has_same_past(@listings, old @listings, date)
 }
 
 // Records an entry in the history of the part that it's about and in today's listing, and returns
@@ -209,6 +228,19 @@ fn Harbor.fit(edit self, date: Date, mooring: Str, entry: Entry) -> PartId {
 
   edit listings = @listings.get(mooring) else panic("the line's listing has been begun")
   listings[listings.size - 1].parts[entry.label] = id
+  prove has_same_past(@listings, old @listings, date)
+  prove every part in old @parts {
+    every visit in part.visits { visit.date <= date }
+  }
+
+  prove every at, part in old @parts { @parts[at].has_past_of(part) }
+  prove is_filed_rightly(old @listings, @parts[id], @parts[id].last())
+  prove every at, part in old @parts {
+    every visit in part.visits { is_filed_rightly(@listings, @parts[at], visit) }
+  }
+
+  prove is_filed_rightly(@listings, @parts[id], @parts[id].last())
+  prove every visit in @parts[id].visits { is_filed_rightly(@listings, @parts[id], visit) }
   id
 }
 
@@ -381,5 +413,16 @@ proof fn only_listed_part_was_there(harbor: Harbor, mooring: Text, at: Int, labe
     listing = listings_of(harbor.listings, mooring)[at]
     part.was_at(mooring, label, listing.date)
       == (listing.parts.get(label) is some(listed) and listed == id)
+  }
+}
+
+// What's recorded on a day doesn't change which inspection came before that day or an earlier one.
+spec fn has_same_past(after: Listings, before: Listings, today: Date) -> Bool {
+  every mooring: Text {
+    every date: Date {
+      if date <= today {
+        inspected_before(after, mooring, date) == inspected_before(before, mooring, date)
+      }
+    }
   }
 }
