@@ -139,11 +139,43 @@ pub fn Harbor.new() -> Harbor { Harbor {} }
 
 pub fn Harbor.has_mooring(self, name: Str) -> Bool { @listings.has(name) }
 
+spec fn Harbor.was_inspected(self, mooring: Str, date: Date) -> Bool {
+  opaque
+  any listing in listings_of(@listings, mooring) { listing.date == date }
+}
+
+spec fn Harbor.has_entry(self, date: Date, mooring: Str, entry: Entry) -> Bool {
+  opaque
+  any part in @parts {
+    any visit in part.visits {
+      visit.date == date and visit.mooring == mooring and visit.entry == entry
+    }
+  }
+}
+
+pub spec fn Harbor.has_recorded(self, inspection: Inspection) -> Bool {
+  @was_inspected(inspection.mooring, inspection.date)
+    and every entry in inspection.entries { @has_entry(inspection.date, inspection.mooring, entry) }
+}
+
+pub spec fn Harbor.has_all_of(self, before: Harbor) -> Bool {
+  every mooring: Text {
+    every date: Date {
+      (not before.was_inspected(mooring, date) or @was_inspected(mooring, date))
+        and every entry: Entry {
+          if before.has_entry(date, mooring, entry) { @has_entry(date, mooring, entry) }
+        }
+    }
+  }
+}
+
 // Inspections have to come in date order. A conflict leaves the line partly recorded, so the
 // Harbor is of no use afterward.
 pub fn Harbor.record(edit self, inspection: Inspection) {
   proved require @is_up_to(inspection.date) and fields.are_sound(inspection.entries)
   claim @is_up_to(inspection.date)
+  claim if succeeds { @has_recorded(inspection) and @has_all_of(old self) }
+  claim if (old self).was_inspected(inspection.mooring, inspection.date) { fails }
 
   (date, mooring) = (inspection.date, inspection.mooring)
   if @listings.get(mooring)?.last() is some(last) and last.date == date {
@@ -152,7 +184,8 @@ pub fn Harbor.record(edit self, inspection: Inspection) {
 
   @begin_listing(date, mooring)
   for at, entry in inspection.entries {
-    invariant @is_up_to(date)
+    invariant @is_up_to(date) and @has_all_of(old self) and @was_inspected(mooring, date)
+    invariant every earlier in inspection.entries[..at] { @has_entry(date, mooring, earlier) }
     invariant every later in at..inspection.entries.size {
       @awaits(date, mooring, inspection.entries[later].label)
     }
@@ -165,7 +198,7 @@ pub fn Harbor.record(edit self, inspection: Inspection) {
 fn Harbor.begin_listing(edit self, date: Date, mooring: Str) {
   proved require @is_up_to(date)
   proved require every listing in listings_of(@listings, mooring) { listing.date < date }
-  claim @is_up_to(date)
+  claim @is_up_to(date) and @has_all_of(old self) and @was_inspected(mooring, date)
   claim every label: Text { @awaits(date, mooring, label) }
 
   edit listings = @listings.get_or_insert(mooring, [])
@@ -195,6 +228,7 @@ fn Harbor.begin_listing(edit self, date: Date, mooring: Str) {
 fn Harbor.fit(edit self, date: Date, mooring: Str, entry: Entry) -> PartId {
   proved require @is_up_to(date) and @awaits(date, mooring, entry.label)
   claim @is_up_to(date)
+  claim if succeeds { @has_all_of(old self) and @has_entry(date, mooring, entry) }
   claim every label: Text {
     if label != entry.label and (old self).awaits(date, mooring, label) {
       @awaits(date, mooring, label)

@@ -23,20 +23,25 @@ pub fn lines_of(file_name: Str, contents: [u8]) -> List<Line> {
   lines
 }
 
+// The line says just this, and all of its fields make sense.
+spec fn is_read_from(inspection: Inspection, line: Line) -> Bool {
+  reader.read(line.text) returns said
+    and identical(said, inspection)
+    and fields.are_sound(inspection.entries)
+}
+
 // Returns an inspection for each line, or fails with all the lines that are wrong.
 fn read_inspections(lines: [Line], today: Date?) -> List<Inspection> {
   claim if succeeds {
-    result.size == lines.size and every at, inspection in result {
-      reader.read(lines[at].text) == inspection and fields.are_sound(inspection.entries)
-    }
+    result.size == lines.size
+      and every at, inspection in result { is_read_from(inspection, lines[at]) }
   }
 
   var inspections = List<Inspection>(), messages = List<Text>()
   for done, line in lines {
     invariant if messages.is_empty() {
-      inspections.size == done and every at, inspection in inspections {
-        reader.read(lines[at].text) == inspection and fields.are_sound(inspection.entries)
-      }
+      inspections.size == done
+        and every at, inspection in inspections { is_read_from(inspection, lines[at]) }
     }
 
     inspection = reader.read(line.text) catch e {
@@ -63,15 +68,30 @@ fn read_inspections(lines: [Line], today: Date?) -> List<Inspection> {
 // The lines may be in any order. This stops at the first conflict, since later ones may only be
 // its consequences.
 pub fn follow(lines: [Line], today: Date? = none) -> Harbor {
+  // **No line is lost,** and none that's unreadable or senseless gets through.
+  claim if succeeds {
+    every line in lines {
+      any inspection: Inspection {
+        is_read_from(inspection, line) and result.has_recorded(inspection)
+      }
+    }
+  }
+
   inspections = read_inspections(lines, today)
   var order = List.filled_by(lines.size, at => at)
   order.sort_by(at => (inspections[at].date, inspections[at].mooring[..]))
 
   var harbor = Harbor()
-  for at in order {
+  for done, at in order {
+    invariant every earlier in order[..done] { harbor.has_recorded(inspections[earlier]) }
+
     harbor.record(inspections[at]) catch conflict {
       fail Refused { messages: ["{lines[at].location}: {conflict.message()}"] }
     }
+  }
+
+  prove every at, line in lines {
+    order.has(at) and is_read_from(inspections[at], line) and harbor.has_recorded(inspections[at])
   }
 
   harbor
