@@ -118,3 +118,14 @@ test "a name that the log doesn't know is refused" {
 test "a mooring has one inspection a day" {
   expect recorded(start + ["2020-10-01 A: lifted"]) fails Conflict { reason: :inspected_twice, .. }
 }
+
+test "moorings come in order of name, and a loan names the first borrower" {
+  moorings = recorded([
+    "2020-10-01 C: S1 20 new",
+    "2021-10-01 B: S2 20 from:C/S1",
+    "2022-10-01 A: S3 20 from:B/S2",
+  ]).moorings()
+
+  expect moorings.map(mooring => mooring.name) == ["A", "B", "C"]
+  expect moorings[2].loans.map(loan => loan.message()) == ["S1 went to B/S2 on 2021-10-01"]
+}

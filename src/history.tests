@@ -1,3 +1,4 @@
+import ./crew { Job }
 import ./logbook
 
 const log = """
@@ -41,9 +42,47 @@ test "each column follows one spot of metal, and a replacement has its own table
 
 test "a mooring's parts are shown with their time in other moorings" {
   expect histories("B") == chain
+  expect histories("A") == histories(none)
 }
 
 test "a chain that's ashore has no height now" {
   parts = logbook.follow(logbook.lines_of("log", "{log}\n2023-04-01 B: lifted")).parts
   expect report(parts, "B").contains("2023-04-01   ashore\nlast height ")
+}
+
+// Reads the measurements back from one part's table, each with its date, its place and its spot.
+fn printed_measurements(section: Str) -> List<Text> {
+  lines = section.lines()
+  titles = lines[1].words().list()[3..].filter(word => word != "m")
+  var found = List<Text>()
+  for line in lines[2..] {
+    cells = line.words().list()
+    if not cells[1].has('/') { continue }
+    for at, cell in cells.last_items(titles.size) {
+      if cell != "-" { found.push("{cells[0]} {cells[1]} {titles[at]} {cell}") }
+    }
+  }
+
+  found.sorted()
+}
+
+test "every measurement is printed in its own piece's table, under its own link" (
+  days: List<List<Job>>,
+  seed: u32,
+) {
+  yard = crew.yard_after(days, seed)
+  truth = yard.pieces.map(
+    piece => (piece.links + piece.offcuts)
+      .flat_map(link => {
+        title: Text = if piece.is_chain { "{link.number}" } else { "mm" }
+        link.measurements.map(
+          taken => "{taken.date} {taken.place} {title} {crew.millimeters(taken.thickness)}"
+        )
+      })
+      .sorted()
+  )
+
+  printed = report(yard.harbor().parts, none)
+  expect printed.split_text("\n\n").map(section => printed_measurements(section)).sorted()
+    == truth.sorted()
 }

@@ -1,3 +1,4 @@
+import ./crew { Job }
 import ./legacy { Legacy }
 import ./logbook
 
@@ -39,4 +40,24 @@ test "a sheet has to come after the last inspection" {
 test "a line that Python gets wrong isn't printed" {
   Legacy.write.answer_next(each("nonsense", "2022-10-01 A: C1 20x8; C2 16x4"))
   expect report(harbor_of(log), next_year) fails legacy.Miswritten { .. }
+}
+
+test "a sheet lists what the crew left in each mooring" (days: List<List<Job>>, seed: u32) {
+  yard = crew.yard_after(days, seed)
+  date = yard.today.plus_days(1) else panic("the calendar is long enough")
+  var expected = ""
+  for number, buoy in yard.buoys {
+    for loan in buoy.loans.filter_map(loan => loan) { expected += "# B{number}: {loan}\n" }
+
+    var entries = List<Text>()
+    for position, fitted in buoy.pieces {
+      piece = yard.pieces[fitted else continue]
+      length: Text = if piece.is_chain { "x{piece.links.size - 1}" } else { "" }
+      entries.push("{crew.label_at(position)} {piece.size / 10}{length}")
+    }
+
+    if not entries.is_empty() { expected += "{date} B{number}: {entries.join("; ")}\n" }
+  }
+
+  expect report(yard.harbor(), date) == expected
 }

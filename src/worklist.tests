@@ -43,6 +43,12 @@ test "a part that's due on the deadline itself is this winter's work" {
   expect job_for(harbor, harbor.moorings()[0], 80, day("2022-12-31")).action == :later
 }
 
+test "the notes name a second part that's due on the deadline itself" {
+  harbor = harbor_of("2021-01-01 A: S1 20 new; S2 20 new\n2022-01-01 A: S1 20 17; S2 20 18")
+  expect jobs_for(harbor, 80, day("2023-01-01"))[0].notes == ["S2 is due 2023-01-01"]
+  expect jobs_for(harbor, 80, day("2022-12-31"))[0].notes.is_empty()
+}
+
 test "the deadline is the start of the winter after this one or the coming one" {
   expect default_deadline(day(each("2026-04-01", "2026-11-15", "2027-03-31"))) == day("2027-11-01")
   expect default_deadline(day("2027-04-01")) == day("2028-11-01")
