@@ -79,3 +79,11 @@ test "a difference between the readers is reported" {
     messages: ["log:1: the old reader refuses it, but the new one reads '2024-10-03 B7: lifted'"],
   }
 }
+
+test "a difference in one figure is reported, on any line" {
+  lines = logbook.lines_of("log", "2024-10-03 B7: lifted\n2024-10-03 B8: S1 25 24")
+  Legacy.read.answer_next(read_or_none("2024-10-03 B7: lifted"))
+  Legacy.read.answer_next(read_or_none("2024-10-03 B8: S1 25 24.1"))
+  expect compare_readers(lines) fails Refused { messages: [message] }
+    and message.starts_with("log:2: the old reader reads '2024-10-03 B8: S1 25 24.1', but")
+}

@@ -58,6 +58,34 @@ test "of two conflicts on one day, the same one is reported in either order" {
     and message.starts_with("log:1: S1 ")
 }
 
+// Returns what's said about one more line, after a chain was fitted and a shackle replaced.
+fn refusal(line: Str) -> Text {
+  log = "2020-10-01 A: C1 20x8 used 18@0; S1 25 new\n2021-10-01 A: C1 20x8; S1 25 new\n{line}"
+  _ = follow(lines_of("log", log)) catch refused { return refused.messages.join("\n") }
+  "accepted"
+}
+
+test refusal {
+  "2021-10-01 A: lifted"                               => "log:3: A has another inspection on the same day"
+  "2022-10-01 A: S2 25"                                => "log:3: S2 wasn't in this mooring at its last inspection: mark it new, used or from:"
+  "2022-10-01 B: S1 25 from:C/S1"                      => "log:3: S1 is from C, but the log has no such earlier inspection"
+  "2022-10-01 B: S1 25 from:A/S2"                      => "log:3: S1 is from A, which had no S2 on 2021-10-01"
+  "2022-10-01 B: C1 20x8 from:A/C1; C2 20x8 from:A/C1" => "log:3: C2 is borrowed, but that part was in use as B/C1"
+  "2022-10-01 A: C1 20x8; C2 20x8 from:A/C1"           => "log:3: C2 is also listed as A/C1 that day, and can't be in two places"
+  "2022-10-01 B: S1 20 from:A/C1"                      => "log:3: S1 was a chain before"
+  "2022-10-01 A: C1 20x7"                              => "log:3: C1 should be 8.00 m long: is a mark missing?"
+  "2022-10-01 A: C1 20x1 cut:4/4"                      => "log:3: C1 was only 8.00 m long, so its cuts leave nothing"
+  "2022-10-01 A: C1 20x8 19.1@0"                       => "log:3: C1 measures 19.1 mm where it once measured 18.0 mm: is a mark missing?"
+  "2022-10-01 A: S1 25; S1 25"                         => "log:3: S1 is listed twice"
+}
+
+test "the refusal of a doubtful from: offers two marks that are accepted" {
+  expect refusal("2022-10-01 B: S1 25 from:A/S1")
+    == "log:3: S1 is from A/S1, which was just replaced: write from:A/S1@2020-10-01 for the part "
+      + "that came off, or from:A/S1@2021-10-01 for its replacement"
+  expect refusal("2022-10-01 B: S1 25 from:A/S1@" + each("2020-10-01", "2021-10-01")) == "accepted"
+}
+
 test "an inspection may be dated tomorrow, but no later" {
   lines = lines_of("log", "2024-10-03 A: S1 20 new")
   expect follow(lines, Date { year: 2024, month: 10, day: 2 }).parts.size == 1

@@ -1,5 +1,6 @@
 // These tests run the real main on a simulated machine.
 import server/scenarios { CommandResult, run_command, write_file }
+import ./legacy { Legacy }
 
 // Runs a test's commands on a machine where the file "log" has these lines.
 fn with_log(lines: [Str], scene: fn()) {
@@ -8,6 +9,12 @@ fn with_log(lines: [Str], scene: fn()) {
 
 test "comments, blank lines, a byte-order mark and CR LF are allowed" with scenarios {
   with_log(["\u{feff}# Søndre quay\r", "\r", "2024-10-03 B7: S1 25 new # greased\r"], () => {
+    expect run_command("check log") == CommandResult { stdout: "1 inspection, 1 part, no faults\n" }
+  })
+}
+
+test "a comment runs from the first # on its line" with scenarios {
+  with_log(["2024-10-03 B7: S1 25 new # from crate #4"], () => {
     expect run_command("check log") == CommandResult { stdout: "1 inspection, 1 part, no faults\n" }
   })
 }
@@ -97,10 +104,11 @@ test "work takes a limit and a deadline" with scenarios {
 
 test "no report is made from a log that contradicts itself" with scenarios {
   with_log(["2021-01-01 A: S1 20 new", "2022-01-01 A: S1 25"], () => {
-    expect run_command(each("history log", "work log")) == CommandResult {
-      exit_code: 1,
-      stderr: "log:2: S1 was of size 20.0 mm before: is a mark missing?\n",
-    }
+    expect run_command(each("history log", "work log", "sheet log --date 2023-01-01"))
+      == CommandResult {
+        exit_code: 1,
+        stderr: "log:2: S1 was of size 20.0 mm before: is a mark missing?\n",
+      }
   })
 }
 
@@ -109,6 +117,40 @@ test "an inspection with a mistyped year isn't used" with scenarios {
     command = each("check log", "history log", "work log", "sheet log --date 2300-01-01")
     expect run_command(command)
       == CommandResult { exit_code: 1, stderr: "log:2: 2202-01-01 is in the future\n" }
+  })
+}
+
+// The simulated clock starts on 2027-03-01.
+test "the clock sets the default deadline, and the last day that a line may have" with scenarios {
+  with_log(["2027-03-02 A: S1 20 new"], () => {
+    expect run_command("work log").stdout.lines()[0].ends_with("to last until 2027-11-01")
+
+    write_file("more", "2027-03-03 B: S1 20 new")
+    expect run_command("work log more")
+      == CommandResult { exit_code: 1, stderr: "more:1: 2027-03-03 is in the future\n" }
+  })
+}
+
+test "no sheet is printed for too early a day, or if Python writes a wrong line" with scenarios {
+  with_log(["2021-01-01 A: S1 20 new"], () => {
+    expect run_command("sheet log --date 2021-01-01")
+      == CommandResult { exit_code: 2, stderr: "moorings: A needs a --date after 2021-01-01\n" }
+
+    Legacy.write.answer_next("nonsense")
+    expect run_command("sheet log --date 2021-01-02") == CommandResult {
+      exit_code: 3,
+      stderr: "moorings: the Python module wrote a wrong line: nonsense\n",
+    }
+  })
+}
+
+test "compare fails if the readers differ" with scenarios {
+  with_log(["2021-01-01 A: lifted"], () => {
+    Legacy.read.answer_next(none)
+    expect run_command("compare log") == CommandResult {
+      exit_code: 1,
+      stderr: "log:1: the old reader refuses it, but the new one reads '2021-01-01 A: lifted'\n",
+    }
   })
 }
 
