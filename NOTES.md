@@ -23,6 +23,7 @@
 
 ## Other rules that a user would notice
 Checking a log:
+- A line, and so a comment, ends with LF, CR LF or a CR by itself.
 - Every unreadable line and senseless field is reported. After that, only the earliest conflict
   between lines is, since later ones may just follow from it.
 - A mooring has at most one line a day, and no line is dated later than tomorrow in UTC.

@@ -14,10 +14,13 @@ pub data Refused { messages: List<Text> }
 // Returns the lines of a file that aren't blank or only a comment.
 pub fn lines_of(file_name: Str, contents: [u8]) -> List<Line> {
   var lines = List<Line>(), number = 0
-  for line in (contents.strip_prefix("\u{feff}") else contents).split('\n') {
-    number += 1
-    text = line.cut('#').0.trim()
-    if not text.is_empty() { lines.push(Line { location: "{file_name}:{number}", text }) }
+  for chunk in (contents.strip_prefix("\u{feff}") else contents).split('\n') {
+    // A CR by itself ends a line too, or a comment would hide the inspections that follow it.
+    for line in (chunk.strip_suffix("\r") else chunk).split('\r') {
+      number += 1
+      text = line.cut('#').0.trim()
+      if not text.is_empty() { lines.push(Line { location: "{file_name}:{number}", text }) }
+    }
   }
 
   lines

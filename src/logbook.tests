@@ -86,6 +86,13 @@ test "the refusal of a doubtful from: offers two marks that are accepted" {
   expect refusal("2022-10-01 B: S1 25 from:A/S1@" + each("2020-10-01", "2021-10-01")) == "accepted"
 }
 
+test "a comment ends with its line, however lines end" {
+  text = ["# October", "", "2024-10-03 A: S1 25 used 12 # thin", "2024-10-03 B: lifted", ""]
+  lines = lines_of("log", text.join(each("\n", "\r\n", "\r")))
+  expect lines.map(line => "{line.location} {line.text.utf8_lossy()}")
+    == ["log:3 2024-10-03 A: S1 25 used 12", "log:4 2024-10-03 B: lifted"]
+}
+
 test "an inspection may be dated tomorrow, but no later" {
   lines = lines_of("log", "2024-10-03 A: S1 20 new")
   expect follow(lines, Date { year: 2024, month: 10, day: 2 }).parts.size == 1
