@@ -108,8 +108,9 @@ pub fn soonest(forecasts: [Forecast]) -> Forecast? {
 
 // A key that sorts the most urgent first. A tie goes to the one with the least of its size left.
 pub fn Forecast.urgency(self) -> (Int, Int, Int) {
+  // Sizes have five digits, so at this scale two different shares never round to the same number.
   share_left = if @wear is some(spot) {
-    spot.latest.thickness.units * 10_000 / @size.units
+    spot.latest.thickness.units * 10_000_000_000 / @size.units
   } else {
     0
   }

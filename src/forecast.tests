@@ -64,3 +64,9 @@ test "each part's outlook is that of a plain model" (days: List<List<Job>>, seed
     }
   }
 }
+
+test "a tie goes to the smaller share of its size, however close the shares are" {
+  one = forecast_from(["2021-01-01 A: S1 22.2 used 17"])
+  other = forecast_from(["2021-01-01 A: S2 28.6 used 21.9"])
+  expect soonest(each([one, other], [other, one]))?.label == "S2"
+}
