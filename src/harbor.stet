@@ -223,6 +223,14 @@ fn Harbor.begin_listing(edit self, date: Date, mooring: Str) {
   prove has_same_past(@listings, old @listings, date)
 }
 
+spec fn Harbor.is_meant(self, part: Part, date: Date, mooring: Str, entry: Entry) -> Bool {
+  match entry.origin {
+    :same => @is_left_at(part, Place { mooring, label: entry.label }, date)
+    :borrowed(source) => @can_lend(part, source, date)
+    :new | :used => false
+  }
+}
+
 // Records an entry in the history of the part that it's about and in today's listing, and returns
 // that part.
 fn Harbor.fit(edit self, date: Date, mooring: Str, entry: Entry) -> PartId {
@@ -246,6 +254,15 @@ fn Harbor.fit(edit self, date: Date, mooring: Str, entry: Entry) -> PartId {
 
   claim if succeeds {
     every other, part in old @parts { other == result or identical(@parts[other], part) }
+  }
+
+  // Any other entry is accepted exactly if its mark names a part that it matches.
+  claim if entry.origin is :used { succeeds and result == old @parts.size }
+  claim if entry.origin is :same | :borrowed(_)
+      and every reading in entry.readings { reading.height <= entry.length } {
+    succeeds == any part in old @parts {
+      (old self).is_meant(part, date, mooring, entry) and part.matches(date, entry)
+    }
   }
 
   id = match entry.origin {
@@ -392,6 +409,12 @@ pub fn Harbor.moorings(self) -> List<Standing> {
   claim every part in @parts {
     if part.last().until is none {
       any mooring in result { part.is_in(mooring.name) }
+    }
+  }
+
+  claim every name: Text {
+    if @has_lent(name) {
+      any mooring in result { mooring.name == name }
     }
   }
 

@@ -114,6 +114,13 @@ spec fn Part.has_grown(self, entry: Entry, reading: Reading) -> Bool {
   }
 }
 
+// Nothing in the part's history contradicts the entry.
+pub spec fn Part.matches(self, date: Date, entry: Entry) -> Bool {
+  @last().date != date and @has_shape_of(entry) and every reading in entry.readings {
+    reading.height <= entry.length and not @has_grown(entry, reading)
+  }
+}
+
 // The ways in which an entry can contradict what's known of the part.
 pub type Mismatch =
   | listed_that_day(Place)
@@ -201,10 +208,7 @@ pub fn Part.inspect(edit self, date: Date, mooring: Str, entry: Entry) {
 
   // An entry is refused if it contradicts the part's history, and only then.
   claim if every reading in entry.readings { reading.height <= entry.length } {
-    succeeds
-      == ((old self).last().date != date
-        and (old self).has_shape_of(entry)
-        and not any reading in entry.readings { (old self).has_grown(entry, reading) })
+    succeeds == (old self).matches(date, entry)
   }
 
   claim if fails { identical(self, old self) }

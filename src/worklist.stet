@@ -107,6 +107,13 @@ fn jobs_for(harbor: Harbor, limit: Percent, deadline: Date) -> List<Job> {
     }
   }
 
+  // Nor is a mooring that's missing a part.
+  claim every name: Text {
+    if harbor.has_lent(name) {
+      any job in result { job.mooring == name and job.action is :now }
+    }
+  }
+
   // The part that a job names is in its mooring.
   claim every job in result {
     if job.first is some(first) {
