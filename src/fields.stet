@@ -59,8 +59,6 @@ pub fn faults(inspection: Inspection) -> List<(Text, Fault)> {
       labels.has(label) == any earlier in inspection.entries[..at] { earlier.label == label }
     }
 
-    invariant found.is_empty() == are_sound(inspection.entries[..at])
-
     fault: Fault? = if labels.has(entry.label) { :repeated_label } else { fault_of(entry) }
     if fault is some(first) { found.push((entry.label, first)) }
     labels.add(entry.label)

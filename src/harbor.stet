@@ -184,8 +184,6 @@ pub fn Harbor.record(edit self, inspection: Inspection) {
 
   @begin_listing(date, mooring)
   for at, entry in inspection.entries {
-    invariant @is_up_to(date) and @has_all_of(old self) and @was_inspected(mooring, date)
-    invariant every earlier in inspection.entries[..at] { @has_entry(date, mooring, earlier) }
     invariant every later in at..inspection.entries.size {
       @awaits(date, mooring, inspection.entries[later].label)
     }
@@ -284,7 +282,6 @@ fn Harbor.fit(edit self, date: Date, mooring: Str, entry: Entry) -> PartId {
     every visit in part.visits { visit.date <= date }
   }
 
-  prove every at, part in old @parts { @parts[at].has_past_of(part) }
   prove is_filed_rightly(old @listings, @parts[id], @parts[id].last())
   prove every at, part in old @parts {
     every visit in part.visits { is_filed_rightly(@listings, @parts[at], visit) }

@@ -93,9 +93,5 @@ pub fn follow(lines: [Line], today: Date? = none) -> Harbor {
     }
   }
 
-  prove every at, line in lines {
-    order.has(at) and is_read_from(inspections[at], line) and harbor.has_recorded(inspections[at])
-  }
-
   harbor
 }

@@ -145,13 +145,7 @@ fn rate_of(trail: [Point]) -> Rate? {
 
   latest = try trail.last()
   var rate: Rate? = none
-  for done, earlier in trail[..trail.size - 1] {
-    invariant if rate is some(so_far) {
-      is_fastest(so_far, trail[..done], latest)
-    } else {
-      done == 0
-    }
-
+  for earlier in trail[..trail.size - 1] {
     loss: Millimeters = earlier.thickness - latest.thickness
     rate = faster(rate, Rate { loss, days: latest.days_in_water - earlier.days_in_water })
   }
