@@ -41,7 +41,9 @@ pub type Harbor {
 
   // **Every entry is filed with the part that its mark names.**
   claim every part in @parts {
-    every visit in part.visits { is_filed_rightly(@listings, part, visit) }
+    every visit in part.visits {
+      is_filed_rightly(@listings, part, visit.date, visit.mooring, visit.entry)
+    }
   }
 
 spec fn is_in_date_order(listings: [Listing]) -> Bool {
@@ -76,15 +78,17 @@ spec fn is_named(listings: Listings, part: Part, source: Source, date: Date) -> 
     and part.was_at(source.mooring, source.label, then)
 }
 
-spec fn is_filed_rightly(listings: Listings, part: Part, visit: Visit) -> Bool {
-  match visit.entry.origin {
-    :same => is_named(
-      listings,
-      part,
-      Source { mooring: visit.mooring, label: visit.entry.label },
-      visit.date,
-    )
-    :borrowed(source) => is_named(listings, part, source, visit.date)
+spec fn is_filed_rightly(
+  listings: Listings,
+  part: Part,
+  date: Date,
+  mooring: Text,
+  entry: Entry,
+) -> Bool {
+  opaque
+  match entry.origin {
+    :same => is_named(listings, part, Source { mooring, label: entry.label }, date)
+    :borrowed(source) => is_named(listings, part, source, date)
     :new | :used => true
   }
 }
@@ -158,6 +162,7 @@ pub spec fn Harbor.has_recorded(self, inspection: Inspection) -> Bool {
     and every entry in inspection.entries { @has_entry(inspection.date, inspection.mooring, entry) }
 }
 
+// Nothing that had been recorded has been lost.
 pub spec fn Harbor.has_all_of(self, before: Harbor) -> Bool {
   every mooring: Text {
     every date: Date {
@@ -219,6 +224,13 @@ fn Harbor.begin_listing(edit self, date: Date, mooring: Str) {
 
   listings.push(Listing { date, parts: Map() })
   prove has_same_past(@listings, old @listings, date)
+  prove every at, part in old @parts {
+    every visit in part.visits {
+      is_filed_rightly(@listings, @parts[at], visit.date, visit.mooring, visit.entry)
+    }
+  } by {
+    stays_filed(@listings, old @listings, @parts[at], part, date)
+  }
 }
 
 spec fn Harbor.is_meant(self, part: Part, date: Date, mooring: Str, entry: Entry) -> Bool {
@@ -254,8 +266,9 @@ fn Harbor.fit(edit self, date: Date, mooring: Str, entry: Entry) -> PartId {
     every other, part in old @parts { other == result or identical(@parts[other], part) }
   }
 
-  // Any other entry is accepted exactly if its mark names a part that it matches.
   claim if entry.origin is :used { succeeds and result == old @parts.size }
+
+  // Any other entry is accepted exactly if its mark names a part that it matches.
   claim if entry.origin is :same | :borrowed(_)
       and every reading in entry.readings { reading.height <= entry.length } {
     succeeds == any part in old @parts {
@@ -277,18 +290,18 @@ fn Harbor.fit(edit self, date: Date, mooring: Str, entry: Entry) -> PartId {
 
   edit listings = @listings.get(mooring) else panic("the line's listing has been begun")
   listings[listings.size - 1].parts[entry.label] = id
+
+  // The earlier entries stay rightly filed, and this one is too.
   prove has_same_past(@listings, old @listings, date)
-  prove every part in old @parts {
-    every visit in part.visits { visit.date <= date }
-  }
-
-  prove is_filed_rightly(old @listings, @parts[id], @parts[id].last())
   prove every at, part in old @parts {
-    every visit in part.visits { is_filed_rightly(@listings, @parts[at], visit) }
+    every visit in part.visits {
+      is_filed_rightly(@listings, @parts[at], visit.date, visit.mooring, visit.entry)
+    }
+  } by {
+    stays_filed(@listings, old @listings, @parts[at], part, date)
   }
 
-  prove is_filed_rightly(@listings, @parts[id], @parts[id].last())
-  prove every visit in @parts[id].visits { is_filed_rightly(@listings, @parts[id], visit) }
+  prove is_filed_rightly(@listings, @parts[id], date, mooring, entry)
   id
 }
 
@@ -477,6 +490,17 @@ spec fn has_same_past(after: Listings, before: Listings, today: Date) -> Bool {
       if date <= today {
         inspected_before(after, mooring, date) == inspected_before(before, mooring, date)
       }
+    }
+  }
+}
+
+// Later work doesn't change which part an entry's mark named.
+proof fn stays_filed(after: Listings, before: Listings, longer: Part, part: Part, today: Date) {
+  require has_same_past(after, before, today), longer.has_past_of(part)
+  claim every visit in part.visits {
+    if visit.date <= today
+        and is_filed_rightly(before, part, visit.date, visit.mooring, visit.entry) {
+      is_filed_rightly(after, longer, visit.date, visit.mooring, visit.entry)
     }
   }
 }

@@ -191,6 +191,7 @@ pub spec fn Part.was_at(self, mooring: Str, label: Str, date: Date) -> Bool {
   }
 }
 
+// It has still been everywhere that it had been before.
 pub spec fn Part.has_past_of(self, before: Part) -> Bool {
   every mooring: Text {
     every label: Text {
