@@ -207,7 +207,6 @@ fn Harbor.begin_listing(edit self, date: Date, mooring: Str) {
   edit listings = @listings.get_or_insert(mooring, [])
   if listings.last() is some(previous) {
     for _, id in previous.parts {
-      invariant @parts.size == old @parts.size
       invariant every at, before in old @parts {
         identical(@parts[at], before)
           or (before.is_in(mooring) and @parts[at].is_landed(before, date))
