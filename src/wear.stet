@@ -31,6 +31,13 @@ pub fn of(part: Part) -> List<Wear> {
   // Each thickness was measured on this part, on the metal that's now at that height.
   claim every wear in result { part.measured_at(wear.height, wear.latest.thickness) }
 
+  // No measurement of that metal was thinner.
+  claim every wear in result {
+    every thickness: Thickness {
+      if part.measured_at(wear.height, thickness) { wear.latest.thickness <= thickness }
+    }
+  }
+
   trails = trails_of(part)
   var fastest: Rate? = none
   for _, trail in trails { fastest = faster(fastest, rate_of(trail)) }

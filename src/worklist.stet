@@ -49,6 +49,11 @@ spec fn covers(job: Job, outlook: Outlook, deadline: Date) -> Bool {
     and (job.action is not :later or outlook is not :unknown)
 }
 
+spec fn cannot_wait(harbor: Harbor, mooring: Str, limit: Percent) -> Bool {
+  harbor.has_lent(mooring)
+    or any part in harbor.parts { part.is_in(mooring) and has_reached_limit(part, limit) }
+}
+
 fn job_for(harbor: Harbor, mooring: Standing, limit: Percent, deadline: Date) -> Job {
   proved require harbor.agrees_with(mooring)
   claim result.mooring == mooring.name
@@ -62,9 +67,7 @@ fn job_for(harbor: Harbor, mooring: Standing, limit: Percent, deadline: Date) ->
     }
   }
 
-  claim (result.action is :now)
-    == (harbor.has_lent(mooring.name)
-      or any part in harbor.parts { part.is_in(mooring.name) and has_reached_limit(part, limit) })
+  claim (result.action is :now) == cannot_wait(harbor, mooring.name, limit)
 
   forecasts = mooring.fitted.map(id => forecast.of(harbor.parts[id], limit))
   first = forecast.soonest(forecasts)
@@ -114,13 +117,23 @@ fn jobs_for(harbor: Harbor, limit: Percent, deadline: Date) -> List<Job> {
     }
   }
 
-  // The part that a job names is in its mooring.
+  // Each job names its mooring's most urgent part, and is only for now if something calls for that.
   claim every job in result {
     if job.first is some(first) {
       any part in harbor.parts {
         part.is_in(job.mooring) and forecast.of(part, limit) == first
       }
     }
+  }
+
+  claim every job in result {
+    every part in harbor.parts {
+      if part.is_in(job.mooring) { covers(job, forecast.of(part, limit).outlook, deadline) }
+    }
+  }
+
+  claim every job in result {
+    (job.action is :now) == cannot_wait(harbor, job.mooring, limit)
   }
 
   var jobs = harbor.moorings().map(mooring => job_for(harbor, mooring, limit, deadline))
