@@ -10,6 +10,9 @@
   unless an option says otherwise. The harbor should confirm that figure before relying on a list.
 - **Are measurements taken before or after the day's work?** Taken as after: a line describes the
   mooring as it was put back, so heights and cuts count from the end that is now at the seabed.
+- **How long can a spot that showed no wear be trusted?** Taken as forever, since the spec gives no
+  interval. Two equal measurements, even a day apart and just above the limit, keep a part at "not
+  wearing" however many years go by unmeasured. The harbor may want a greatest age for those.
 
 ## Rules that must always hold
 1. A part is never in two moorings at once.

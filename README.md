@@ -59,21 +59,43 @@ expected to get there by `--until`, **measure** if some part's rate isn't known 
 **later**. Forecasts are straight lines through the measurements, and NOTES.md says how they're drawn.
 
 ## What's proved, and what's only tested
-Proved:
+The proofs start from a log's lines as the reader takes them, and stop before anything is printed.
+They cover the runs that finish, and don't rule out a crash.
+
+Proved, of following the parts:
 - In a part's history, each stay ends before or as the next begins, and no two entries are on one
-  day. A mooring is only said to hold a part whose latest stay is there and hasn't ended.
+  day. A part counts as in the water exactly if its last entry is on that mooring's latest line.
+- An unmarked entry is filed with the part that had its label at the mooring's previous inspection,
+  and a `from:` entry with the part that its mark names. Every entry of an accepted log is filed.
 - From each entry in a part's history to the next, every height on the chain maps to the metal that
   the `rev` and `cut:` marks brought there. Adding an entry to a part, or taking it ashore, changes
   none of its earlier measurements.
-- An entry marked `new` starts a history that holds only that entry, and adds nothing to any other.
-- Of a mooring's forecasts, the one that's chosen is the soonest. If any is worn out, or due by the
-  deadline, the work is "now" or "this winter".
+- An entry marked `new` or `used` starts a history of its own, and adds nothing to any other.
+- A log with an unreadable line or a senseless field is refused. An unmarked or borrowed entry is
+  accepted exactly if its mark names a part that's free to be there, and its kind, size, length and
+  measurements fit that part's history. NOTES.md has those rules.
+
+Proved, of the work list:
+- Every part in the water has a row for its mooring. The part that the row names is in that mooring,
+  and none there is forecast to reach its limit sooner.
+- The work is "now" exactly if a part was borrowed and not replaced, or has ever measured at its
+  limit on metal that hasn't been cut off. If a part is forecast to get there by the deadline, it's
+  "now" or "this winter", and if one's forecast is unknown, it's never "later".
+- A spot's thickness is the least that was measured on that metal of that part. Given the spot's
+  rate and the days since it was measured, its date is the last day before a straight line goes
+  below the limit. A part's date is no later than any of its spots'.
+- The rate of a series of measurements is the fastest average from any of them to the latest.
+  Making that series, and choosing whose rate a spot gets, are only tested.
 
 Only tested:
-- Which part an unmarked or borrowed entry is about, and that the histories match the real metal.
-  A model crew turns, cuts, swaps and replaces chains, and every measurement has to end up on the
-  link that was measured.
-- Refusing bad logs, working out rates and dates, finding all of a mooring's parts, and printing.
-- The Python module, and that the two readers agree, on generated and damaged lines.
+- That the histories match the real metal, and that a true log is accepted. A model crew turns,
+  cuts, swaps, borrows and replaces chains and shackles, lifts moorings and writes the log.
+- Rates and dates from start to finish, ties, the order of the rows, the notes, and all printing. The
+  crew's own records have to give the same work list, sheets and measurements in each table.
+- Which line is blamed for a conflict, and the day that a part went ashore, against a plain model of
+  the marks on random logs.
+- That the same lines in any order give the same reports.
+- Splitting a file into lines, refusing a future date, the default deadline and the exit codes.
+- The Python module, the reader, and that the two agree, on generated and damaged lines.
 
 Checked on every run: each line that Python writes for a sheet is read back before it's printed.
