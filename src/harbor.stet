@@ -244,6 +244,7 @@ spec fn Harbor.is_meant(self, part: Part, date: Date, mooring: Str, entry: Entry
 // that part.
 fn Harbor.fit(edit self, date: Date, mooring: Str, entry: Entry) -> PartId {
   proved require @is_up_to(date) and @awaits(date, mooring, entry.label)
+  proved require every reading in entry.readings { reading.height <= entry.length }
   claim @is_up_to(date)
   claim if succeeds { @has_all_of(old self) and @has_entry(date, mooring, entry) }
   claim every label: Text {
@@ -268,8 +269,7 @@ fn Harbor.fit(edit self, date: Date, mooring: Str, entry: Entry) -> PartId {
   claim if entry.origin is :used { succeeds and result == old @parts.size }
 
   // Any other entry is accepted exactly if its mark names a part that it matches.
-  claim if entry.origin is :same | :borrowed(_)
-      and every reading in entry.readings { reading.height <= entry.length } {
+  claim if entry.origin is :same | :borrowed(_) {
     succeeds == any part in old @parts {
       (old self).is_meant(part, date, mooring, entry) and part.matches(date, entry)
     }

@@ -145,6 +145,7 @@ pub fn Mismatch.message(self) -> Text {
 // Starts the history of a part that the log hasn't seen before.
 pub fn Part.new(date: Date, mooring: Str, entry: Entry) -> Part {
   proved require entry.origin is :new | :used
+  proved require every reading in entry.readings { reading.height <= entry.length }
   claim result.visits.size == 1 and result.last().entry == entry
   claim result.last().date == date and result.is_in(mooring)
   claim result.was_at(mooring, entry.label, date)
@@ -206,11 +207,10 @@ pub spec fn Part.has_past_of(self, before: Part) -> Bool {
 pub fn Part.inspect(edit self, date: Date, mooring: Str, entry: Entry) {
   require (@last().until else @last().date) <= date
   proved require entry.origin is :same | :borrowed(_)
+  proved require every reading in entry.readings { reading.height <= entry.length }
 
   // An entry is refused if it contradicts the part's history, and only then.
-  claim if every reading in entry.readings { reading.height <= entry.length } {
-    succeeds == (old self).matches(date, entry)
-  }
+  claim succeeds == (old self).matches(date, entry)
 
   claim if fails { identical(self, old self) }
   claim if succeeds { @last().date == date and @was_at(mooring, entry.label, date) }
