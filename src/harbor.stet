@@ -290,7 +290,11 @@ fn Harbor.fit(edit self, date: Date, mooring: Str, entry: Entry) -> PartId {
   edit listings = @listings.get(mooring) else panic("the line's listing has been begun")
   listings[listings.size - 1].parts[entry.label] = id
 
-  // The earlier entries stay rightly filed, and this one is too.
+  // No earlier entry is from after today, so they all stay rightly filed.
+  prove every part in old @parts {
+    every visit in part.visits { visit.date <= date }
+  }
+
   prove has_same_past(@listings, old @listings, date)
   prove every at, part in old @parts {
     every visit in part.visits {
