@@ -47,6 +47,15 @@ test "a spot goes on wearing while nobody measures it, but not while it's ashore
   ]).outlook == due("2027-01-01")
 }
 
+test "time ashore after a part has reached its limit doesn't move that date" {
+  expect forecast_from([
+    "2021-01-01 A: S1 20 new",
+    "2022-01-01 A: S1 20 18",
+    "2023-06-01 A: lifted",
+    "2026-10-01 B: S1 20 from:A/S1@2022-01-01",
+  ]).outlook == due("2023-01-01")
+}
+
 test "a part with no measurements, no wear or next to none has no date" {
   expect forecast_from(["2021-01-01 A: S1 20 new"]).outlook == :unknown
   expect forecast_from(["2021-01-01 A: S1 20 new", "2022-01-01 A: S1 20 20"]).outlook == :steady
