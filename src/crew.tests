@@ -35,6 +35,7 @@ pub data Piece {
   links: List<Link>,  // from the seabed up
   offcuts: List<Link> = [],
   days_in_water: Int = 0,
+  spells: List<(Date, Int)> = [],  // the first day and the length of each spell in the water
   hung_at: Int = 0,  // its days in the water when it was last fitted, moved, turned or cut
   marks: Text = "",  // what today's line has to say about it
   listed: Listed? = none,
@@ -219,9 +220,11 @@ fn Yard.mark(edit self, berth: Berth, id: Int, mark: Str) {
 // Lets a day or many months go by, in which each link in the water wears by its own amount.
 fn Yard.pass_time(edit self) {
   days = if @rng.chance(0.2) { 1 } else { @rng.between(100, 500) }
-  @today = @today.plus_days(days) else panic("the calendar is long enough")
+  start = @today
+  @today = start.plus_days(days) else panic("the calendar is long enough")
   for id, edit piece in @pieces {
     if @spares.has(id) { continue }
+    piece.spells.push((start, days))
     piece.days_in_water += days
     for edit link in piece.links {
       link.thickness = max(link.thickness - @rng.below(days / 50 + 1), 0)

@@ -52,14 +52,15 @@ fn outlook_of(part: Part, spot: Wear, limit: Percent) -> Outlook {
   claim (result is :worn_out) == (spot.latest.thickness * 100 <= part.size() * limit)
   claim (result is :unknown) == (result is not :worn_out and spot.rate is none)
 
-  // A spot that's wearing is due on the last day before its straight line goes below the limit.
+  // A spot that's wearing is due on the last day in the water before its straight line goes below
+  // the limit.
   claim if result is not :worn_out and spot.rate is some(rate) {
     every date: Date {
-      days = part.last().days_in_water
-        - spot.latest.days_in_water
-        + time.days_between(part.last().date, date)
-      (result == :due(date))
-        == (lasts(part, spot, rate, limit, days) and not lasts(part, spot, rate, limit, days + 1))
+      (result == :due(date)) == any days: Int {
+        lasts(part, spot, rate, limit, days)
+          and not lasts(part, spot, rate, limit, days + 1)
+          and part.had_served(spot.latest.days_in_water + days, date)
+      }
     }
   }
 

@@ -185,6 +185,15 @@ pub spec fn Part.measured_at(self, height: Length, thickness: Thickness) -> Bool
   }
 }
 
+// The part was in a mooring on this date, and had by then spent so many days in the water.
+pub spec fn Part.had_served(self, days: Int, date: Date) -> Bool {
+  any visit in @visits {
+    visit.date <= date
+      and (if visit.until is some(end) { date < end } else { true })
+      and visit.days_in_water + time.days_between(visit.date, date) == days
+  }
+}
+
 pub spec fn Part.was_at(self, mooring: Str, label: Str, date: Date) -> Bool {
   opaque
   any visit in @visits {

@@ -13,7 +13,7 @@ pub data Spot {
   size: Int,
   thickness: Int,
   measured: Date,
-  days_since: Int,  // in the water, up to today
+  days_in_water: Int,  // when it was last measured
   pace: Pace?,
 }
 
@@ -56,7 +56,7 @@ pub fn spots(piece: Piece) -> List<Spot> {
       size: piece.size,
       thickness: link.measurements.map(one => one.thickness).min() else 0,
       measured: last.date,
-      days_since: piece.days_in_water - last.days_in_water,
+      days_in_water: last.days_in_water,
       pace: judged_by.flat_map(other => paces(piece, other)).max_by(pace => pace.per_day()),
     })
   }
@@ -64,13 +64,25 @@ pub fn spots(piece: Piece) -> List<Spot> {
   found.sorted_by(spot => spot.number)
 }
 
-fn outlook(spot: Spot, limit: Int, today: Date) -> Outlook {
+// Uses up the days on the piece's spells in the water, and goes on from today with any that are
+// left.
+fn date_after(piece: Piece, days_in_water: Int, today: Date) -> Date? {
+  var left = days_in_water
+  for (start, length) in piece.spells {
+    if left < length { return start.plus_days(left) }
+    left -= length
+  }
+
+  today.plus_days(left)
+}
+
+fn outlook(piece: Piece, spot: Spot, limit: Int, today: Date) -> Outlook {
   if spot.thickness * 100 <= spot.size * limit { return :worn_out }
   pace = spot.pace else return :unknown
   if pace.loss == 0 { return :steady }
 
   days = (spot.thickness * 100 - spot.size * limit) * pace.days / (100 * pace.loss)
-  today.plus_days(days - spot.days_since).map(date => Outlook.due(date)) else :steady
+  date_after(piece, spot.days_in_water + days, today).map(date => Outlook.due(date)) else :steady
 }
 
 // A key that puts the most urgent first.
@@ -87,6 +99,7 @@ pub fn Verdict.rank(self) -> (Text, F64) {
 
 // The piece has to be in the water.
 pub fn verdict(yard: Yard, piece: Piece, limit: Int) -> Verdict {
-  verdicts = spots(piece).map(spot => Verdict { outlook: outlook(spot, limit, yard.today), spot })
+  verdicts =
+    spots(piece).map(spot => Verdict { outlook: outlook(piece, spot, limit, yard.today), spot })
   verdicts.min_by(one => one.rank()) else Verdict { outlook: :unknown, spot: none }
 }
