@@ -27,6 +27,7 @@ pub spec fn has_reached_limit(part: Part, limit: Percent) -> Bool {
   }
 }
 
+// The part has to be in the water.
 pub fn of(part: Part, limit: Percent) -> Forecast {
   claim result.label == part.last().entry.label and result.size == part.size()
   claim (result.outlook is :worn_out) == has_reached_limit(part, limit)
@@ -70,9 +71,8 @@ fn outlook_of(part: Part, spot: Wear, limit: Percent) -> Outlook {
   if rate.loss == 0 { return :steady }
 
   // The spot has gone on wearing through any later inspections that didn't measure it.
-  last = part.last()
-  days_left = days_to_lose(margin, rate) - (last.days_in_water - spot.latest.days_in_water)
-  if last.date.plus_days(days_left) is some(date) { :due(date) } else { :steady }
+  days = spot.latest.days_in_water + days_to_lose(margin, rate)
+  if part.date_after(days) is some(date) { :due(date) } else { :steady }
 }
 
 // The margin is in thousandths of a millimeter. This rounds down, so that a date is never late.

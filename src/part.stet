@@ -194,6 +194,31 @@ pub spec fn Part.had_served(self, days: Int, date: Date) -> Bool {
   }
 }
 
+// Returns the date by which the part has spent so many days in the water, if it stays where it is.
+// That's none if it's past the end of the calendar.
+pub fn Part.date_after(self, days: Int) -> Date? {
+  require days >= 0 and @last().until is none
+  claim every date: Date { (result == date) == @had_served(days, date) }
+
+  proof days_add_up(self, @visits.size - 1)
+  visit = @visits.last_where(visit => visit.days_in_water <= days)
+    else panic("the first visit has no days before it")
+  visit.date.plus_days(days - visit.days_in_water)
+}
+
+// The days of each visit count toward all the later ones.
+proof fn days_add_up(part: Part, upto: Int) {
+  require 0 <= upto < part.visits.size
+  claim every later in 0..=upto {
+    every earlier in 0..later {
+      part.visits[earlier].days_in_water + days_stayed(part.visits[earlier])
+        <= part.visits[later].days_in_water
+    }
+  }
+
+  if upto > 0 { days_add_up(part, upto - 1) }
+}
+
 pub spec fn Part.was_at(self, mooring: Str, label: Str, date: Date) -> Bool {
   opaque
   any visit in @visits {
