@@ -84,6 +84,11 @@ test "the part that wears out first is named, wherever it hangs in a long moorin
   expect job.action == :now and job.first?.label == "S{worn}" and job.notes.size == 7
 }
 
+test "a new chain isn't named ahead of a shackle that's nearly at its limit" {
+  harbor = harbor_of("2021-01-01 A: C1 20x8 new; S1 20 used 16.1")
+  expect jobs_for(harbor, 80, day("2023-01-01"))[0].first?.label == "S1"
+}
+
 // A row of the work list as the crew's own records give it, with a space between its cells.
 data PlainRow { rank: (Int, Text, F64), text: Text }
 
