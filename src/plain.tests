@@ -17,8 +17,8 @@ pub data Spot {
   pace: Pace?,
 }
 
-// A piece's outlook, and the spot that decides it.
-pub data Verdict { outlook: Outlook, spot: Spot? }
+// A piece's outlook, the spot that decides it, and the share of its size that's known to be left.
+pub data Verdict { outlook: Outlook, spot: Spot?, share: F64 }
 
 pub fn Pace.per_day(self) -> F64 { F64(@loss) / F64(@days) }
 
@@ -94,12 +94,19 @@ pub fn Verdict.rank(self) -> (Text, F64) {
     :steady => "4"
   }
 
-  (outlook, @spot.map(spot => F64(spot.thickness) / F64(spot.size)) else 0.0)
+  (outlook, @share)
 }
 
 // The piece has to be in the water.
 pub fn verdict(yard: Yard, piece: Piece, limit: Int) -> Verdict {
-  verdicts =
-    spots(piece).map(spot => Verdict { outlook: outlook(piece, spot, limit, yard.today), spot })
-  verdicts.min_by(one => one.rank()) else Verdict { outlook: :unknown, spot: none }
+  verdicts = spots(piece).map(spot => Verdict {
+    outlook: outlook(piece, spot, limit, yard.today),
+    spot,
+    share: F64(spot.thickness) / F64(spot.size),
+  })
+
+  is_as_bought =
+    piece.is_new and (piece.links + piece.offcuts).all(link => link.measurements.is_empty())
+  verdicts.min_by(one => one.rank())
+    else Verdict { outlook: :unknown, spot: none, share: if is_as_bought { 1.0 } else { 0.0 } }
 }

@@ -89,6 +89,37 @@ test "a new chain isn't named ahead of a shackle that's nearly at its limit" {
   expect jobs_for(harbor, 80, day("2023-01-01"))[0].first?.label == "S1"
 }
 
+type TenthsLost = Int where 0 <= it < 40
+type Shackle = new(is_measured: Bool) | used(TenthsLost)
+
+fn Shackle.tenths_left(self) -> Int {
+  if self is :used(lost) { 200 - lost } else { 200 }
+}
+
+// Nothing has a rate on the day that it's laid, so the thinnest metal is the best guess.
+test "of parts with no rate, the thinnest is named, and its mooring comes first" (
+  moorings: List<List<Shackle>>,
+) {
+  var lines = "", thinnest = List<(Int, Text)>()
+  for number, shackles in moorings {
+    weakest = shackles.find_min_by(shackle => shackle.tenths_left()) else continue
+    thinnest.push((shackles[weakest].tenths_left(), "B{number}/S{weakest}"))
+    entries = List.filled_by(
+      shackles.size,
+      at => "S{at} 20 " + match shackles[at] {
+        :new(is_measured) => if is_measured { "new 20" } else { "new" }
+        :used(_) => "used {crew.millimeters(shackles[at].tenths_left())}"
+      },
+    )
+
+    lines += "2021-01-01 B{number}: {entries.join("; ")}\n"
+  }
+
+  jobs = jobs_for(harbor_of(lines), 80, day("2023-01-01"))
+  expect jobs.map(job => "{job.mooring}/{job.first?.label else "-"}")
+    == thinnest.sorted().map(((_, place)) => place)
+}
+
 // A row of the work list as the crew's own records give it, with a space between its cells.
 data PlainRow { rank: (Int, Text, F64), text: Text }
 
