@@ -54,7 +54,8 @@ Forecasts:
   fastest rate of any spot on that part, even one that has been cut off.
 - Dates are rounded to the earlier day, and may be in the past if nobody has measured since.
 - A part with a date is named before one whose rate is unknown, and the notes name the latter. A tie
-  goes to the part with the smaller share of its size left.
+  goes to the part with the smaller share of its size left. A `new` part that has never been measured
+  counts as whole there, and any other part with no measurement as the thinnest.
 - By default, parts have to last until the 1 November after this winter. From 1 April, "this winter"
   is the coming one.
 - A lifted mooring isn't on the work list or the sheets.

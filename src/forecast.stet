@@ -14,8 +14,13 @@ pub type Outlook =
   | unknown    // there aren't enough measurements
   | steady     // it shows no wear, or too little to reach its limit within the calendar
 
-// The wear is that of the spot that will get there first, and is none if no spot has been measured.
-pub data Forecast { label: Text, size: Thickness, outlook: Outlook, wear: Wear? }
+pub data Forecast {
+  label: Text,
+  size: Thickness,
+  outlook: Outlook,
+  wear: Wear?,      // of the spot that will get there first, or none if no spot has been measured
+  left: Thickness,  // what that spot is known to have left, which breaks a tie
+}
 
 // Some inspection found the part at its limit, on metal that hasn't been cut off since.
 pub spec fn has_reached_limit(part: Part, limit: Percent) -> Bool {
@@ -37,10 +42,20 @@ pub fn of(part: Part, limit: Percent) -> Forecast {
 
   (label, size) = (part.last().entry.label, part.size())
   spots = wear.of(part).map(spot => {
-    Forecast { label, size, outlook: outlook_of(part, spot, limit), wear: spot }
+    Forecast {
+      label,
+      size,
+      outlook: outlook_of(part, spot, limit),
+      wear: spot,
+      left: spot.latest.thickness,
+    }
   })
 
-  soonest(spots) else Forecast { label, size, outlook: :unknown, wear: none }
+  if soonest(spots) is some(first) { return first }
+
+  // A new part starts at its full size. Any other that has no measurement may be as thin as any.
+  is_as_new = part.first().entry.origin is :new and part.spots().is_empty()
+  Forecast { label, size, outlook: :unknown, wear: none, left: if is_as_new { size } else { 0 } }
 }
 
 // At this rate, the spot isn't yet below the limit so many days in the water after it was measured.
@@ -110,12 +125,7 @@ pub fn soonest(forecasts: [Forecast]) -> Forecast? {
 // A key that sorts the most urgent first. A tie goes to the one with the least of its size left.
 pub fn Forecast.urgency(self) -> (Int, Int, Int) {
   // Sizes have five digits, so at this scale two different shares never round to the same number.
-  share_left = if @wear is some(spot) {
-    spot.latest.thickness.units * 10_000_000_000 / @size.units
-  } else {
-    0
-  }
-
+  share_left = @left.units * 10_000_000_000 / @size.units
   match @outlook {
     :worn_out => (0, 0, share_left)
     :due(date) => (1, date.day_number(), share_left)
