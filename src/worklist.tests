@@ -120,6 +120,16 @@ test "of parts with no rate, the thinnest is named, and its mooring comes first"
     == thinnest.sorted().map(((_, place)) => place)
 }
 
+test "a chain that's wearing out isn't put off because its top isn't wearing" {
+  top = each("19.9", "19.8")
+  harbor = harbor_of("""
+    2024-10-01 A: C1 20x8 used 18@0.5 19.9@8; S1 25 new
+    2025-10-01 A: C1 20x8 17.1@0.6 19.9@8; S1 25 24.8
+    2026-10-01 A: C1 20x8 16.2@0.4 {top}@8; S1 25 24.6
+    """)
+  expect jobs_for(harbor, 80, day("2027-11-01"))[0].action == :measure
+}
+
 // A row of the work list as the crew's own records give it, with a space between its cells.
 data PlainRow { rank: (Int, Text, F64), text: Text }
 
