@@ -130,6 +130,41 @@ test "a chain that's wearing out isn't put off because its top isn't wearing" {
   expect jobs_for(harbor, 80, day("2027-11-01"))[0].action == :measure
 }
 
+type Age = Int where 1 <= it <= 3
+type YearlyLoss = Int where 0 <= it <= 9
+type Seasons = List<[Bool; 3]> where it.size <= 8  // which links were measured in each
+
+// Each link has worn at its own steady rate since the chain was made, so the truth is a straight
+// line. This judges the work list by the metal, and knows nothing of how rates are chosen.
+test "no metal that was measured wears out before the deadline, if the work is for later" (
+  age: Age,
+  losses: [YearlyLoss; 3],
+  seasons: Seasons,
+) {
+  if seasons.is_empty() { return }
+
+  var lines = "", date = day("2000-10-01"), times_measured = [0, 0, 0]
+  for year, is_measured in seasons {
+    lines += "{date} A: C1 20x2" + if year == 0 { " used" } else { "" }
+    for link in 0..3 {
+      if not is_measured[link] { continue }
+      lines += " {crew.millimeters(200 - losses[link] * (age + year))}@{link}"
+      times_measured[link] += 1
+    }
+
+    lines += "\n"
+    date = date.plus_days(365) else panic("the calendar is long enough")
+  }
+
+  is_later = jobs_for(harbor_of(lines), 80, date)[0].action == :later
+  does_last = [0, 1, 2].all(link => {
+    times_measured[link] == 0 or 200 - losses[link] * (age + seasons.size) > 160
+  })
+
+  if is_later { expect does_last }
+  if does_last and times_measured.any(n => n > 1) and not times_measured.has(1) { expect is_later }
+}
+
 // A row of the work list as the crew's own records give it, with a space between its cells.
 data PlainRow { rank: (Int, Text, F64), text: Text }
 
