@@ -55,8 +55,10 @@ python/shorthand.py is the Python module that writes and reads single lines.
 
 A part is at its limit when any spot is down to `--limit` percent of its size. The work is **now** if
 a part has measured that thin, or was borrowed and not replaced. It's **this winter** if a part is
-expected to get there by `--until`, **measure** if some part's rate isn't known yet, and otherwise
-**later**. Forecasts are straight lines through the measurements, and NOTES.md says how they're drawn.
+expected to get there by `--until`, **measure** if some part's rate isn't known yet or the notes ask
+for a spot to be measured again, and otherwise **later**. Forecasts are straight lines through the
+measurements, and NOTES.md says how they're drawn. A rate comes from measuring the same spot twice,
+so measure a chain at the same heights each year, as well as where it's thinnest.
 
 ## What's proved, and what's only tested
 The proofs start from a log's lines as the reader takes them, and stop before anything is printed.

@@ -1,6 +1,6 @@
 // When a part is expected to reach its limit.
 import time { Date }
-import ./inspection { Thickness }
+import ./inspection { Length, Thickness }
 import ./part { Part }
 import ./wear { Rate, Wear }
 
@@ -18,8 +18,9 @@ pub data Forecast {
   label: Text,
   size: Thickness,
   outlook: Outlook,
-  wear: Wear?,      // of the spot that will get there first, or none if no spot has been measured
+  wear: Wear?,  // of the spot that will get there first, or none if no spot has been measured
   left: Thickness,  // what that spot is known to have left, which breaks a tie
+  to_measure: List<Length> = [],  // the heights of the spots that may wear faster than is forecast
 }
 
 // Some inspection found the part at its limit, on metal that hasn't been cut off since.
@@ -40,8 +41,11 @@ pub fn of(part: Part, limit: Percent) -> Forecast {
   // No spot is expected to get there before the part is.
   claim every spot in wear.of(part) { is_as_urgent(result.outlook, outlook_of(part, spot, limit)) }
 
+  claim result.to_measure.is_empty() == every spot in wear.of(part) { not spot.may_wear_faster }
+
   (label, size) = (part.last().entry.label, part.size())
-  spots = wear.of(part).map(spot => {
+  spots = wear.of(part)
+  forecasts = spots.map(spot => {
     Forecast {
       label,
       size,
@@ -51,7 +55,8 @@ pub fn of(part: Part, limit: Percent) -> Forecast {
     }
   })
 
-  if soonest(spots) is some(first) { return first }
+  to_measure = spots.filter(spot => spot.may_wear_faster).map(spot => spot.height).sorted()
+  if soonest(forecasts) is some(first) { return Forecast { ..first, to_measure } }
 
   // A new part starts at its full size. Any other that has no measurement may be as thin as any.
   is_as_new = part.first().entry.origin is :new and part.spots().is_empty()

@@ -15,6 +15,7 @@ pub data Spot {
   measured: Date,
   days_in_water: Int,  // when it was last measured
   pace: Pace?,
+  is_doubtful: Bool,
 }
 
 // A piece's outlook, the spot that decides it, and the share of its size that's known to be left.
@@ -43,6 +44,16 @@ fn paces(piece: Piece, link: Link) -> List<Pace> {
   earlier.map(((then, thickness)) => Pace { loss: thickness - left, days: now - then })
 }
 
+// Whether the link has just one point, and none of the links that have more had been as thin by
+// then.
+fn is_doubtful(piece: Piece, link: Link) -> Bool {
+  [(days, thickness)] = points(piece, link) else return false
+  rated = (piece.links + piece.offcuts).filter(other => not paces(piece, other).is_empty())
+  not rated.is_empty() and rated.all(other => {
+    points(piece, other).all(((then, left)) => then > days or left > thickness)
+  })
+}
+
 // Returns the measured links that are still on the piece, in order of number.
 pub fn spots(piece: Piece) -> List<Spot> {
   var found = List<Spot>()
@@ -50,6 +61,7 @@ pub fn spots(piece: Piece) -> List<Spot> {
     last = link.measurements.last() else continue
     is_watched = points(piece, link).count(((days, _)) => days >= piece.hung_at) >= 2
     judged_by: List<Link> = if is_watched { [link] } else { piece.links + piece.offcuts }
+    pace = judged_by.flat_map(other => paces(piece, other)).max_by(one => one.per_day())
     found.push(Spot {
       number: link.number,
       height,
@@ -57,7 +69,8 @@ pub fn spots(piece: Piece) -> List<Spot> {
       thickness: link.measurements.map(one => one.thickness).min() else 0,
       measured: last.date,
       days_in_water: last.days_in_water,
-      pace: judged_by.flat_map(other => paces(piece, other)).max_by(pace => pace.per_day()),
+      pace: if is_doubtful(piece, link) and pace?.loss == 0 { none } else { pace },
+      is_doubtful: is_doubtful(piece, link),
     })
   }
 

@@ -12,8 +12,12 @@ pub fn Rate.per_year(self) -> F64 { F64(@loss) * 365.25 / F64(@days) }
 // Metal doesn't grow, so the thickness is the least that the spot has measured up to this date.
 pub data Point { date: Date, days_in_water: Int, thickness: Thickness }
 
-// The rate is none if nothing shows yet how fast the part wears.
-pub data Wear { height: Length, latest: Point, rate: Rate? }
+pub data Wear {
+  height: Length,
+  latest: Point,
+  rate: Rate?,            // none if nothing shows yet how fast it wears
+  may_wear_faster: Bool,  // it has no rate of its own, and has worn more than the spots that do
+}
 
 // Returns the wear of each measured spot that hasn't been cut off.
 pub fn of(part: Part) -> List<Wear> {
@@ -42,6 +46,7 @@ pub fn of(part: Part) -> List<Wear> {
   var fastest: Rate? = none
   for _, trail in trails { fastest = faster(fastest, rate_of(trail)) }
 
+  rated_points = trails.values().filter(trail => trail.size >= 2).flat_map(trail => trail)
   hung_at = part.visits.last_where(visit => is_rehung(visit))?.days_in_water else 0
   var spots = List<Wear>()
   measured = part.spots()
@@ -60,11 +65,22 @@ pub fn of(part: Part) -> List<Wear> {
     // Wear depends on where metal hangs. Until a spot has been watched where it is now, it may be
     // where the wear is worst.
     is_watched = trail.count(point => point.days_in_water >= hung_at) >= 2
-    rate = if is_watched { rate_of(trail) } else { fastest }
-    spots.push(Wear { height, latest: trail[trail.size - 1], rate })
+    var rate = if is_watched { rate_of(trail) } else { fastest }
+
+    // The others' rate is only the least to expect of a spot that was thinner than they were, so it
+    // can give a date, but can't show that the spot isn't wearing.
+    latest = trail[trail.size - 1]
+    may_wear_faster = trail.size == 1 and rate is not none and is_ahead_of(latest, rated_points)
+    if may_wear_faster and rate?.loss == 0 { rate = none }
+    spots.push(Wear { height, latest, rate, may_wear_faster })
   }
 
   spots
+}
+
+// None of the others was as thin by then.
+fn is_ahead_of(point: Point, others: [Point]) -> Bool {
+  not others.any(other => other.date <= point.date and other.thickness <= point.thickness)
 }
 
 fn is_rehung(visit: Visit) -> Bool {

@@ -1,7 +1,7 @@
 // The winter work list: for each mooring, the part that's expected to reach its limit first.
 import time { Date }
 import unicode
-import ./forecast { Forecast, Outlook, Percent, has_reached_limit, is_as_urgent, is_due_by }
+import ./forecast { Forecast, Percent, has_reached_limit, is_as_urgent, is_due_by }
 import ./harbor { Harbor, Loan, Standing }
 import ./inspection { describe_length, kind_of }
 
@@ -32,21 +32,26 @@ fn action_for(forecasts: [Forecast], loans: [Loan], deadline: Date) -> Action {
   claim (result is :now | :this_winter)
     == (loans.size > 0 or any part in forecasts { is_due_by(part.outlook, deadline) })
   claim if result is :later {
-    every part in forecasts { part.outlook is not :unknown }
+    every part in forecasts { part.outlook is not :unknown and part.to_measure.is_empty() }
   }
 
   if not loans.is_empty() or forecasts.any(part => part.outlook is :worn_out) { return :now }
   if forecasts.any(part => part.outlook is :due(date) and date <= deadline) { return :this_winter }
-  if forecasts.any(part => part.outlook is :unknown) { :measure } else { :later }
+  if forecasts.any(part => part.outlook is :unknown or not part.to_measure.is_empty()) {
+    return :measure
+  }
+
+  :later
 }
 
 // The job takes account of a part that's in its mooring.
-spec fn covers(job: Job, outlook: Outlook, deadline: Date) -> Bool {
+spec fn covers(job: Job, part: Forecast, deadline: Date) -> Bool {
+  outlook = part.outlook
   job.first is some(first)
     and is_as_urgent(first.outlook, outlook)
     and (job.action is :now or outlook is not :worn_out)
     and (job.action is :now | :this_winter or not is_due_by(outlook, deadline))
-    and (job.action is not :later or outlook is not :unknown)
+    and (job.action is not :later or (outlook is not :unknown and part.to_measure.is_empty()))
 }
 
 spec fn cannot_wait(harbor: Harbor, mooring: Str, limit: Percent) -> Bool {
@@ -58,7 +63,7 @@ fn job_for(harbor: Harbor, mooring: Standing, limit: Percent, deadline: Date) ->
   proved require harbor.agrees_with(mooring)
   claim result.mooring == mooring.name
   claim every part in harbor.parts {
-    if part.is_in(mooring.name) { covers(result, forecast.of(part, limit).outlook, deadline) }
+    if part.is_in(mooring.name) { covers(result, forecast.of(part, limit), deadline) }
   }
 
   claim if result.first is some(first) {
@@ -84,6 +89,13 @@ fn job_for(harbor: Harbor, mooring: Standing, limit: Percent, deadline: Date) ->
     }
   }
 
+  for part in forecasts {
+    heights = part.to_measure.map(height => describe_length(height))
+    if not heights.is_empty() {
+      notes.push("measure {part.label} again at {heights.join(", ")}")
+    }
+  }
+
   Job {
     mooring: mooring.name,
     action: action_for(forecasts, mooring.loans, deadline),
@@ -98,7 +110,7 @@ fn jobs_for(harbor: Harbor, limit: Percent, deadline: Date) -> List<Job> {
   claim every part in harbor.parts {
     if part.last().until is none {
       any job in result {
-        part.is_in(job.mooring) and covers(job, forecast.of(part, limit).outlook, deadline)
+        part.is_in(job.mooring) and covers(job, forecast.of(part, limit), deadline)
       }
     }
   }
@@ -128,7 +140,7 @@ fn jobs_for(harbor: Harbor, limit: Percent, deadline: Date) -> List<Job> {
 
   claim every job in result {
     every part in harbor.parts {
-      if part.is_in(job.mooring) { covers(job, forecast.of(part, limit).outlook, deadline) }
+      if part.is_in(job.mooring) { covers(job, forecast.of(part, limit), deadline) }
     }
   }
 

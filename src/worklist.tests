@@ -127,7 +127,8 @@ test "a chain that's wearing out isn't put off because its top isn't wearing" {
     2025-10-01 A: C1 20x8 17.1@0.6 19.9@8; S1 25 24.8
     2026-10-01 A: C1 20x8 16.2@0.4 {top}@8; S1 25 24.6
     """)
-  expect jobs_for(harbor, 80, day("2027-11-01"))[0].action == :measure
+  job = jobs_for(harbor, 80, day("2027-11-01"))[0]
+  expect job.action == :measure and job.notes.has("measure C1 again at 0.4 m, 0.5 m, 0.6 m")
 }
 
 type Age = Int where 1 <= it <= 3
@@ -209,6 +210,14 @@ fn plain_row(yard: Yard, number: Int, limit: Int, deadline: Date) -> PlainRow? {
 
     level = min(level, need)
     if label != first_label { notes.push("{label} {note}") }
+  }
+
+  for position, fitted in yard.buoys[number].pieces {
+    doubtful = plain.spots(yard.pieces[fitted else continue]).filter(spot => spot.is_doubtful)
+    if doubtful.is_empty() { continue }
+    heights = doubtful.map(spot => spot.height).sorted().map(height => "{height} m")
+    notes.push("measure {crew.label_at(position)} again at {heights.join(", ")}")
+    level = min(level, 2)
   }
 
   work = ["now", "this winter", "measure", "later"][level]
