@@ -47,7 +47,8 @@ pub fn of(part: Part) -> List<Wear> {
   for _, trail in trails { fastest = faster(fastest, rate_of(trail)) }
 
   rated_points = trails.values().filter(trail => trail.size >= 2).flat_map(trail => trail)
-  hung_at = part.visits.last_where(visit => is_rehung(visit))?.days_in_water else 0
+  hung_at = part.visits.last_where(visit => is_rehung(visit))?.days_in_water
+    else panic("the first visit is marked new or used")
   var spots = List<Wear>()
   measured = part.spots()
   for done, spot in measured {
