@@ -131,14 +131,22 @@ test "a chain that's wearing out isn't put off because its top isn't wearing" {
   expect job.action == :measure and job.notes.has("measure C1 again at 0.4 m, 0.5 m, 0.6 m")
 }
 
-type Age = Int where 1 <= it <= 3
+test "a chain that's wearing out isn't put off because its thinnest end has stopped wearing" {
+  harbor = harbor_of("""
+    2024-10-01 A: C1 20x8 used 19@0.5 16.5@8
+    2025-10-01 A: C1 20x8 17.8@0.6 16.5@8
+    2026-10-01 A: C1 20x8 16.6@0.4 16.5@8
+    """)
+  expect jobs_for(harbor, 80, day("2027-11-01"))[0].action == :measure
+}
+
 type YearlyLoss = Int where 0 <= it <= 9
 type Seasons = List<[Bool; 3]> where it.size <= 8  // which links were measured in each
 
-// Each link has worn at its own steady rate since the chain was made, so the truth is a straight
+// Each link comes with its own wear, and goes on at its own steady rate, so the truth is a straight
 // line. This judges the work list by the metal, and knows nothing of how rates are chosen.
 test "no metal that was measured wears out before the deadline, if the work is for later" (
-  age: Age,
+  lost_before: [TenthsLost; 3],
   losses: [YearlyLoss; 3],
   seasons: Seasons,
 ) {
@@ -149,7 +157,7 @@ test "no metal that was measured wears out before the deadline, if the work is f
     lines += "{date} A: C1 20x2" + if year == 0 { " used" } else { "" }
     for link in 0..3 {
       if not is_measured[link] { continue }
-      lines += " {crew.millimeters(200 - losses[link] * (age + year))}@{link}"
+      lines += " {crew.millimeters(200 - lost_before[link] - losses[link] * year)}@{link}"
       times_measured[link] += 1
     }
 
@@ -159,7 +167,7 @@ test "no metal that was measured wears out before the deadline, if the work is f
 
   is_later = jobs_for(harbor_of(lines), 80, date)[0].action == :later
   does_last = [0, 1, 2].all(link => {
-    times_measured[link] == 0 or 200 - losses[link] * (age + seasons.size) > 160
+    times_measured[link] == 0 or 200 - lost_before[link] - losses[link] * seasons.size > 160
   })
 
   if is_later { expect does_last }
