@@ -52,9 +52,9 @@ Forecasts:
   starts at the part's full size.
 - Until a spot has two such points since its part was last fitted, moved, turned or cut, it gets the
   fastest rate of any spot on that part, even one that has been cut off.
-- A spot with only one point may be wearing faster than that, unless some spot with a rate had been
-  as thin by the same day. The notes ask for it to be measured again, and until it is, its mooring
-  isn't left for "later". If the other spots show no wear, its rate is unknown.
+- On a `used` part, a spot that has been measured only once may be wearing faster than that. The
+  notes ask for it to be measured again, and until it is, its mooring isn't left for "later". If the
+  other spots show no wear, its rate is unknown.
 - Dates are rounded to the earlier day, and may be in the past if nobody has measured since.
 - A part with a date is named before one whose rate is unknown, and the notes name the latter. A tie
   goes to the part with the smaller share of its size left. A `new` part that has never been measured

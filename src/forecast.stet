@@ -41,6 +41,7 @@ pub fn of(part: Part, limit: Percent) -> Forecast {
   // No spot is expected to get there before the part is.
   claim every spot in wear.of(part) { is_as_urgent(result.outlook, outlook_of(part, spot, limit)) }
 
+  // Nor is a doubt about any spot's rate dropped.
   claim result.to_measure.is_empty() == every spot in wear.of(part) { not spot.may_wear_faster }
 
   (label, size) = (part.last().entry.label, part.size())

@@ -44,14 +44,11 @@ fn paces(piece: Piece, link: Link) -> List<Pace> {
   earlier.map(((then, thickness)) => Pace { loss: thickness - left, days: now - then })
 }
 
-// Whether the link has just one point, and none of the links that have more had been as thin by
-// then.
+// Whether the link is of a used piece and was measured just once, while some other has a rate.
 fn is_doubtful(piece: Piece, link: Link) -> Bool {
-  [(days, thickness)] = points(piece, link) else return false
-  rated = (piece.links + piece.offcuts).filter(other => not paces(piece, other).is_empty())
-  not rated.is_empty() and rated.all(other => {
-    points(piece, other).all(((then, left)) => then > days or left > thickness)
-  })
+  not piece.is_new
+    and link.measurements.size == 1
+    and (piece.links + piece.offcuts).any(other => other.measurements.size > 1)
 }
 
 // Returns the measured links that are still on the piece, in order of number.

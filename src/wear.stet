@@ -16,7 +16,7 @@ pub data Wear {
   height: Length,
   latest: Point,
   rate: Rate?,            // none if nothing shows yet how fast it wears
-  may_wear_faster: Bool,  // it has no rate of its own, and has worn more than the spots that do
+  may_wear_faster: Bool,  // its wear is of unknown age, and it has only the other spots' rate
 }
 
 // Returns the wear of each measured spot that hasn't been cut off.
@@ -46,7 +46,7 @@ pub fn of(part: Part) -> List<Wear> {
   var fastest: Rate? = none
   for _, trail in trails { fastest = faster(fastest, rate_of(trail)) }
 
-  rated_points = trails.values().filter(trail => trail.size >= 2).flat_map(trail => trail)
+  is_used = part.first().entry.origin is :used
   hung_at = part.visits.last_where(visit => is_rehung(visit))?.days_in_water
     else panic("the first visit is marked new or used")
   var spots = List<Wear>()
@@ -68,20 +68,14 @@ pub fn of(part: Part) -> List<Wear> {
     is_watched = trail.count(point => point.days_in_water >= hung_at) >= 2
     var rate = if is_watched { rate_of(trail) } else { fastest }
 
-    // The others' rate is only the least to expect of a spot that was thinner than they were, so it
-    // can give a date, but can't show that the spot isn't wearing.
-    latest = trail[trail.size - 1]
-    may_wear_faster = trail.size == 1 and rate is not none and is_ahead_of(latest, rated_points)
+    // One measurement of used metal says nothing of how fast it wears. The others' rate can give it
+    // a date, but can't show that it will last.
+    may_wear_faster = is_used and trail.size == 1 and rate is not none
     if may_wear_faster and rate?.loss == 0 { rate = none }
-    spots.push(Wear { height, latest, rate, may_wear_faster })
+    spots.push(Wear { height, latest: trail[trail.size - 1], rate, may_wear_faster })
   }
 
   spots
-}
-
-// None of the others was as thin by then.
-fn is_ahead_of(point: Point, others: [Point]) -> Bool {
-  not others.any(other => other.date <= point.date and other.thickness <= point.thickness)
 }
 
 fn is_rehung(visit: Visit) -> Bool {

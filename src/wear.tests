@@ -84,9 +84,9 @@ test "each spot's thickness and rate are those of a plain model" (
   }
 }
 
-test "a spot that has worn more than the others takes their rate, unless they show no wear" {
+test "used metal that's measured once takes the others' rate, unless they show no wear" {
   (fitted, later) = ("2020-10-01 A: C1 20x8 used 19@8", "2021-10-01 A: C1 20x8")
   expect rates([fitted, "{later} 17@0 18@8"]) == ["0.00: 1.0", "8.00: 1.0"]
   expect rates([fitted, "{later} 17@0 19@8"]) == ["0.00: unknown", "8.00: 0.0"]
-  expect rates([fitted, "{later} 19@0 19@8"]) == ["0.00: 0.0", "8.00: 0.0"]
+  expect rates([fitted, "{later} 19@0 19@8"]) == ["0.00: unknown", "8.00: 0.0"]
 }

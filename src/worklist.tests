@@ -140,6 +140,11 @@ test "a chain that's wearing out isn't put off because its thinnest end has stop
   expect jobs_for(harbor, 80, day("2027-11-01"))[0].action == :measure
 }
 
+test "a thin spot that was measured once isn't forgotten while a thick one is measured again" {
+  harbor = harbor_of("2000-10-01 A: C1 20x2 used 20@0 18.4@2\n2002-10-01 A: C1 20x2 20@0")
+  expect jobs_for(harbor, 80, day("2003-10-01"))[0].action == :measure
+}
+
 type YearlyLoss = Int where 0 <= it <= 9
 type Seasons = List<[Bool; 3]> where it.size <= 8  // which links were measured in each
 
