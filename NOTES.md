@@ -12,7 +12,17 @@
   mooring as it was put back, so heights and cuts count from the end that is now at the seabed.
 - **How long can a spot that showed no wear be trusted?** Taken as forever, since the spec gives no
   interval. Two equal measurements, even a day apart and just above the limit, keep a part at "not
-  wearing" however many years go by unmeasured. The harbor may want a greatest age for those.
+  wearing" however many years go by unmeasured. The harbor may want a greatest age for those. Or
+  equal measurements could count as up to 0.1 mm of wear, with "measure" as the work if that pace
+  would reach the limit by the deadline.
+- **Can a part that was just turned or moved be left for "later"?** Taken as yes, on the rates that
+  it has shown so far, which may be too slow for where it now hangs. A new chain that loses 1.5 mm a
+  year at the seabed, and is turned after a year with only that end measured, shows 0.75 a year
+  later. The safer rule is "measure" until each spot has been measured twice where it now hangs.
+- **Should a part that comes ashore need a mark?** Taken as no, so a part that's left off a line by
+  mistake leaves the work list without a word, even if it's worn out. A remark in the middle of a
+  line does that, as in `C1 20x8 # kinked; S1 20 14`. Likewise, a lender is no longer "now" once it
+  has a line without the borrowed part, replaced or not. A mark would let such lines be refused.
 
 ## Rules that must always hold
 1. A part is never in two moorings at once.
@@ -27,8 +37,8 @@
 ## Other rules that a user would notice
 Checking a log:
 - A line, and so a comment, ends with LF, CR LF or a CR by itself.
-- Every unreadable line and senseless field is reported. After that, only the earliest conflict
-  between lines is, since later ones may just follow from it.
+- Every unreadable line is reported, and so is the first senseless field of each entry. If there are
+  none, only the earliest conflict between lines is, since later ones may just follow from it.
 - A mooring has at most one line a day, and no line is dated later than tomorrow in UTC.
 - A line has one measurement for each spot, and so one for a shackle.
 - A measurement above 110% of the part's size is refused, and so is one below 95% on a `new` part.
@@ -55,7 +65,8 @@ Forecasts:
 - On a `used` part, a spot that has been measured only once may be wearing faster than that. The
   notes ask for it to be measured again, and until it is, its mooring isn't left for "later". If the
   other spots show no wear, its rate is unknown.
-- Dates are rounded to the earlier day, and may be in the past if nobody has measured since.
+- Dates are rounded to the earlier day, and may be in the past if nobody has measured since. A date
+  is always one on which the part is in the water.
 - A part with a date is named before one whose rate is unknown, and the notes name the latter. A tie
   goes to the part with the smaller share of its size left. A `new` part that has never been measured
   counts as whole there, and any other part with no measurement as the thinnest.

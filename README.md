@@ -21,7 +21,8 @@ needs the folder main.foreign beside it.
 | `compare` | Any line that the old Python reader takes differently from this one. |
 
 Each takes one or more files, whose lines may be in any order. The exit code is 1 for a fault in a
-log, 2 for a wrong option or a file that can't be read, and 3 if the output couldn't be written.
+log, 2 for a wrong option or a file that can't be read, and 3 if the output couldn't be written. A
+closed pipe, as with `| head`, ends it quietly with 141.
 
 ## The shorthand
 A line describes one mooring, from the seabed to the buoy, as it was left after that day's work.
@@ -54,11 +55,14 @@ python/shorthand.py is the Python module that writes and reads single lines.
     B7       later    C2 at 0 m  20.0  18.5  2025-10-06     1.10  2028-01-11
 
 A part is at its limit when any spot is down to `--limit` percent of its size. The work is **now** if
-a part has measured that thin, or was borrowed and not replaced. It's **this winter** if a part is
-expected to get there by `--until`, **measure** if some part's rate isn't known yet or the notes ask
-for a spot to be measured again, and otherwise **later**. Forecasts are straight lines through the
-measurements, and NOTES.md says how they're drawn. A rate comes from measuring the same spot twice,
-so measure a chain at the same heights each year, as well as where it's thinnest.
+a part has measured that thin, or has been borrowed since the mooring's last line. It's **this
+winter** if a part is expected to get there by `--until`, **measure** if some part's rate isn't known
+yet or the notes ask for a spot to be measured again, and otherwise **later**.
+
+`mm` is the least that the spot has ever measured, and `measured` is when it was last measured.
+Forecasts are straight lines through the measurements, and NOTES.md says how they're drawn. A rate
+comes from measuring the same spot twice, so measure a chain at the same heights each year, as well
+as where it's thinnest.
 
 ## What's proved, and what's only tested
 The proofs start from a log's lines as the reader takes them, and stop before anything is printed.
@@ -80,11 +84,12 @@ Proved, of following the parts:
 Proved, of the work list:
 - Every part in the water has a row for its mooring. The part that the row names is in that mooring,
   and none there is forecast to reach its limit sooner.
-- The work is "now" exactly if a part was borrowed and not replaced, or has ever measured at its
-  limit on metal that hasn't been cut off. If a part is forecast to get there by the deadline, it's
-  "now" or "this winter", and if one's forecast is unknown, it's never "later".
+- The work is "now" exactly if a part on the mooring's last line has been borrowed, or one in the
+  mooring has ever measured at its limit on metal that hasn't been cut off. If a part is forecast to
+  get there by the deadline, it's "now" or "this winter". If one's forecast is unknown, or it has a
+  spot to be measured again, it's never "later". Finding those spots is only tested.
 - A spot's thickness is the least that was measured on that metal of that part. Given the spot's
-  rate and the days since it was measured, its date is the last day before a straight line goes
+  rate and when it was measured, its date is the last day in the water before a straight line goes
   below the limit. A part's date is no later than any of its spots'.
 - The rate of a series of measurements is the fastest average from any of them to the latest.
   Making that series, and choosing whose rate a spot gets, are only tested.
@@ -94,6 +99,8 @@ Only tested:
   cuts, swaps, borrows and replaces chains and shackles, lifts moorings and writes the log.
 - Rates and dates from start to finish, ties, the order of the rows, the notes, and all printing. The
   crew's own records have to give the same work list, sheets and measurements in each table.
+- That no measured metal wears out before the deadline in a mooring that's left for "later". This is
+  tested on a used chain that stays where it is, wears steadily and is measured exactly.
 - Which line is blamed for a conflict, and the day that a part went ashore, against a plain model of
   the marks on random logs.
 - That the same lines in any order give the same reports.
