@@ -84,6 +84,11 @@ test "the part that wears out first is named, wherever it hangs in a long moorin
   expect job.action == :now and job.first?.label == "S{worn}" and job.notes.size == 7
 }
 
+test "a mooring with no parts left comes first, even before one with a part that's worn through" {
+  harbor = harbor_of("2021-01-01 B: S1 20 new\n2022-01-01 A: S1 20 from:B/S1 0")
+  expect jobs_for(harbor, 80, day("2023-01-01")).map(job => job.mooring) == ["B", "A"]
+}
+
 test "a new chain isn't named ahead of a shackle that's nearly at its limit" {
   harbor = harbor_of("2021-01-01 A: C1 20x8 new; S1 20 used 16.1")
   expect jobs_for(harbor, 80, day("2023-01-01"))[0].first?.label == "S1"
