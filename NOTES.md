@@ -72,4 +72,5 @@ Forecasts:
   counts as whole there, and any other part with no measurement as the thinnest.
 - By default, parts have to last until the 1 November after this winter. From 1 April, "this winter"
   is the coming one.
-- A lifted mooring isn't on the work list or the sheets.
+- A lifted mooring isn't on the work list or the sheets. One whose parts have all been borrowed heads
+  the work list.

@@ -149,7 +149,9 @@ fn jobs_for(harbor: Harbor, limit: Percent, deadline: Date) -> List<Job> {
   }
 
   var jobs = harbor.moorings().map(mooring => job_for(harbor, mooring, limit, deadline))
-  jobs.sort_by(job => (Int(job.action), job.first?.urgency() else (0, 0, 0)))
+
+  // A mooring that has no parts left comes before any that has.
+  jobs.sort_by(job => (Int(job.action), job.first?.urgency() else (-1, 0, 0)))
   jobs
 }
 
