@@ -1,28 +1,7 @@
 # Notes
 
 ## Open questions about the spec
-- **What does the harbor's shorthand look like?** The spec gives no sample, so this project defines
-  one. Real logs may need converting.
-- **Which Python code does the command still call?** The spec has it both replace the Python reader
-  and call Python. Logs are read in Stet. Python's writer writes the inspection sheets, and its
-  reader is kept so that the two readers can be compared on a real log.
-- **What is a part's limit?** Taken as 80% of its size when new, for chains and shackles alike,
-  unless an option says otherwise. The harbor should confirm that figure before relying on a list.
-- **Are measurements taken before or after the day's work?** Taken as after: a line describes the
-  mooring as it was put back, so heights and cuts count from the end that is now at the seabed.
-- **How long can a spot that showed no wear be trusted?** Taken as forever, since the spec gives no
-  interval. Two equal measurements, even a day apart and just above the limit, keep a part at "not
-  wearing" however many years go by unmeasured. The harbor may want a greatest age for those. Or
-  equal measurements could count as up to 0.1 mm of wear, with "measure" as the work if that pace
-  would reach the limit by the deadline.
-- **Can a part that was just turned or moved be left for "later"?** Taken as yes, on the rates that
-  it has shown so far, which may be too slow for where it now hangs. A new chain that loses 1.5 mm a
-  year at the seabed, and is turned after a year with only that end measured, shows 0.75 a year
-  later. The safer rule is "measure" until each spot has been measured twice where it now hangs.
-- **Should a part that comes ashore need a mark?** Taken as no, so a part that's left off a line by
-  mistake leaves the work list without a word, even if it's worn out. A remark in the middle of a
-  line does that, as in `C1 20x8 # kinked; S1 20 14`. Likewise, a lender is no longer "now" once it
-  has a line without the borrowed part, replaced or not. A mark would let such lines be refused.
+None.
 
 ## Rules that must always hold
 1. A part is never in two moorings at once.
@@ -33,6 +12,10 @@
    part that is already at its limit is never left for another winter.
 5. A log that contradicts itself is refused, with the line at fault. No report is made from it.
 6. A line means the same to the command as it did to the Python reader.
+7. If new parts start at their size, and metal wears steadily wherever it hangs and is measured
+   exactly, no measured spot in a mooring that's left for "later" goes below its limit before the
+   deadline. That goes for parts that were turned, cut or borrowed too.
+8. A mooring whose last line left a part off is never left for "later", and its row names that part.
 
 ## Other rules that a user would notice
 Checking a log:
@@ -62,15 +45,33 @@ Forecasts:
   starts at the part's full size.
 - Until a spot has two such points since its part was last fitted, moved, turned or cut, it gets the
   fastest rate of any spot on that part, even one that has been cut off.
-- On a `used` part, a spot that has been measured only once may be wearing faster than that. The
-  notes ask for it to be measured again, and until it is, its mooring isn't left for "later". If the
-  other spots show no wear, its rate is unknown.
+- On a `used` part whose other spots show no wear, a spot that has been measured only once has an
+  unknown rate.
 - Dates are rounded to the earlier day, and may be in the past if nobody has measured since. A date
   is always one on which the part is in the water.
 - A part with a date is named before one whose rate is unknown, and the notes name the latter. A tie
   goes to the part with the smaller share of its size left. A `new` part that has never been measured
   counts as whole there, and any other part with no measurement as the thinnest.
-- By default, parts have to last until the 1 November after this winter. From 1 April, "this winter"
-  is the coming one.
+- By default, the limit is 80% for chains and shackles alike, and parts have to last until the
+  1 November after this winter. From 1 April, "this winter" is the coming one.
 - A lifted mooring isn't on the work list or the sheets. One whose parts have all been borrowed heads
   the work list.
+
+Spots to measure again:
+- A measured spot that hasn't been cut off needs measuring again unless both of these hold. While any
+  spot does, its mooring's work is at least "measure".
+  - It has two measurements at least 180 days apart, both on or after the line that last fitted its
+    part (`new`, `used` or `from:`), turned it or cut it. A `new` part's full size counts as a
+    measurement on the day that it was new.
+  - Its latest measurement is at most 1,095 days before the deadline.
+- Rows of every kind of work end with a note for each such part: `measure C1 again at 0 m, 6 m`, with
+  the present heights in rising order, or `measure S1 again` for a shackle.
+- A part gets no such note if it's at its limit, or if none of the spots still on it has a rate.
+
+Parts that were left off:
+- A part on a mooring's last line but one was left off if the last line has neither that part, under
+  any label, nor its label. That includes a part that was lent and not replaced. The mooring's work
+  is then at least "measure", until its next line.
+- Each gets a note such as `S1 was left off on 2026-10-01`, with its label on the earlier line and
+  the date of the last. These come in the earlier line's order, after the notes of loans and before
+  all others. The sheet has them as comments, after the mooring's loans.
