@@ -53,6 +53,8 @@ pub data Listed {
 pub data Buoy {
   pieces: List<Int?> = [none, none, none, none],  // by position
   loans: List<Text?> = [none, none, none, none],  // what was borrowed since its last line
+  listed: List<Int?> = [none, none, none, none],  // the pieces on its last line
+  left_off: List<Text> = [],                      // what that line left off, unless it was lifted
   last_line: Date? = none,
   is_visited: Bool = false,
 }
@@ -242,7 +244,16 @@ fn Yard.write_lines(edit self) {
     }
 
     @log.push("{@today} B{buoy}: " + if entries.is_empty() { "lifted" } else { entries.join("; ") })
-    @buoys[buoy] = Buoy { pieces: @buoys[buoy].pieces, last_line: @today }
+    pieces = @buoys[buoy].pieces
+    var left_off = List<Text>()
+    for position, before in @buoys[buoy].listed {
+      if before is none or pieces[position] is not none or pieces.has(before) { continue }
+      if not entries.is_empty() {
+        left_off.push("{label_at(position)} was left off on {@today}")
+      }
+    }
+
+    @buoys[buoy] = Buoy { pieces, listed: pieces, left_off, last_line: @today }
   }
 }
 

@@ -395,11 +395,21 @@ fn Harbor.part_to_borrow(self, date: Date, source: Source) -> PartId {
 }
 
 // A mooring as it stands now: its last inspection's parts, less any that were borrowed since.
-pub data Standing { name: Text, fitted: List<PartId>, loans: List<Loan> }
+pub data Standing { name: Text, fitted: List<PartId>, loans: List<Loan>, left_off: List<LeftOff> }
 
 pub data Loan { label: Text, to: Place, date: Date }
 
 pub fn Loan.message(self) -> Text { "{@label} went to {@to} on {@date}" }
+
+// The label that the part had, and the date of the line that no longer lists it.
+pub data LeftOff { label: Text, date: Date }
+
+pub fn LeftOff.message(self) -> Text { "{@label} was left off on {@date}" }
+
+// Returns a message for each part that's gone from the mooring.
+pub fn Standing.warnings(self) -> List<Text> {
+  @loans.map(loan => loan.message()) + @left_off.map(part => part.message())
+}
 
 // Some part that the mooring's last line listed is no longer there.
 pub spec fn Harbor.has_lent(self, name: Str) -> Bool {
@@ -452,8 +462,9 @@ fn Harbor.standing(self, name: Str) -> Standing {
 
   claim result.name == name and @agrees_with(result)
 
-  listing = @listings.get(name)?.last() else panic("a mooring is known from its inspections")
-  var standing = Standing { name, fitted: [], loans: [] }
+  listings = @listings.get(name) else panic("a mooring is known from its inspections")
+  listing = listings[listings.size - 1]
+  var standing = Standing { name, fitted: [], loans: [], left_off: left_off(listings) }
   for label, id in listing.parts {
     invariant every done, listed in listing.parts {
       _rest.has(done)
@@ -474,6 +485,21 @@ fn Harbor.standing(self, name: Str) -> Standing {
   }
 
   standing
+}
+
+// Returns the parts of the last listing but one that the last neither has nor replaces under their
+// labels. Going ashore needs no mark, so they may only have been forgotten.
+fn left_off(listings: [Listing]) -> List<LeftOff> {
+  [.., before, last] = listings else return []
+  kept = Set.of(last.parts.values())
+  var missing = List<LeftOff>()
+  for label, id in before.parts {
+    if not kept.has(id) and not last.parts.has(label) {
+      missing.push(LeftOff { label, date: last.date })
+    }
+  }
+
+  missing
 }
 
 // A label on a line is about one part, and no other part was in that place that day.

@@ -11,7 +11,7 @@ pub data TooEarly { mooring: Text, inspected: Date }
 pub fn report(harbor: Harbor, date: Date) -> Text {
   var text = ""
   for mooring in harbor.moorings() {
-    for loan in mooring.loans { text.add("# {mooring.name}: {loan.message()}\n") }
+    for warning in mooring.warnings() { text.add("# {mooring.name}: {warning}\n") }
 
     var entries = List<Entry>()
     for id in mooring.fitted {

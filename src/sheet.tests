@@ -26,6 +26,31 @@ test "a sheet has what is in each mooring now, without the old marks and measure
     """
 }
 
+test "a sheet warns of the parts that were left off, after the loans" {
+  harbor = harbor_of("""
+    2024-10-01 A: C1 20x8 new; S1 20 new; S2 25 new
+    2025-10-01 A: C1 20x8 19.5@0; S1 20 19; S2 25 24.5
+    2026-10-01 A: C1 20x8 19@0 # kinked; S1 20 14; S2 25 24
+    2024-10-01 B: C1 20x8 new; S1 20 new; S2 20 new
+    2025-10-01 B: C1 20x8 19.6@0; S1 20 19.6; S2 20 19.6
+    2026-01-05 B: C1 20x8 19.5@0; S2 20 19.5
+    2026-01-05 C: S1 20 from:B/S1 19.5
+    2026-10-01 C: S1 20 19.2
+    2026-10-02 D: S1 20 from:B/S2 19.2
+    """)
+  expect report(harbor, Date { year: 2026, month: 12, day: 1 }) == """
+    # A: S1 was left off on 2026-10-01
+    # A: S2 was left off on 2026-10-01
+    2026-12-01 A: C1 20x8
+    # B: S2 went to D/S1 on 2026-10-02
+    # B: S1 was left off on 2026-01-05
+    2026-12-01 B: C1 20x8
+    2026-12-01 C: S1 20
+    2026-12-01 D: S1 20
+
+    """
+}
+
 test "a sheet can be added to the log as it is" {
   expect harbor_of(log + report(harbor_of(log), next_year)).parts.size == 5
 }
@@ -48,6 +73,7 @@ test "a sheet lists what the crew left in each mooring" (days: List<List<Job>>, 
   var expected = ""
   for number, buoy in yard.buoys {
     for loan in buoy.loans.filter_map(loan => loan) { expected += "# B{number}: {loan}\n" }
+    for warning in buoy.left_off { expected += "# B{number}: {warning}\n" }
 
     var entries = List<Text>()
     for position, fitted in buoy.pieces {
