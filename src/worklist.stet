@@ -2,7 +2,7 @@
 import time { Date }
 import unicode
 import ./forecast { Forecast, Percent, has_reached_limit, is_as_urgent, is_due_by }
-import ./harbor { Harbor, Loan, Standing }
+import ./harbor { Harbor, Standing }
 import ./inspection { describe_length, kind_of }
 
 // Winter work runs from November to March.
@@ -25,23 +25,27 @@ pub fn default_deadline(today: Date) -> Date {
   Date.of(year, first_winter_month, 1) else panic("the clock is past the end of the calendar")
 }
 
-fn action_for(forecasts: [Forecast], loans: [Loan], deadline: Date) -> Action {
-  claim (result is :now) == (loans.size > 0 or any part in forecasts { part.outlook is :worn_out })
+fn action_for(forecasts: [Forecast], mooring: Standing, deadline: Date) -> Action {
+  claim (result is :now)
+    == (mooring.loans.size > 0 or any part in forecasts { part.outlook is :worn_out })
 
   // **Nothing that's due is put off,** and nor is a part that nobody can vouch for.
   claim (result is :now | :this_winter)
-    == (loans.size > 0 or any part in forecasts { is_due_by(part.outlook, deadline) })
+    == (mooring.loans.size > 0 or any part in forecasts { is_due_by(part.outlook, deadline) })
   claim if result is :later {
     every part in forecasts { part.outlook is not :unknown and part.to_measure.is_empty() }
   }
 
-  if not loans.is_empty() or forecasts.any(part => part.outlook is :worn_out) { return :now }
+  if not mooring.loans.is_empty() or forecasts.any(part => part.outlook is :worn_out) {
+    return :now
+  }
+
   if forecasts.any(part => part.outlook is :due(date) and date <= deadline) { return :this_winter }
   if forecasts.any(part => part.outlook is :unknown or not part.to_measure.is_empty()) {
     return :measure
   }
 
-  :later
+  if mooring.left_off.is_empty() { :later } else { :measure }
 }
 
 // The job takes account of a part that's in its mooring.
@@ -78,7 +82,7 @@ fn job_for(harbor: Harbor, mooring: Standing, limit: Percent, deadline: Date) ->
   first = forecast.soonest(forecasts)
 
   // One visit should deal with everything, so the notes name the other parts that need it.
-  var notes = mooring.loans.map(loan => loan.message())
+  var notes = mooring.warnings()
   for other in forecasts {
     if other.label == first?.label { continue }
     match other.outlook {
@@ -96,12 +100,7 @@ fn job_for(harbor: Harbor, mooring: Standing, limit: Percent, deadline: Date) ->
     }
   }
 
-  Job {
-    mooring: mooring.name,
-    action: action_for(forecasts, mooring.loans, deadline),
-    first,
-    notes,
-  }
+  Job { mooring: mooring.name, action: action_for(forecasts, mooring, deadline), first, notes }
 }
 
 // Returns a job for each mooring that hasn't been lifted, the most urgent first.

@@ -184,6 +184,26 @@ test "no metal that was measured wears out before the deadline, if the work is f
   if does_last and times_measured.any(n => n > 1) and not times_measured.has(1) { expect is_later }
 }
 
+test "a worn-out shackle that a remark hides isn't left for later" {
+  harbor = harbor_of("""
+    2025-10-01 A: C1 20x8 new; S1 20 new
+    2026-10-01 A: C1 20x8 19.5@0 # kinked; S1 20 14
+    """)
+  job = jobs_for(harbor, 80, day("2027-11-01"))[0]
+  expect job.action == :measure and job.notes == ["S1 was left off on 2026-10-01"]
+}
+
+test "a mooring with no parts left still names the one that was left off" {
+  harbor = harbor_of("""
+    2025-10-01 A: S1 20 new; S2 20 new
+    2026-10-01 A: S2 20
+    2026-10-02 B: S1 20 from:A/S2
+    """)
+  job = jobs_for(harbor, 80, day("2027-11-01"))[0]
+  expect job.action == :now
+  expect job.notes == ["S2 went to B/S1 on 2026-10-02", "S1 was left off on 2026-10-01"]
+}
+
 // A row of the work list as the crew's own records give it, with a space between its cells.
 data PlainRow { rank: (Int, Text, F64), text: Text }
 
@@ -211,13 +231,18 @@ fn plain_row(yard: Yard, number: Int, limit: Int, deadline: Date) -> PlainRow? {
   }
 
   if parts.is_empty() and notes.is_empty() { return none }
+  var level = if notes.is_empty() { 3 } else { 0 }
+  for warning in yard.buoys[number].left_off {
+    notes.push(warning)
+    level = min(level, 2)
+  }
+
   (first_label, size, first) = parts.min_by(((_, _, verdict)) => verdict.rank())
     else return PlainRow {
       rank: (0, "", 0.0),
       text: "B{number} now - - - - - - {notes.join("; ")}",
     }
 
-  var level = if notes.is_empty() { 3 } else { 0 }
   for (label, _, verdict) in parts {
     (need, note): (Int, Text) = match verdict.outlook {
       :worn_out => (0, "is at its limit too")
