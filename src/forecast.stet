@@ -20,7 +20,7 @@ pub data Forecast {
   outlook: Outlook,
   wear: Wear?,  // of the spot that will get there first, or none if no spot has been measured
   left: Thickness,  // what that spot is known to have left, which breaks a tie
-  to_measure: List<Length> = [],  // the heights of the spots that may wear faster than is forecast
+  to_measure: List<Length> = [],  // the heights of the spots to ask the crew to measure again
 }
 
 // Some inspection found the part at its limit, on metal that hasn't been cut off since.
@@ -34,15 +34,18 @@ pub spec fn has_reached_limit(part: Part, limit: Percent) -> Bool {
 }
 
 // The part has to be in the water.
-pub fn of(part: Part, limit: Percent) -> Forecast {
+pub fn of(part: Part, limit: Percent, deadline: Date) -> Forecast {
   claim result.label == part.last().entry.label and result.size == part.size()
   claim (result.outlook is :worn_out) == has_reached_limit(part, limit)
 
   // No spot is expected to get there before the part is.
   claim every spot in wear.of(part) { is_as_urgent(result.outlook, outlook_of(part, spot, limit)) }
 
-  // Nor is a doubt about any spot's rate dropped.
-  claim result.to_measure.is_empty() == every spot in wear.of(part) { not spot.may_wear_faster }
+  // Nor is a doubt about any spot dropped, unless the outlook calls for a visit anyway.
+  claim if result.outlook is :due(_) | :steady {
+    result.to_measure.is_empty()
+      == every spot in wear.of(part) { not spot.needs_measuring(deadline) }
+  }
 
   (label, size) = (part.last().entry.label, part.size())
   spots = wear.of(part)
@@ -56,8 +59,13 @@ pub fn of(part: Part, limit: Percent) -> Forecast {
     }
   })
 
-  to_measure = spots.filter(spot => spot.may_wear_faster).map(spot => spot.height).sorted()
-  if soonest(forecasts) is some(first) { return Forecast { ..first, to_measure } }
+  if soonest(forecasts) is some(first) {
+    // The row already says that such a part has to be replaced, or measured all over.
+    if first.outlook is :worn_out or spots.all(spot => spot.rate is none) { return first }
+
+    doubtful = spots.filter(spot => spot.needs_measuring(deadline))
+    return Forecast { ..first, to_measure: doubtful.map(spot => spot.height).sorted() }
+  }
 
   // A new part starts at its full size. Any other that has no measurement may be as thin as any.
   is_as_new = part.first().entry.origin is :new and part.spots().is_empty()

@@ -2,8 +2,10 @@ import ./crew { Job }
 import ./logbook
 import ./plain
 
+const next_winter = Date { year: 2023, month: 11, day: 1 }
+
 fn forecast_from(lines: [Str], limit: Percent = 80) -> Forecast {
-  of(logbook.follow(logbook.lines_of("log", lines.join("\n"))).parts[0], limit)
+  of(logbook.follow(logbook.lines_of("log", lines.join("\n"))).parts[0], limit, next_winter)
 }
 
 fn due(date: Str) -> Outlook { :due(Date.parse(date) else panic("that's a date")) }
@@ -67,7 +69,7 @@ test "each part's outlook is that of a plain model" (days: List<List<Job>>, seed
   yard = crew.yard_after(days, seed)
   for (piece, part) in yard.fitted() {
     for limit in [1, 80, 90, 99] {
-      (found, expected) = (of(part, limit), plain.verdict(yard, piece, limit))
+      (found, expected) = (of(part, limit, yard.today), plain.verdict(yard, piece, limit))
       expect found.outlook == expected.outlook
       expect found.wear?.height.units == expected.spot.map(spot => spot.height * 100)
     }
@@ -78,4 +80,40 @@ test "a tie goes to the smaller share of its size, however close the shares are"
   one = forecast_from(["2021-01-01 A: S1 22.2 used 17"])
   other = forecast_from(["2021-01-01 A: S2 28.6 used 21.9"])
   expect soonest(each([one, other], [other, one]))?.label == "S2"
+}
+
+fn to_measure(lines: [Str]) -> List<Text> {
+  forecast_from(lines).to_measure.map(height => "{height}")
+}
+
+test "a spot's measurements have to be 180 days apart" {
+  fitted = each("2022-04-01 A: S1 20 used 19", "2022-04-01 A: S1 20 new")
+  expect to_measure([fitted, "2022-09-27 A: S1 20 19"]) == ["0.00"]
+  expect to_measure([fitted, "2022-09-28 A: S1 20 19"]).is_empty()
+  expect to_measure([fitted, "2022-09-27 A: S1 20 19", "2022-09-28 A: S1 20 19"]).is_empty()
+}
+
+test "a spot's latest measurement may be 1,095 days before the deadline" {
+  fitted = "2019-01-01 A: S1 20 new"
+  expect to_measure([fitted, "2020-11-01 A: S1 20 19.9"]).is_empty()
+  expect to_measure([fitted, "2020-10-31 A: S1 20 19.9", "2023-10-01 A: S1 20"]) == ["0.00"]
+  expect to_measure([fitted, "2026-10-01 A: S1 20 19.9"]).is_empty()
+}
+
+test "only measurements since a part was moved, turned or cut vouch for it" {
+  (fitted, measured) = ("2020-10-01 A: C1 20x8 new", "2021-10-01 A: C1 20x8 19.9@4")
+  rehung = "2022-01-01 A: C1 " + each("20x8 from:A/C1", "20x8 rev", "20x7 cut:0/1")
+  again = "2022-10-01 A: C1 " + if rehung.contains("cut") { "20x7 19.8@4" } else { "20x8 19.8@4" }
+  expect to_measure([fitted, measured, rehung]) == ["4.00"]
+  expect to_measure([fitted, measured, rehung, again]) == ["4.00"]
+  expect to_measure([fitted, measured, "{rehung} 19.9@4", again]).is_empty()
+}
+
+test "a part at its limit, or with no rate on what's left of it, has no spots listed" {
+  expect to_measure(["2022-10-01 A: C1 20x8 new", "2022-10-02 A: C1 20x8 16@0 19@8"]).is_empty()
+  expect to_measure(["2022-10-01 A: C1 20x8 used 19@0 19@8"]).is_empty()
+
+  (fitted, measured) = ("2021-10-01 A: C1 20x8 used 19@8", "2022-10-01 A: C1 20x8 18@0 19@8")
+  expect to_measure([fitted, measured]) == ["0.00"]
+  expect to_measure([fitted, measured, "2022-10-02 A: C1 20x7 cut:0/1"]).is_empty()
 }

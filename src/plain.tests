@@ -15,7 +15,6 @@ pub data Spot {
   measured: Date,
   days_in_water: Int,  // when it was last measured
   pace: Pace?,
-  is_doubtful: Bool,
 }
 
 // A piece's outlook, the spot that decides it, and the share of its size that's known to be left.
@@ -67,11 +66,24 @@ pub fn spots(piece: Piece) -> List<Spot> {
       measured: last.date,
       days_in_water: last.days_in_water,
       pace: if is_doubtful(piece, link) and pace?.loss == 0 { none } else { pace },
-      is_doubtful: is_doubtful(piece, link),
     })
   }
 
   found.sorted_by(spot => spot.number)
+}
+
+// Returns the heights of the measured links that the measurements don't vouch for.
+pub fn to_measure(piece: Piece, deadline: Date) -> List<Int> {
+  var heights = List<Int>()
+  for height, link in piece.links {
+    last = link.measurements.last() else continue
+    days = points(piece, link).map(((then, _)) => then).filter(then => then >= piece.hung_at)
+    is_watched = days.any(one => days.any(other => other - one >= 180))
+    is_recent = deadline.day_number() - last.date.day_number() <= 1095
+    if not (is_watched and is_recent) { heights.push(height) }
+  }
+
+  heights
 }
 
 // Uses up the days on the piece's spells in the water, and goes on from today with any that are

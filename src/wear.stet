@@ -4,6 +4,11 @@ import time { Date }
 import ./inspection { Length, Millimeters, Thickness }
 import ./part { Part, Visit }
 
+// Measurements only vouch for a spot if they're this many days apart, and the latest is no older
+// than this at the deadline.
+const min_days_watched = 180
+const max_days_unmeasured = 1095
+
 // The days are days in the water.
 pub data Rate { loss: Thickness, days: Int } where days > 0
 
@@ -15,8 +20,13 @@ pub data Point { date: Date, days_in_water: Int, thickness: Thickness }
 pub data Wear {
   height: Length,
   latest: Point,
-  rate: Rate?,            // none if nothing shows yet how fast it wears
-  may_wear_faster: Bool,  // its wear is of unknown age, and it has only the other spots' rate
+  rate: Rate?,        // none if nothing shows yet how fast it wears
+  days_watched: Int,  // from its first measurement where it now hangs to its latest
+}
+
+pub fn Wear.needs_measuring(self, deadline: Date) -> Bool {
+  @days_watched < min_days_watched
+    or time.days_between(@latest.date, deadline) > max_days_unmeasured
 }
 
 // Returns the wear of each measured spot that hasn't been cut off.
@@ -47,7 +57,7 @@ pub fn of(part: Part) -> List<Wear> {
   for _, trail in trails { fastest = faster(fastest, rate_of(trail)) }
 
   is_used = part.first().entry.origin is :used
-  hung_at = part.visits.last_where(visit => is_rehung(visit))?.days_in_water
+  hung_on = part.visits.last_where(visit => is_rehung(visit))?.date
     else panic("the first visit is marked new or used")
   var spots = List<Wear>()
   measured = part.spots()
@@ -65,14 +75,13 @@ pub fn of(part: Part) -> List<Wear> {
 
     // Wear depends on where metal hangs. Until a spot has been watched where it is now, it may be
     // where the wear is worst.
-    is_watched = trail.count(point => point.days_in_water >= hung_at) >= 2
-    var rate = if is_watched { rate_of(trail) } else { fastest }
+    days_watched = days_spanned(trail, hung_on)
+    var rate = if days_watched > 0 { rate_of(trail) } else { fastest }
 
     // One measurement of used metal says nothing of how fast it wears. The others' rate can give it
     // a date, but can't show that it will last.
-    may_wear_faster = is_used and trail.size == 1 and rate is not none
-    if may_wear_faster and rate?.loss == 0 { rate = none }
-    spots.push(Wear { height, latest: trail[trail.size - 1], rate, may_wear_faster })
+    if is_used and trail.size == 1 and rate?.loss == 0 { rate = none }
+    spots.push(Wear { height, latest: trail[trail.size - 1], rate, days_watched })
   }
 
   spots
@@ -80,6 +89,12 @@ pub fn of(part: Part) -> List<Wear> {
 
 fn is_rehung(visit: Visit) -> Bool {
   visit.entry.origin is not :same or visit.entry.is_reversed or visit.entry.cut is not none
+}
+
+// Returns the days from the first point on or after the date to the latest, or 0 if there's none.
+fn days_spanned(trail: [Point], since: Date) -> Int {
+  first = trail.first_where(point => point.date >= since) else return 0
+  time.days_between(first.date, trail[trail.size - 1].date)
 }
 
 // The trails end no thicker than any of the visit's first `count` readings.

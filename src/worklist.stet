@@ -67,18 +67,18 @@ fn job_for(harbor: Harbor, mooring: Standing, limit: Percent, deadline: Date) ->
   proved require harbor.agrees_with(mooring)
   claim result.mooring == mooring.name
   claim every part in harbor.parts {
-    if part.is_in(mooring.name) { covers(result, forecast.of(part, limit), deadline) }
+    if part.is_in(mooring.name) { covers(result, forecast.of(part, limit, deadline), deadline) }
   }
 
   claim if result.first is some(first) {
     any part in harbor.parts {
-      part.is_in(mooring.name) and forecast.of(part, limit) == first
+      part.is_in(mooring.name) and forecast.of(part, limit, deadline) == first
     }
   }
 
   claim (result.action is :now) == cannot_wait(harbor, mooring.name, limit)
 
-  forecasts = mooring.fitted.map(id => forecast.of(harbor.parts[id], limit))
+  forecasts = mooring.fitted.map(id => forecast.of(harbor.parts[id], limit, deadline))
   first = forecast.soonest(forecasts)
 
   // One visit should deal with everything, so the notes name the other parts that need it.
@@ -94,10 +94,12 @@ fn job_for(harbor: Harbor, mooring: Standing, limit: Percent, deadline: Date) ->
   }
 
   for part in forecasts {
+    if part.to_measure.is_empty() { continue }
     heights = part.to_measure.map(height => describe_length(height))
-    if not heights.is_empty() {
-      notes.push("measure {part.label} again at {heights.join(", ")}")
-    }
+    notes.push(match kind_of(part.label) {
+      :chain => "measure {part.label} again at {heights.join(", ")}"
+      :shackle => "measure {part.label} again"
+    })
   }
 
   Job { mooring: mooring.name, action: action_for(forecasts, mooring, deadline), first, notes }
@@ -109,7 +111,7 @@ fn jobs_for(harbor: Harbor, limit: Percent, deadline: Date) -> List<Job> {
   claim every part in harbor.parts {
     if part.last().until is none {
       any job in result {
-        part.is_in(job.mooring) and covers(job, forecast.of(part, limit), deadline)
+        part.is_in(job.mooring) and covers(job, forecast.of(part, limit, deadline), deadline)
       }
     }
   }
@@ -132,14 +134,14 @@ fn jobs_for(harbor: Harbor, limit: Percent, deadline: Date) -> List<Job> {
   claim every job in result {
     if job.first is some(first) {
       any part in harbor.parts {
-        part.is_in(job.mooring) and forecast.of(part, limit) == first
+        part.is_in(job.mooring) and forecast.of(part, limit, deadline) == first
       }
     }
   }
 
   claim every job in result {
     every part in harbor.parts {
-      if part.is_in(job.mooring) { covers(job, forecast.of(part, limit), deadline) }
+      if part.is_in(job.mooring) { covers(job, forecast.of(part, limit, deadline), deadline) }
     }
   }
 

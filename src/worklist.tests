@@ -19,6 +19,8 @@ const log = """
   2021-01-01 G: S1 20 used 1
   2022-01-01 G: lifted
   2022-01-01 H: C1 20x8 new
+  2021-01-01 I: S1 20 new
+  2022-01-01 I: S1 20 20
   """
 
 test "each mooring in the water has a row, and the most urgent come first" {
@@ -31,8 +33,9 @@ test "each mooring in the water has a row, and the most urgent come first" {
     B        this winter  S1         20.0  17.0  2022-01-01     3.00  2022-05-02     C1 is due 2023-01-01
     D        measure      S1         20.0  19.9  2022-01-01     0.10  2060-12-22     S2 has no rate yet
     H        measure      C1         20.0     -  -                 -  unknown
+    F        measure      S1         20.0  20.0  2022-01-01     0.00  not wearing    measure S1 again
     A        later        C1 at 4 m  20.0  19.5  2022-01-01     0.50  2028-12-30
-    F        later        S1         20.0  20.0  2022-01-01     0.00  not wearing
+    I        later        S1         20.0  20.0  2022-01-01     0.00  not wearing
 
     """
 }
@@ -181,7 +184,11 @@ test "no metal that was measured wears out before the deadline, if the work is f
   })
 
   if is_later { expect does_last }
-  if does_last and times_measured.any(n => n > 1) and not times_measured.has(1) { expect is_later }
+  if does_last and times_measured.any(n => n > 1) and not times_measured.has(1) {
+    expect is_later == [0, 1, 2].all(link => {
+      times_measured[link] == 0 or seasons.last_items(3).any(is_measured => is_measured[link])
+    })
+  }
 }
 
 test "a worn-out shackle that a remark hides isn't left for later" {
@@ -256,11 +263,16 @@ fn plain_row(yard: Yard, number: Int, limit: Int, deadline: Date) -> PlainRow? {
   }
 
   for position, fitted in yard.buoys[number].pieces {
-    doubtful = plain.spots(yard.pieces[fitted else continue]).filter(spot => spot.is_doubtful)
-    if doubtful.is_empty() { continue }
-    heights = doubtful.map(spot => spot.height).sorted().map(height => "{height} m")
-    notes.push("measure {crew.label_at(position)} again at {heights.join(", ")}")
+    piece = yard.pieces[fitted else continue]
+    heights = plain.to_measure(piece, deadline).map(height => "{height} m")
+    if heights.is_empty() { continue }
     level = min(level, 2)
+
+    spots = plain.spots(piece)
+    if spots.any(spot => spot.thickness * 100 <= spot.size * limit) { continue }
+    if spots.all(spot => spot.pace is none) { continue }
+    places: Text = if piece.is_chain { " at {heights.join(", ")}" } else { "" }
+    notes.push("measure {crew.label_at(position)} again{places}")
   }
 
   work = ["now", "this winter", "measure", "later"][level]
