@@ -211,6 +211,141 @@ test "a mooring with no parts left still names the one that was left off" {
   expect job.notes == ["S2 went to B/S1 on 2026-10-02", "S1 was left off on 2026-10-01"]
 }
 
+fn rows_for(lines: Str) -> Text {
+  report(harbor_of(lines), 80, day("2027-11-01")).lines()[2..].join("\n")
+}
+
+test "two measurements vouch for a spot only if they're 180 days apart" {
+  rows = rows_for("""
+    2015-10-01 A: S1 20 used 16.1
+    2015-10-02 A: S1 20 16.1
+    2026-04-01 B: S1 20 used 19
+    2026-09-27 B: S1 20 19
+    2026-04-01 C: S1 20 used 19
+    2026-09-28 C: S1 20 19
+    2026-04-01 D: S1 20 new
+    2026-09-28 D: S1 20 19.8
+    """)
+  expect rows == """
+    mooring  work     part  size    mm  measured    mm/year  reaches limit  notes
+    A        measure  S1    20.0  16.1  2015-10-02     0.00  not wearing    measure S1 again
+    B        measure  S1    20.0  19.0  2026-09-27     0.00  not wearing    measure S1 again
+    D        later    S1    20.0  19.8  2026-09-28     0.41  2036-02-08
+    C        later    S1    20.0  19.0  2026-09-28     0.00  not wearing
+    """
+}
+
+test "a spot has to have been measured within 1,095 days of the deadline" {
+  rows = rows_for("""
+    2023-11-01 A: S1 25 new 25
+    2024-11-01 A: S1 25 24.8
+    2023-11-01 B: S1 25 new 25
+    2024-10-31 B: S1 25 24.8
+    2022-10-01 C: C1 32x12 new
+    2023-10-01 C: C1 32x12 31.9@0 31.8@6 31.7@12
+    2026-10-01 C: C1 32x12 30.8@12
+    """)
+  expect rows == """
+    mooring  work     part        size    mm  measured    mm/year  reaches limit  notes
+    C        measure  C1 at 12 m  32.0  30.8  2026-10-01     0.30  2044-01-31     measure C1 again at 0 m, 6 m
+    B        measure  S1          25.0  24.8  2024-10-31     0.20  2048-10-25     measure S1 again
+    A        later    S1          25.0  24.8  2024-11-01     0.20  2048-11-19
+    """
+}
+
+test "a turned chain has to be measured twice where it now hangs" {
+  rows = rows_for("""
+    2024-10-01 A: C1 20x8 new
+    2025-10-01 A: C1 20x8 rev 18@8
+    2026-10-01 A: C1 20x8 18@0 18@8
+    2024-10-01 B: C1 20x8 new
+    2025-10-01 B: C1 20x8 rev 20@0 19@8
+    2026-10-01 B: C1 20x8 19@0 19@8
+    """)
+  expect rows == """
+    mooring  work     part       size    mm  measured    mm/year  reaches limit  notes
+    A        measure  C1 at 8 m  20.0  18.0  2026-10-01     1.00  2028-09-30     measure C1 again at 0 m
+    B        later    C1 at 0 m  20.0  19.0  2026-10-01     1.00  2029-09-30
+    """
+}
+
+test "a part that was borrowed or cut has to be measured twice where it now hangs" {
+  rows = rows_for("""
+    2023-10-01 A: C1 20x8 new; S1 20 new
+    2025-10-01 A: C1 20x8 19.6@0 19.8@4 19.9@8; S1 20 19.8
+    2026-10-01 A: lifted
+    2026-10-02 B: C1 20x6 from:A/C1@2025-10-01 cut:2/0 19.7@2 19.9@6; S1 20 from:A/S1@2025-10-01 19.7; S2 25 new 25
+    2024-10-01 C: C1 20x8 new
+    2025-10-01 C: C1 20x7 cut:0/1 19.5@0
+    2026-03-01 C: C1 20x7 19.3@0
+    """)
+  expect rows == """
+    mooring  work     part       size    mm  measured    mm/year  reaches limit  notes
+    C        measure  C1 at 0 m  20.0  19.3  2026-03-01     0.50  2032-10-27     measure C1 again at 0 m
+    B        measure  C1 at 2 m  20.0  19.7  2026-10-02     0.20  2045-04-06     S2 has no rate yet; measure C1 again at 2 m, 6 m; measure S1 again
+    """
+}
+
+test "a worn-out part, or one with no rate, gets no note to measure it again" {
+  rows = rows_for("""
+    2026-10-01 A: S1 25 used 24.8
+    2026-10-03 A: S1 25 24.7
+    2020-10-01 B: S1 20 new; C1 20x8 new
+    2021-10-01 B: S1 20 16; C1 20x8 19.9@0
+    2020-10-01 C: S1 20 new 20; C1 20x8 used 19@0
+    """)
+  expect rows == """
+    mooring  work         part       size    mm  measured    mm/year  reaches limit  notes
+    B        now          S1         20.0  16.0  2021-10-01     4.00  already        measure C1 again at 0 m
+    A        this winter  S1         25.0  24.7  2026-10-03    18.26  2027-01-05     measure S1 again
+    C        measure      C1 at 0 m  20.0  19.0  2020-10-01        -  unknown        S1 has no rate yet
+    """
+}
+
+test "parts that were left off are named after the loans" {
+  rows = rows_for("""
+    2024-10-01 A: C1 20x8 new; S1 20 new; S2 25 new
+    2025-10-01 A: C1 20x8 19.5@0; S1 20 19; S2 25 24.5
+    2026-10-01 A: C1 20x8 19@0 # kinked; S1 20 14; S2 25 24
+    2024-10-01 B: C1 20x8 new; S1 20 new; S2 20 new
+    2025-10-01 B: C1 20x8 19.6@0; S1 20 19.6; S2 20 19.6
+    2026-01-05 B: C1 20x8 19.5@0; S2 20 19.5
+    2026-01-05 C: S1 20 from:B/S1 19.5
+    2026-10-01 C: S1 20 19.2
+    2026-10-02 D: S1 20 from:B/S2 19.2
+    """)
+  expect rows == """
+    mooring  work     part       size    mm  measured    mm/year  reaches limit  notes
+    B        now      C1 at 0 m  20.0  19.5  2026-01-05     0.40  2034-11-06     S2 went to D/S1 on 2026-10-02; S1 was left off on 2026-01-05
+    A        measure  C1 at 0 m  20.0  19.0  2026-10-01     0.50  2032-09-29     S1 was left off on 2026-10-01; S2 was left off on 2026-10-01
+    D        measure  S1         20.0  19.2  2026-10-02     0.41  2034-08-21     measure S1 again
+    C        later    S1         20.0  19.2  2026-10-01     0.41  2034-08-09
+    """
+}
+
+test "a replaced or relabeled part wasn't left off, and the next line ends a warning" {
+  rows = rows_for("""
+    2024-10-01 A: S1 20 new; S2 20 new
+    2025-10-01 A: S1 20 19.5
+    2026-10-01 A: S1 20 19
+    2025-10-01 B: S1 20 new
+    2026-10-01 B: S1 20 new 20
+    2025-10-01 C: S1 20 new
+    2026-10-01 C: S2 20 from:C/S1 19.5
+    2025-10-01 D: S1 20 new; S2 20 new
+    2026-10-01 D: S1 20 19.5; S3 20 new
+    2025-10-01 E: S1 20 new
+    2026-10-01 E: lifted
+    """)
+  expect rows == """
+    mooring  work     part  size    mm  measured    mm/year  reaches limit  notes
+    C        measure  S2    20.0  19.5  2026-10-01     0.50  2033-09-29     measure S2 again
+    D        measure  S1    20.0  19.5  2026-10-01     0.50  2033-09-29     S2 was left off on 2026-10-01; S3 has no rate yet
+    B        measure  S1    20.0  20.0  2026-10-01        -  unknown
+    A        later    S1    20.0  19.0  2026-10-01     0.50  2032-09-29
+    """
+}
+
 // A row of the work list as the crew's own records give it, with a space between its cells.
 data PlainRow { rank: (Int, Text, F64), text: Text }
 
