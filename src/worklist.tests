@@ -191,6 +191,75 @@ test "no metal that was measured wears out before the deadline, if the work is f
   }
 }
 
+type Handling = left_alone | turned | cut | borrowed | wintered_ashore
+type Quarters = Int where 1 <= it <= 3  // of 90 days each
+
+// The losses are each link's tenths of a millimeter in a quarter, if the chain is rehung.
+data Haul { after: Quarters, handling: Handling, losses: [Loss; 4], is_skipped: [Bool; 4] }
+type Hauls = List<Haul> where it.size <= 8
+data SteadyLink { tenths: Int, loss: Int, is_measured: Bool = false }
+
+fn quarters_after(date: Date, quarters: Int) -> Date {
+  date.plus_days(90 * quarters) else panic("the calendar is long enough")
+}
+
+// Each link wears at one steady rate until the chain is rehung, and then at another. The chain is
+// 100 mm thick, so each limit that's tried is the lowest that the real metal would go below.
+test "no measured metal wears out in a mooring that's for later, however its chain was handled" (
+  is_new: Bool,
+  lost_before: [TenthsLost; 4],
+  losses: [Loss; 4],
+  hauls: Hauls,
+) {
+  var links = List.filled_by(4, at => SteadyLink {
+    tenths: if is_new { 1000 } else { 1000 - lost_before[at] },
+    loss: losses[at],
+  })
+
+  var date = day("2000-10-01"), buoy = 0
+  var lines = "{date} B0: C1 100x3 {if is_new { "new" } else { "used" }}\n"
+  for haul in hauls {
+    source = "from:B{buoy}/C1@{date}"
+    date = quarters_after(date, haul.after)
+    for edit link in links { link.tenths -= link.loss * haul.after }
+
+    var mark = ""
+    match haul.handling {
+      :left_alone => {}
+      :turned => {
+        links.reverse()
+        mark = "rev"
+      }
+      :cut => if links.size > 2 {
+        _ = links.remove(0)
+        mark = "cut:1/0"
+      }
+      :borrowed | :wintered_ashore => {
+        lines += "{date} B{buoy}: lifted\n"
+        if haul.handling is :wintered_ashore { date = quarters_after(date, 2) }
+        buoy += 1
+        mark = source
+      }
+    }
+
+    lines += "{date} B{buoy}: C1 100x{links.size - 1} {mark}"
+    for height, edit link in links {
+      if not mark.is_empty() { link.loss = haul.losses[height] }
+      if haul.is_skipped[height] { continue }
+      link.is_measured = true
+      lines += " {crew.millimeters(link.tenths)}@{height}"
+    }
+
+    lines += "\n"
+    harbor = harbor_of(lines)
+    for quarters in [0, 1, 4, 12] {
+      left = links.filter(link => link.is_measured).map(link => link.tenths - link.loss * quarters)
+      limit = Percent.of((left.min() else continue) / 10 + 1) else continue
+      expect jobs_for(harbor, limit, quarters_after(date, quarters))[0].action != :later
+    }
+  }
+}
+
 test "a worn-out shackle that a remark hides isn't left for later" {
   harbor = harbor_of("""
     2025-10-01 A: C1 20x8 new; S1 20 new
