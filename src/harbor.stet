@@ -417,13 +417,29 @@ pub spec fn Harbor.has_lent(self, name: Str) -> Bool {
     and any _, id in listing.parts { id < @parts.size and not @parts[id].is_in(name) }
 }
 
-// The standing has all the parts that are in its mooring and no others, and loans if any are gone.
+// The last listing but one had a part with this label, and the last has neither it nor the label.
+spec fn is_left_off(listings: [Listing], part: LeftOff) -> Bool {
+  if listings.size < 2 { return false }
+  last = listings[listings.size - 1]
+  id = listings[listings.size - 2].parts.get(part.label) else return false
+  part.date == last.date and every label, kept in last.parts { label != part.label and kept != id }
+}
+
+pub spec fn Harbor.has_left_off(self, name: Str, part: LeftOff) -> Bool {
+  is_left_off(listings_of(@listings, name), part)
+}
+
+// The standing has all the parts that are in its mooring and no others, loans if any are gone, and
+// just the parts that were left off.
 pub spec fn Harbor.agrees_with(self, mooring: Standing) -> Bool {
   every id in mooring.fitted { id < @parts.size and @parts[id].is_in(mooring.name) }
     and every id, part in @parts {
       if part.is_in(mooring.name) { mooring.fitted.has(id) }
     }
     and (mooring.loans.size > 0) == @has_lent(mooring.name)
+    and every part: LeftOff {
+      mooring.left_off.has(part) == @has_left_off(mooring.name, part)
+    }
 }
 
 // Returns the moorings in order of name, leaving out those that have been lifted.
@@ -490,10 +506,16 @@ fn Harbor.standing(self, name: Str) -> Standing {
 // Returns the parts of the last listing but one that the last neither has nor replaces under their
 // labels. Going ashore needs no mark, so they may only have been forgotten.
 fn left_off(listings: [Listing]) -> List<LeftOff> {
+  claim every part: LeftOff { result.has(part) == is_left_off(listings, part) }
+
   [.., before, last] = listings else return []
   kept = Set.of(last.parts.values())
   var missing = List<LeftOff>()
   for label, id in before.parts {
+    invariant every part: LeftOff {
+      missing.has(part) == (not _rest.has(part.label) and is_left_off(listings, part))
+    }
+
     if not kept.has(id) and not last.parts.has(label) {
       missing.push(LeftOff { label, date: last.date })
     }

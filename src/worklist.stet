@@ -2,7 +2,7 @@
 import time { Date }
 import unicode
 import ./forecast { Forecast, Percent, has_reached_limit, is_as_urgent, is_due_by }
-import ./harbor { Harbor, Standing }
+import ./harbor { Harbor, LeftOff, Standing }
 import ./inspection { describe_length, kind_of }
 
 // Winter work runs from November to March.
@@ -33,7 +33,8 @@ fn action_for(forecasts: [Forecast], mooring: Standing, deadline: Date) -> Actio
   claim (result is :now | :this_winter)
     == (mooring.loans.size > 0 or any part in forecasts { is_due_by(part.outlook, deadline) })
   claim if result is :later {
-    every part in forecasts { part.outlook is not :unknown and part.to_measure.is_empty() }
+    mooring.left_off.is_empty()
+      and every part in forecasts { part.outlook is not :unknown and part.to_measure.is_empty() }
   }
 
   if not mooring.loans.is_empty() or forecasts.any(part => part.outlook is :worn_out) {
@@ -63,6 +64,14 @@ spec fn cannot_wait(harbor: Harbor, mooring: Str, limit: Percent) -> Bool {
     or any part in harbor.parts { part.is_in(mooring) and has_reached_limit(part, limit) }
 }
 
+spec fn warns_of_left_off(harbor: Harbor, job: Job) -> Bool {
+  every part: LeftOff {
+    if harbor.has_left_off(job.mooring, part) {
+      job.action is not :later and job.notes.has(part.message())
+    }
+  }
+}
+
 fn job_for(harbor: Harbor, mooring: Standing, limit: Percent, deadline: Date) -> Job {
   proved require harbor.agrees_with(mooring)
   claim result.mooring == mooring.name
@@ -77,6 +86,7 @@ fn job_for(harbor: Harbor, mooring: Standing, limit: Percent, deadline: Date) ->
   }
 
   claim (result.action is :now) == cannot_wait(harbor, mooring.name, limit)
+  claim warns_of_left_off(harbor, result)
 
   forecasts = mooring.fitted.map(id => forecast.of(harbor.parts[id], limit, deadline))
   first = forecast.soonest(forecasts)
@@ -148,6 +158,9 @@ fn jobs_for(harbor: Harbor, limit: Percent, deadline: Date) -> List<Job> {
   claim every job in result {
     (job.action is :now) == cannot_wait(harbor, job.mooring, limit)
   }
+
+  // **A part that was left off is named,** and its mooring isn't left for later.
+  claim every job in result { warns_of_left_off(harbor, job) }
 
   var jobs = harbor.moorings().map(mooring => job_for(harbor, mooring, limit, deadline))
 
