@@ -43,12 +43,13 @@ pub fn of(part: Part, limit: Percent, deadline: Date) -> Forecast {
 
   // Nor is a doubt about any spot dropped, unless the outlook calls for a visit anyway.
   claim if result.outlook is :due(_) | :steady {
-    result.to_measure.is_empty()
-      == every spot in wear.of(part) { not spot.needs_measuring(deadline) }
+    result.to_measure.is_empty() == wear.is_all_vouched_for(part, deadline)
   }
 
   (label, size) = (part.last().entry.label, part.size())
   spots = wear.of(part)
+  prove wear.is_all_vouched_for(part, deadline)
+    == every spot in spots { not spot.needs_measuring(deadline) }
   forecasts = spots.map(spot => {
     Forecast {
       label,

@@ -29,6 +29,48 @@ pub fn Wear.needs_measuring(self, deadline: Date) -> Bool {
     or time.days_between(@latest.date, deadline) > max_days_unmeasured
 }
 
+spec fn measures(visit: Visit, spot: Length) -> Bool {
+  any reading in visit.entry.readings { visit.hanging.has_at(reading.height, spot) }
+}
+
+// The spot was measured on this date, or was of its full size because the part was new.
+spec fn is_known_on(part: Part, spot: Length, date: Date) -> Bool {
+  any visit in part.visits {
+    visit.date == date and (measures(visit, spot) or visit.entry.origin is :new)
+  }
+}
+
+// No line after this date has fitted the part, turned it or cut it.
+spec fn has_hung_since(part: Part, date: Date) -> Bool {
+  every visit in part.visits {
+    visit.date <= date
+      or (visit.entry.origin is :same and not visit.entry.is_reversed and visit.entry.cut is none)
+  }
+}
+
+// The spot has two measurements 180 days apart where it now hangs, and a recent enough one.
+spec fn is_vouched_for(part: Part, spot: Length, deadline: Date) -> Bool {
+  is_watched = any early: Date {
+    is_known_on(part, spot, early) and has_hung_since(part, early) and any late: Date {
+      is_known_on(part, spot, late) and time.days_between(early, late) >= 180
+    }
+  }
+
+  is_watched and any date: Date {
+    is_known_on(part, spot, date) and time.days_between(date, deadline) <= 1095
+  }
+}
+
+// The measurements vouch for every measured spot that hasn't been cut off.
+pub spec fn is_all_vouched_for(part: Part, deadline: Date) -> Bool {
+  every visit in part.visits {
+    every reading in visit.entry.readings {
+      spot = visit.hanging.spot_at(reading.height)
+      part.last().hanging.height_of(spot) is none or is_vouched_for(part, spot, deadline)
+    }
+  }
+}
+
 // Returns the wear of each measured spot that hasn't been cut off.
 pub fn of(part: Part) -> List<Wear> {
   // **No measurement is overlooked** while its metal is still on the part.
@@ -52,6 +94,14 @@ pub fn of(part: Part) -> List<Wear> {
     }
   }
 
+  // A spot needs measuring again exactly if the part's history doesn't vouch for it.
+  claim every wear in result {
+    every deadline: Date {
+      wear.needs_measuring(deadline)
+        != is_vouched_for(part, part.last().hanging.spot_at(wear.height), deadline)
+    }
+  }
+
   trails = trails_of(part)
   var fastest: Rate? = none
   for _, trail in trails { fastest = faster(fastest, rate_of(trail)) }
@@ -59,6 +109,7 @@ pub fn of(part: Part) -> List<Wear> {
   is_used = part.first().entry.origin is :used
   hung_on = part.visits.last_where(visit => is_rehung(visit))?.date
     else panic("the first visit is marked new or used")
+  prove every date: Date { has_hung_since(part, date) == (date >= hung_on) }
   var spots = List<Wear>()
   measured = part.spots()
   for done, spot in measured {
@@ -70,12 +121,21 @@ pub fn of(part: Part) -> List<Wear> {
       }
     }
 
+    invariant every wear in spots {
+      wear.height <= part.last().hanging.length() and every deadline: Date {
+        (wear.days_watched >= 180 and time.days_between(wear.latest.date, deadline) <= 1095)
+          == is_vouched_for(part, part.last().hanging.spot_at(wear.height), deadline)
+      }
+    }
+
     height = part.last().hanging.height_of(spot) else continue
     trail = trails.get(spot) else panic("every measured spot has a trail")
 
     // Wear depends on where metal hangs. Until a spot has been watched where it is now, it may be
     // where the wear is worst.
     days_watched = days_spanned(trail, hung_on)
+    prove every date: Date { is_known_on(part, spot, date) == has_date(trail, date) }
+    proof trail_tells(part, spot, trail, hung_on, days_watched)
     var rate = if days_watched > 0 { rate_of(trail) } else { fastest }
 
     // One measurement of used metal says nothing of how fast it wears. The others' rate can give it
@@ -93,6 +153,12 @@ fn is_rehung(visit: Visit) -> Bool {
 
 // Returns the days from the first point on or after the date to the latest, or 0 if there's none.
 fn days_spanned(trail: [Point], since: Date) -> Int {
+  claim if is_in_order(trail) {
+    (result >= 180) == any early in trail {
+      early.date >= since and any late in trail { time.days_between(early.date, late.date) >= 180 }
+    }
+  }
+
   first = trail.first_where(point => point.date >= since) else return 0
   time.days_between(first.date, trail[trail.size - 1].date)
 }
@@ -104,6 +170,8 @@ spec fn has_readings(trails: Map<Length, List<Point>>, visit: Visit, count: Int)
       reading.height <= visit.hanging.length()
         and trails.get(visit.hanging.spot_at(reading.height))?.last() is some(latest)
         and latest.thickness <= reading.thickness
+        and trails.get(visit.hanging.spot_at(reading.height)) is some(trail)
+        and has_date(trail, visit.date)
     }
   }
 }
@@ -113,10 +181,28 @@ spec fn ends_in_reading(part: Part, spot: Length, trail: [Point]) -> Bool {
     and any visit in part.visits { visit.has_measured(spot, latest.thickness) }
 }
 
+// The trail is in date order up to the given day, and its dates are those of the spot's record.
+spec fn is_dated_rightly(part: Part, spot: Length, trail: [Point], upto: Date) -> Bool {
+  is_in_order(trail)
+    and every point in trail { point.date <= upto and is_known_on(part, spot, point.date) }
+    and (part.first().entry.origin is not :new or has_date(trail, part.first().date))
+}
+
+spec fn is_in_order(trail: [Point]) -> Bool {
+  every later in 0..trail.size {
+    every earlier in 0..later { trail[earlier].date <= trail[later].date }
+  }
+}
+
+spec fn has_date(trail: [Point], date: Date) -> Bool {
+  any point in trail { point.date == date }
+}
+
 // Returns each spot's measurements, oldest first.
 fn trails_of(part: Part) -> Map<Length, List<Point>> {
   claim every visit in part.visits { has_readings(result, visit, visit.entry.readings.size) }
   claim every spot, trail in result { ends_in_reading(part, spot, trail) }
+  claim every spot, trail in result { is_dated_rightly(part, spot, trail, part.last().date) }
 
   first = part.first()
   var trails = Map<Length, List<Point>>()
@@ -126,6 +212,9 @@ fn trails_of(part: Part) -> Map<Length, List<Point>> {
     }
 
     invariant every spot, trail in trails { ends_in_reading(part, spot, trail) }
+    invariant every spot, trail in trails {
+      done > 0 and is_dated_rightly(part, spot, trail, part.visits[done - 1].date)
+    }
 
     for count, reading in visit.entry.readings {
       invariant every earlier in part.visits[..done] {
@@ -134,7 +223,9 @@ fn trails_of(part: Part) -> Map<Length, List<Point>> {
 
       invariant has_readings(trails, visit, count)
       invariant every spot, trail in trails { ends_in_reading(part, spot, trail) }
+      invariant every spot, trail in trails { is_dated_rightly(part, spot, trail, visit.date) }
 
+      prove is_known_on(part, visit.hanging.spot_at(reading.height), visit.date)
       edit trail = trails.get_or_insert(visit.spot_of(reading), [])
       thickness = min(reading.thickness, trail.last()?.thickness else reading.thickness)
 
@@ -190,4 +281,25 @@ fn faster(one: Rate?, other: Rate?) -> Rate? {
   a = one else return other
   b = other else return one
   if a.loss * b.days >= b.loss * a.days { a } else { b }
+}
+
+// A spot's trail has all that's needed to tell whether its history vouches for it.
+proof fn trail_tells(part: Part, spot: Length, trail: [Point], hung_on: Date, days_watched: Int) {
+  require trail.size > 0 and is_in_order(trail)
+  require every date: Date { has_hung_since(part, date) == (date >= hung_on) }
+  require every date: Date { is_known_on(part, spot, date) == has_date(trail, date) }
+  require (days_watched >= 180) == any early in trail {
+    early.date >= hung_on and any late in trail { time.days_between(early.date, late.date) >= 180 }
+  }
+
+  claim every deadline: Date {
+    is_vouched_for(part, spot, deadline)
+      == (days_watched >= 180 and time.days_between(trail[trail.size - 1].date, deadline) <= 1095)
+  }
+
+  prove every point in trail {
+    has_date(trail, point.date) and is_known_on(part, spot, point.date)
+  }
+
+  prove every point in trail { has_hung_since(part, point.date) == (point.date >= hung_on) }
 }

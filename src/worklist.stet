@@ -4,6 +4,7 @@ import unicode
 import ./forecast { Forecast, Percent, has_reached_limit, is_as_urgent, is_due_by }
 import ./harbor { Harbor, LeftOff, Standing }
 import ./inspection { describe_length, kind_of }
+import ./wear
 
 // Winter work runs from November to March.
 const first_winter_month = 11
@@ -32,10 +33,10 @@ fn action_for(forecasts: [Forecast], mooring: Standing, deadline: Date) -> Actio
   // **Nothing that's due is put off,** and nor is a part that nobody can vouch for.
   claim (result is :now | :this_winter)
     == (mooring.loans.size > 0 or any part in forecasts { is_due_by(part.outlook, deadline) })
-  claim if result is :later {
-    mooring.left_off.is_empty()
-      and every part in forecasts { part.outlook is not :unknown and part.to_measure.is_empty() }
-  }
+  claim (result is :later)
+    == (result is not :now | :this_winter
+      and mooring.left_off.is_empty()
+      and every part in forecasts { part.outlook is not :unknown and part.to_measure.is_empty() })
 
   if not mooring.loans.is_empty() or forecasts.any(part => part.outlook is :worn_out) {
     return :now
@@ -64,6 +65,20 @@ spec fn cannot_wait(harbor: Harbor, mooring: Str, limit: Percent) -> Bool {
     or any part in harbor.parts { part.is_in(mooring) and has_reached_limit(part, limit) }
 }
 
+// Nothing is missing from the mooring, and measurements vouch that all of its parts will last.
+spec fn can_be_left(harbor: Harbor, mooring: Str, limit: Percent, deadline: Date) -> Bool {
+  not harbor.has_lent(mooring)
+    and every part: LeftOff { not harbor.has_left_off(mooring, part) }
+    and every part in harbor.parts {
+      if part.is_in(mooring) {
+        outlook = forecast.of(part, limit, deadline).outlook
+        outlook is not :unknown
+          and not is_due_by(outlook, deadline)
+          and wear.is_all_vouched_for(part, deadline)
+      }
+    }
+}
+
 spec fn warns_of_left_off(harbor: Harbor, job: Job) -> Bool {
   every part: LeftOff {
     if harbor.has_left_off(job.mooring, part) {
@@ -86,6 +101,7 @@ fn job_for(harbor: Harbor, mooring: Standing, limit: Percent, deadline: Date) ->
   }
 
   claim (result.action is :now) == cannot_wait(harbor, mooring.name, limit)
+  claim (result.action is :later) == can_be_left(harbor, mooring.name, limit, deadline)
   claim warns_of_left_off(harbor, result)
 
   forecasts = mooring.fitted.map(id => forecast.of(harbor.parts[id], limit, deadline))
@@ -157,6 +173,11 @@ fn jobs_for(harbor: Harbor, limit: Percent, deadline: Date) -> List<Job> {
 
   claim every job in result {
     (job.action is :now) == cannot_wait(harbor, job.mooring, limit)
+  }
+
+  // **The work is for later only if the measurements vouch for that,** and always if they do.
+  claim every job in result {
+    (job.action is :later) == can_be_left(harbor, job.mooring, limit, deadline)
   }
 
   // **A part that was left off is named,** and its mooring isn't left for later.
