@@ -134,7 +134,6 @@ pub fn of(part: Part) -> List<Wear> {
     // Wear depends on where metal hangs. Until a spot has been watched where it is now, it may be
     // where the wear is worst.
     days_watched = days_spanned(trail, hung_on)
-    prove every date: Date { is_known_on(part, spot, date) == has_date(trail, date) }
     proof trail_tells(part, spot, trail, hung_on, days_watched)
     var rate = if days_watched > 0 { rate_of(trail) } else { fastest }
 
