@@ -51,18 +51,26 @@ python/shorthand.py is the Python module that writes and reads single lines.
 
     mooring  work     part       size    mm  measured    mm/year  reaches limit  notes
     B9       now      S1         28.0  22.4  2025-10-07     1.19  already
+    B7       measure  C2 at 0 m  20.0  18.5  2025-10-06     1.10  2028-01-11     measure C2 again at 0 m, 4 m
     B3       measure  S1         25.0  23.0  2025-10-06     0.70  2030-01-13     C2 has no rate yet
-    B7       later    C2 at 0 m  20.0  18.5  2025-10-06     1.10  2028-01-11
 
 A part is at its limit when any spot is down to `--limit` percent of its size. The work is **now** if
 a part has measured that thin, or has been borrowed since the mooring's last line. It's **this
 winter** if a part is expected to get there by `--until`, **measure** if some part's rate isn't known
-yet or the notes ask for a spot to be measured again, and otherwise **later**.
+yet, a spot needs measuring again or a part was left off, and otherwise **later**.
 
 `mm` is the least that the spot has ever measured, and `measured` is when it was last measured.
 Forecasts are straight lines through the measurements, and NOTES.md says how they're drawn. A rate
 comes from measuring the same spot twice, so measure a chain at the same heights each year, as well
 as where it's thinnest.
+
+A measured spot needs measuring again unless it has two measurements at least 180 days apart since
+its part was last fitted, turned or cut, and its latest is at most 1,095 days before the deadline.
+
+Going ashore needs no mark, so a part can drop off a line by mistake. If a mooring's last line has
+neither a part from the line before nor its label, the work list and the sheet say so until the next
+line, as in `S1 was left off on 2026-10-01`. That has two limits. A replacement under a different
+label is warned of too, and a part that's left off a mooring's first line can't be noticed.
 
 ## What's proved, and what's only tested
 The proofs start from a log's lines as the reader takes them, and stop before anything is printed.
@@ -86,8 +94,10 @@ Proved, of the work list:
   and none there is forecast to reach its limit sooner.
 - The work is "now" exactly if a part on the mooring's last line has been borrowed, or one in the
   mooring has ever measured at its limit on metal that hasn't been cut off. If a part is forecast to
-  get there by the deadline, it's "now" or "this winter". If one's forecast is unknown, or it has a
-  spot to be measured again, it's never "later". Finding those spots is only tested.
+  get there by the deadline, it's "now" or "this winter".
+- The work is "later" exactly if none of those holds, no part's forecast is unknown, no measured spot
+  needs measuring again by the rule above, and the mooring's last line left no part off.
+- A mooring's row has a note for each part that its last line left off.
 - A spot's thickness is the least that was measured on that metal of that part. Given the spot's
   rate and when it was measured, its date is the last day in the water before a straight line goes
   below the limit. A part's date is no later than any of its spots'.
@@ -97,10 +107,12 @@ Proved, of the work list:
 Only tested:
 - That the histories match the real metal, and that a true log is accepted. A model crew turns,
   cuts, swaps, borrows and replaces chains and shackles, lifts moorings and writes the log.
-- Rates and dates from start to finish, ties, the order of the rows, the notes, and all printing. The
-  crew's own records have to give the same work list, sheets and measurements in each table.
+- Rates and dates from start to finish, ties, the order of the rows, the other notes, the order and
+  wording of all notes, and all printing. The crew's own records have to give the same work list,
+  sheets and measurements in each table.
 - That no measured metal wears out before the deadline in a mooring that's left for "later". This is
-  tested on a used chain that stays where it is, wears steadily and is measured exactly.
+  tested on new and used chains that are turned, cut, borrowed and kept ashore, wear steadily
+  wherever they hang, and are measured exactly.
 - Which line is blamed for a conflict, and the day that a part went ashore, against a plain model of
   the marks on random logs.
 - That the same lines in any order give the same reports.
