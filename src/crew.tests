@@ -28,6 +28,9 @@ pub data Measurement { date: Date, place: Text, days_in_water: Int, thickness: I
 
 pub data Link { number: Int, thickness: Int, measurements: List<Measurement> = [] }
 
+// A day on which a piece was fitted, moved, turned or cut.
+pub data Hang { days_in_water: Int, is_only_turn: Bool }
+
 pub data Piece {
   is_chain: Bool,
   size: Int,
@@ -36,7 +39,7 @@ pub data Piece {
   offcuts: List<Link> = [],
   days_in_water: Int = 0,
   spells: List<(Date, Int)> = [],  // the first day and the length of each spell in the water
-  hung_at: Int = 0,  // its days in the water when it was last fitted, moved, turned or cut
+  hangs: List<Hang> = [],
   marks: Text = "",  // what today's line has to say about it
   listed: Listed? = none,
 }
@@ -104,6 +107,8 @@ pub fn Yard.fitted(self) -> List<(Piece, Part)> {
 
   pairs
 }
+
+pub fn Piece.last_hang(self) -> Hang { @hangs.last() else panic("it has been fitted") }
 
 pub fn label_at(position: Int) -> Text {
   if position % 2 == 0 { "C{position}" } else { "S{position}" }
@@ -214,7 +219,6 @@ fn Yard.fit_again(edit self, berth: Berth, id: Int) {
 // Leaves the piece in the berth, with a mark for today's line.
 fn Yard.mark(edit self, berth: Berth, id: Int, mark: Str) {
   @pieces[id].marks += " {mark}"
-  @pieces[id].hung_at = @pieces[id].days_in_water
   @buoys[berth.buoy].pieces[berth.position] = id
   @buoys[berth.buoy].is_visited = true
 }
@@ -272,6 +276,10 @@ fn Yard.write_entry(edit self, berth: Berth, id: Int) -> Text {
 
   was_there_before = not ["new", "used", "from"].any(mark => piece.marks.contains(mark))
   piece.listed = Listed { buoy: berth.buoy, place, date, days_in_water, was_there_before }
+  if not piece.marks.is_empty() {
+    piece.hangs.push(Hang { days_in_water, is_only_turn: piece.marks == " rev" })
+  }
+
   piece.marks = ""
   entry
 }

@@ -36,9 +36,10 @@ fn points(piece: Piece, link: Link) -> List<(Int, Int)> {
   measured
 }
 
-// Returns the average wear from each earlier point to the latest.
-fn paces(piece: Piece, link: Link) -> List<Pace> {
-  var earlier = points(piece, link)
+// Returns the average wear to the latest point from each earlier one, after so many days in the
+// water.
+fn paces(piece: Piece, link: Link, since: Int = 0) -> List<Pace> {
+  var earlier = points(piece, link).filter(((days, _)) => days >= since)
   (now, left) = earlier.pop() else return []
   earlier.map(((then, thickness)) => Pace { loss: thickness - left, days: now - then })
 }
@@ -50,14 +51,27 @@ fn is_doubtful(piece: Piece, link: Link) -> Bool {
     and (piece.links + piece.offcuts).any(other => other.measurements.size > 1)
 }
 
+// Whether the link has two points 180 days apart where it now hangs.
+fn is_settled(piece: Piece, link: Link) -> Bool {
+  hung_at = piece.last_hang().days_in_water
+  days = points(piece, link).map(((then, _)) => then).filter(then => then >= hung_at)
+  days.any(one => days.any(other => other - one >= 180))
+}
+
+fn has_partner(piece: Piece, height: Int) -> Bool {
+  piece.last_hang().is_only_turn and not piece.links.reversed()[height].measurements.is_empty()
+}
+
 // Returns the measured links that are still on the piece, in order of number.
 pub fn spots(piece: Piece) -> List<Spot> {
   var found = List<Spot>()
   for height, link in piece.links {
     last = link.measurements.last() else continue
-    is_watched = points(piece, link).count(((days, _)) => days >= piece.hung_at) >= 2
+    hung_at = piece.last_hang().days_in_water
+    is_watched = points(piece, link).count(((days, _)) => days >= hung_at) >= 2
     judged_by: List<Link> = if is_watched { [link] } else { piece.links + piece.offcuts }
-    pace = judged_by.flat_map(other => paces(piece, other)).max_by(one => one.per_day())
+    since = if has_partner(piece, height) and is_settled(piece, link) { hung_at } else { 0 }
+    pace = judged_by.flat_map(other => paces(piece, other, since)).max_by(one => one.per_day())
     found.push(Spot {
       number: link.number,
       height,
@@ -77,10 +91,8 @@ pub fn to_measure(piece: Piece, deadline: Date) -> List<Int> {
   var heights = List<Int>()
   for height, link in piece.links {
     last = link.measurements.last() else continue
-    days = points(piece, link).map(((then, _)) => then).filter(then => then >= piece.hung_at)
-    is_watched = days.any(one => days.any(other => other - one >= 180))
     is_recent = deadline.day_number() - last.date.day_number() <= 1095
-    if not (is_watched and is_recent) { heights.push(height) }
+    if not (is_settled(piece, link) and is_recent) { heights.push(height) }
   }
 
   heights

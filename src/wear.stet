@@ -107,8 +107,8 @@ pub fn of(part: Part) -> List<Wear> {
   for _, trail in trails { fastest = faster(fastest, rate_of(trail)) }
 
   is_used = part.first().entry.origin is :used
-  hung_on = part.visits.last_where(visit => is_rehung(visit))?.date
-    else panic("the first visit is marked new or used")
+  hung = last_rehung(part.visits)
+  hung_on = hung.date
   prove every date: Date { has_hung_since(part, date) == (date >= hung_on) }
   var spots = List<Wear>()
   measured = part.spots()
@@ -137,6 +137,12 @@ pub fn of(part: Part) -> List<Wear> {
     proof trail_tells(part, spot, trail, hung_on, days_watched)
     var rate = if days_watched > 0 { rate_of(trail) } else { fastest }
 
+    // A spot and its partner have swapped places, so its wear before the turn is no longer its own.
+    mirror = part.last().hanging.turned().spot_at(height)
+    if is_only_turned(hung) and trails.has(mirror) and days_watched >= min_days_watched {
+      rate = rate_of(points_since(trail, hung_on))
+    }
+
     // One measurement of used metal says nothing of how fast it wears. The others' rate can give it
     // a date, but can't show that it will last.
     if is_used and trail.size == 1 and rate?.loss == 0 { rate = none }
@@ -148,6 +154,19 @@ pub fn of(part: Part) -> List<Wear> {
 
 fn is_rehung(visit: Visit) -> Bool {
   visit.entry.origin is not :same or visit.entry.is_reversed or visit.entry.cut is not none
+}
+
+fn is_only_turned(visit: Visit) -> Bool {
+  visit.entry.origin is :same and visit.entry.is_reversed and visit.entry.cut is none
+}
+
+// Returns the last of a part's visits to fit, turn or cut it.
+fn last_rehung(visits: [Visit]) -> read Visit {
+  visits.last_where(visit => is_rehung(visit)) else panic("the first visit is marked new or used")
+}
+
+fn points_since(trail: [Point], date: Date) -> [Point] {
+  trail[trail.partition_point(point => point.date < date)..]
 }
 
 // Returns the days from the first point on or after the date to the latest, or 0 if there's none.

@@ -43,10 +43,22 @@ test "years ashore don't water the rate down" {
   ]) == ["0.00: 1.0"]
 }
 
-test "a turned chain gets its fastest rate all over, until it's measured again" {
-  (fitted, turned) = ("2019-10-01 A: C1 20x8 new", "2020-10-01 A: C1 20x8 rev 19.8@0 18@8")
-  expect rates([fitted, turned]) == ["8.00: 2.0", "0.00: 2.0"]
-  expect rates([fitted, turned, "2021-10-01 A: C1 20x8 18.3@0 18@8"]) == ["8.00: 1.0", "0.00: 1.5"]
+test "a turned chain with no partners gets its fastest rate all over, until it's measured again" {
+  (fitted, turned) = ("2019-10-01 A: C1 20x8 new", "2020-10-01 A: C1 20x8 rev 19.8@1 18@8")
+  expect rates([fitted, turned]) == ["8.00: 2.0", "1.00: 2.0"]
+  expect rates([fitted, turned, "2021-10-01 A: C1 20x8 18.3@1 18@8"]) == ["8.00: 1.0", "1.00: 1.5"]
+}
+
+test "after 180 days, a spot with a partner gets its rate from since the turn alone" {
+  (fitted, turned) = ("2019-10-01 A: C1 20x8 new", "2020-10-01 A: C1 20x8 rev 19.8@0 19@4 18@8")
+  expect rates([fitted, turned, "2021-10-01 A: C1 20x8 18.3@0 18.9@4 18@8"])
+    == ["8.00: 0.0", "4.00: 0.1", "0.00: 1.5"]
+}
+
+test "a line that fits or cuts a chain as it turns it makes no partners" {
+  turned = "2020-10-01 A: C1 20x8 rev {each("from:A/C1", "cut:0/0")} 19.8@0 18@8"
+  expect rates(["2019-10-01 A: C1 20x8 new", turned, "2021-10-01 A: C1 20x8 18.3@0 18@8"])
+    == ["8.00: 1.0", "0.00: 1.5"]
 }
 
 test "a moved chain gets its fastest rate all over, until it's measured again" {

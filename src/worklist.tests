@@ -333,7 +333,7 @@ test "a turned chain has to be measured twice where it now hangs" {
     """)
   expect rows == """
     mooring  work     part       size    mm  measured    mm/year  reaches limit  notes
-    A        measure  C1 at 8 m  20.0  18.0  2026-10-01     1.00  2028-09-30     measure C1 again at 0 m
+    A        measure  C1 at 0 m  20.0  18.0  2026-10-01     1.00  2028-09-30     measure C1 again at 0 m
     B        later    C1 at 0 m  20.0  19.0  2026-10-01     1.00  2029-09-30
     """
 }
