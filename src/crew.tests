@@ -64,6 +64,7 @@ pub data Buoy {
 
 pub data Yard {
   rng: random.Rng,
+  skip_chance: F64,  // that a link isn't measured
   today: Date = Date { year: 2000, month: 10, day: 1 },
   pieces: List<Piece> = [],
   buoys: List<Buoy> = [Buoy {}, Buoy {}, Buoy {}],
@@ -72,8 +73,8 @@ pub data Yard {
 }
 
 // Lays the moorings, and then does each day's jobs. The lines of the log are shuffled.
-pub fn yard_after(days: [List<Job>], seed: u32) -> Yard {
-  var yard = Yard { rng: random.new(seed) }
+pub fn yard_after(days: [List<Job>], seed: u32, skip_chance: F64 = 0.5) -> Yard {
+  var yard = Yard { rng: random.new(seed), skip_chance }
   for buoy in 0..3 {
     for position in 0..4 {
       is_new = yard.rng.chance(0.7)
@@ -90,6 +91,18 @@ pub fn yard_after(days: [List<Job>], seed: u32) -> Yard {
 
   yard.rng.shuffle(edit yard.log)
   yard
+}
+
+// Which of the six chains are turned at each inspection of all the moorings.
+pub type Turns = List<[Bool; 6]> where it.size <= 8
+
+// Returns days of work in which chains are turned often, and nothing else is done.
+pub fn turning_days(turns: Turns) -> List<List<Job>> {
+  turns.map(is_turned => List.filled_by(6, at => if is_turned[at] {
+    Job.turn(Berth { buoy: at / 2, position: at % 2 * 2 })
+  } else {
+    Job.inspect(at / 2)
+  }))
 }
 
 pub fn Yard.harbor(self) -> Harbor { logbook.follow(logbook.lines_of("log", @log.join("\n"))) }
@@ -261,14 +274,14 @@ fn Yard.write_lines(edit self) {
   }
 }
 
-// Measures about half of the links. Rust sometimes makes one seem up to a millimeter thicker.
+// Measures some of the links. Rust sometimes makes one seem up to a millimeter thicker.
 fn Yard.write_entry(edit self, berth: Berth, id: Int) -> Text {
   edit piece = @pieces[id]
   (date, place, days_in_water) = (@today, berth.place(), piece.days_in_water)
   length: Text = if piece.is_chain { "x{piece.links.size - 1}" } else { "" }
   var entry = "{label_at(berth.position)} {millimeters(piece.size)}{length}{piece.marks}"
   for height, edit link in piece.links {
-    if @rng.chance(0.5) { continue }
+    if @rng.chance(@skip_chance) { continue }
     thickness = link.thickness + if @rng.chance(0.2) { @rng.between(1, 10) } else { 0 }
     link.measurements.push(Measurement { date, place, days_in_water, thickness })
     entry += " {millimeters(thickness)}" + if piece.is_chain { "@{height}" } else { "" }

@@ -2,7 +2,7 @@
 import time { Date }
 import ./inspection { Length, Thickness }
 import ./part { Part }
-import ./wear { Rate, Wear }
+import ./wear { Rate, Trade, Wear }
 
 // A part is at its limit when no more than this percentage of its size is left.
 pub type Percent = Int where 1 <= it <= 99
@@ -98,11 +98,24 @@ fn outlook_of(part: Part, spot: Wear, limit: Percent) -> Outlook {
   margin = spot.latest.thickness.units * 100 - part.size().units * limit
   if margin <= 0 { return :worn_out }
   rate = spot.rate else return :unknown
-  if rate.loss == 0 { return :steady }
+  days = days_left(margin, rate, spot.trade) else return :steady
 
   // The spot has gone on wearing through any later inspections that didn't measure it.
-  days = spot.latest.days_in_water + days_to_lose(margin, rate)
-  if part.date_after(days) is some(date) { :due(date) } else { :steady }
+  if part.date_after(spot.latest.days_in_water + days) is some(date) { :due(date) } else { :steady }
+}
+
+// Returns the days in the water that a spot takes to lose its margin, or none if it never does.
+fn days_left(margin: Int, rate: Rate, trade: Trade?) -> Int? {
+  require margin > 0
+
+  some(Trade { old_rate, days }) = trade
+    else return if rate.loss == 0 { none } else { days_to_lose(margin, rate) }
+
+  // What's left at the turn is a fraction, so it's multiplied by the old rate's days.
+  at_turn = i128(margin) * old_rate.days - i128(old_rate.loss.units) * 100 * days
+  if at_turn <= 0 { return days_to_lose(margin, old_rate) }
+  if rate.loss == 0 { return none }
+  days + Int(at_turn * rate.days / (i128(rate.loss.units) * 100 * old_rate.days))
 }
 
 // The margin is in thousandths of a millimeter. This rounds down, so that a date is never late.

@@ -65,8 +65,7 @@ test "a part with no measurements, no wear or next to none has no date" {
     == :steady
 }
 
-test "each part's outlook is that of a plain model" (days: List<List<Job>>, seed: u32) {
-  yard = crew.yard_after(days, seed)
+fn expect_plain_outlooks(yard: crew.Yard) {
   for (piece, part) in yard.fitted() {
     for limit in [1, 80, 90, 99] {
       (found, expected) = (of(part, limit, yard.today), plain.verdict(yard, piece, limit))
@@ -74,6 +73,35 @@ test "each part's outlook is that of a plain model" (days: List<List<Job>>, seed
       expect found.wear?.height.units == expected.spot.map(spot => spot.height * 100)
     }
   }
+}
+
+test "each part's outlook is that of a plain model" (days: List<List<Job>>, seed: u32) {
+  expect_plain_outlooks(crew.yard_after(days, seed))
+}
+
+test "so is that of a chain that's often turned" (turns: crew.Turns, seed: u32) {
+  expect_plain_outlooks(crew.yard_after(crew.turning_days(turns), seed, skip_chance: 0.3))
+}
+
+test "a turn doesn't save a spot that its old rate had already brought to the limit" {
+  (fitted, measured) = ("2021-01-01 A: C1 20x8 new", "2022-01-01 A: C1 20x8 18@0 20@8")
+  turned = forecast_from([fitted, measured, "{each("2023-01-01", "2023-06-01")} A: C1 20x8 rev"])
+  expect turned.outlook == due("2023-01-01") and turned.wear?.height == 8
+
+  // A day sooner, it stops just short of the limit, and the other end wears out first.
+  in_time = forecast_from([fitted, measured, "2022-12-31 A: C1 20x8 rev"])
+  expect in_time.outlook == due("2024-12-30") and in_time.wear?.height == 0
+}
+
+test "the largest chain trades rates over the whole calendar" {
+  expect forecast_from(
+    [
+      "0001-01-01 A: C1 9999x8 new",
+      "9000-01-01 A: C1 9999x8 9998@0 9998.9@8",
+      "9999-01-01 A: C1 9999x8 rev",
+    ],
+    limit: 1,
+  ).outlook == :steady
 }
 
 test "a tie goes to the smaller share of its size, however close the shares are" {

@@ -15,6 +15,7 @@ pub data Spot {
   measured: Date,
   days_in_water: Int,  // when it was last measured
   pace: Pace?,
+  old_pace: Pace?,  // up to the turn, if it trades rates
 }
 
 // A piece's outlook, the spot that decides it, and the share of its size that's known to be left.
@@ -62,16 +63,48 @@ fn has_partner(piece: Piece, height: Int) -> Bool {
   piece.last_hang().is_only_turn and not piece.links.reversed()[height].measurements.is_empty()
 }
 
+// Returns the piece as it was on the day that it was last turned, if it hadn't been.
+fn unturned(piece: Piece) -> Piece {
+  var before = Piece { ..piece, links: piece.links.reversed() }
+  turn = before.hangs.pop() else panic("it has been turned")
+  for edit link in before.links {
+    link.measurements.retain(one => one.days_in_water <= turn.days_in_water)
+  }
+
+  before
+}
+
+fn fastest(paces: [Pace]) -> Pace? { paces.max_by(one => one.per_day()) }
+
+pub fn fastest_pace(piece: Piece) -> Pace? {
+  fastest((piece.links + piece.offcuts).flat_map(link => paces(piece, link)))
+}
+
+// Returns how fast the link at this height is wearing, and how fast it did before if it trades
+// rates.
+fn judge(piece: Piece, height: Int) -> (Pace?, Pace?) {
+  link = piece.links[height]
+  own = paces(piece, link, since: piece.last_hang().days_in_water)
+  if has_partner(piece, height) {
+    if is_settled(piece, link) { return (fastest(own), none) }
+
+    (before, mirror) = (unturned(piece), piece.links.size - 1 - height)
+    if [height, mirror].all(at => is_settled(before, before.links[at])) {
+      partners = judge(before, height).0 else panic("it has two measurements")
+      return (fastest([partners] + own), judge(before, mirror).0)
+    }
+  }
+
+  pace = if own.is_empty() { fastest_pace(piece) } else { fastest(paces(piece, link)) }
+  (if is_doubtful(piece, link) and pace?.loss == 0 { none } else { pace }, none)
+}
+
 // Returns the measured links that are still on the piece, in order of number.
 pub fn spots(piece: Piece) -> List<Spot> {
   var found = List<Spot>()
   for height, link in piece.links {
     last = link.measurements.last() else continue
-    hung_at = piece.last_hang().days_in_water
-    is_watched = points(piece, link).count(((days, _)) => days >= hung_at) >= 2
-    judged_by: List<Link> = if is_watched { [link] } else { piece.links + piece.offcuts }
-    since = if has_partner(piece, height) and is_settled(piece, link) { hung_at } else { 0 }
-    pace = judged_by.flat_map(other => paces(piece, other, since)).max_by(one => one.per_day())
+    (pace, old_pace) = judge(piece, height)
     found.push(Spot {
       number: link.number,
       height,
@@ -79,7 +112,8 @@ pub fn spots(piece: Piece) -> List<Spot> {
       thickness: link.measurements.map(one => one.thickness).min() else 0,
       measured: last.date,
       days_in_water: last.days_in_water,
-      pace: if is_doubtful(piece, link) and pace?.loss == 0 { none } else { pace },
+      pace,
+      old_pace,
     })
   }
 
@@ -113,10 +147,22 @@ fn date_after(piece: Piece, days_in_water: Int, today: Date) -> Date? {
 fn outlook(piece: Piece, spot: Spot, limit: Int, today: Date) -> Outlook {
   if spot.thickness * 100 <= spot.size * limit { return :worn_out }
   pace = spot.pace else return :unknown
-  if pace.loss == 0 { return :steady }
 
-  days = (spot.thickness * 100 - spot.size * limit) * pace.days / (100 * pace.loss)
-  date_after(piece, spot.days_in_water + days, today).map(date => Outlook.due(date)) else :steady
+  // Wears the link away a day at a time up to the turn, in units that keep both paces exact.
+  old_pace = spot.old_pace else pace
+  var left = (spot.thickness * 100 - spot.size * limit) * pace.days * old_pace.days
+  var days = spot.days_in_water, daily = 100 * old_pace.loss * pace.days
+  while days < piece.last_hang().days_in_water and left >= daily {
+    left -= daily
+    days += 1
+  }
+
+  if days >= piece.last_hang().days_in_water and left > 0 {
+    daily = 100 * pace.loss * old_pace.days
+  }
+
+  if daily == 0 { return :steady }
+  date_after(piece, days + left / daily, today).map(date => Outlook.due(date)) else :steady
 }
 
 // A key that puts the most urgent first.

@@ -17,11 +17,16 @@ pub fn Rate.per_year(self) -> F64 { F64(@loss) * 365.25 / F64(@days) }
 // Metal doesn't grow, so the thickness is the least that the spot has measured up to this date.
 pub data Point { date: Date, days_in_water: Int, thickness: Thickness }
 
+// A spot that has traded rates wore at its old rate for so many days, from its latest measurement
+// up to the turn. That's 0 if it has been measured since.
+pub data Trade { old_rate: Rate, days: Int } where days >= 0
+
 pub data Wear {
   height: Length,
   latest: Point,
   rate: Rate?,        // none if nothing shows yet how fast it wears
   days_watched: Int,  // from its first measurement where it now hangs to its latest
+  trade: Trade?,      // if it trades rates with a partner, `rate` only applies from the turn
 }
 
 pub fn Wear.needs_measuring(self, deadline: Date) -> Bool {
@@ -107,8 +112,8 @@ pub fn of(part: Part) -> List<Wear> {
   for _, trail in trails { fastest = faster(fastest, rate_of(trail)) }
 
   is_used = part.first().entry.origin is :used
-  hung = last_rehung(part.visits)
-  hung_on = hung.date
+  turn = last_turn(part)
+  hung_on = part.visits[last_rehung(part.visits)].date
   prove every date: Date { has_hung_since(part, date) == (date >= hung_on) }
   var spots = List<Wear>()
   measured = part.spots()
@@ -137,16 +142,24 @@ pub fn of(part: Part) -> List<Wear> {
     proof trail_tells(part, spot, trail, hung_on, days_watched)
     var rate = if days_watched > 0 { rate_of(trail) } else { fastest }
 
-    // A spot and its partner have swapped places, so its wear before the turn is no longer its own.
-    mirror = part.last().hanging.turned().spot_at(height)
-    if is_only_turned(hung) and trails.has(mirror) and days_watched >= min_days_watched {
-      rate = rate_of(points_since(trail, hung_on))
+    // A spot that has swapped places with a partner will wear as the partner did.
+    var trade: Trade? = none
+    if turn is some(last)
+        and trails.get(part.last().hanging.turned().spot_at(height)) is some(partner) {
+      own = rate_of(points_since(trail, last.date))
+      if days_watched >= min_days_watched {
+        rate = own
+      } else if last.old_rate(trail) is some(old_rate) and last.old_rate(partner) is some(traded) {
+        rate = faster(traded, own)
+        days = max(last.days_in_water - trail[trail.size - 1].days_in_water, 0)
+        trade = Trade { old_rate, days }
+      }
     }
 
     // One measurement of used metal says nothing of how fast it wears. The others' rate can give it
     // a date, but can't show that it will last.
     if is_used and trail.size == 1 and rate?.loss == 0 { rate = none }
-    spots.push(Wear { height, latest: trail[trail.size - 1], rate, days_watched })
+    spots.push(Wear { height, latest: trail[trail.size - 1], rate, days_watched, trade })
   }
 
   spots
@@ -160,9 +173,36 @@ fn is_only_turned(visit: Visit) -> Bool {
   visit.entry.origin is :same and visit.entry.is_reversed and visit.entry.cut is none
 }
 
-// Returns the last of a part's visits to fit, turn or cut it.
-fn last_rehung(visits: [Visit]) -> read Visit {
-  visits.last_where(visit => is_rehung(visit)) else panic("the first visit is marked new or used")
+// Returns the position of the last of a part's visits to fit, turn or cut it.
+fn last_rehung(visits: [Visit]) -> Int {
+  visits.find_last_where(visit => is_rehung(visit))
+    else panic("the first visit is marked new or used")
+}
+
+// A line that only turned a chain, and how the chain came to hang where it did until then.
+data Turn { date: Date, days_in_water: Int, hung_before: Date, follows_turn: Bool }
+
+// Returns none unless the last line to fit, turn or cut the part only turned it.
+fn last_turn(part: Part) -> Turn? {
+  at = last_rehung(part.visits)
+  visit = part.visits[at]
+  if not is_only_turned(visit) { return none }
+
+  before = part.visits[last_rehung(part.visits[..at])]
+  Turn {
+    date: visit.date,
+    days_in_water: visit.days_in_water,
+    hung_before: before.date,
+    follows_turn: is_only_turned(before),
+  }
+}
+
+// Returns the rate that a spot with a partner had on the day of the turn, or none if it hadn't been
+// watched for long enough where it hung. An earlier turn gave it the same partner.
+fn Turn.old_rate(self, trail: [Point]) -> Rate? {
+  before = trail[..trail.partition_point(point => point.date <= @date)]
+  if days_spanned(before, @hung_before) < min_days_watched { return none }
+  rate_of(if @follows_turn { points_since(before, @hung_before) } else { before })
 }
 
 fn points_since(trail: [Point], date: Date) -> [Point] {

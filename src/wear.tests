@@ -55,6 +55,28 @@ test "after 180 days, a spot with a partner gets its rate from since the turn al
     == ["8.00: 0.0", "4.00: 0.1", "0.00: 1.5"]
 }
 
+test "until then it has its partner's old rate, or its own since the turn if that's faster" {
+  (fitted, turned) = ("2019-10-01 A: C1 20x8 new", "2020-10-01 A: C1 20x8 rev 19.8@0 19@4 18@8")
+  expect rates([fitted, turned]) == ["8.00: 0.2", "4.00: 1.0", "0.00: 2.0"]
+  expect rates([fitted, turned, "2020-12-13 A: C1 20x8 19.8@0 17.9@8"])
+    == ["8.00: 0.5", "4.00: 1.0", "0.00: 2.0"]
+}
+
+test "rates are traded only if both partners were watched where they hung before" {
+  (fitted, moved) = ("2018-10-01 B: C1 20x8 new", "2019-10-01 A: C1 20x8 from:B/C1 19@0")
+  turned = "2020-10-01 A: C1 20x8 rev 19.8@0 18@8"
+  expect rates([fitted, moved, turned]) == ["8.00: 1.0", "0.00: 1.0"]
+  expect rates([fitted, "{moved} 19.9@8", turned]) == ["8.00: 0.1", "0.00: 1.0"]
+}
+
+test "a second turn trades the rates that were measured between the two" {
+  expect rates([
+    "2019-10-01 A: C1 20x8 new",
+    "2020-10-01 A: C1 20x8 rev 19.8@0 18@8",
+    "2021-10-01 A: C1 20x8 rev 17.9@0 18.3@8",
+  ]) == ["0.00: 1.5", "8.00: 0.1"]
+}
+
 test "a line that fits or cuts a chain as it turns it makes no partners" {
   turned = "2020-10-01 A: C1 20x8 rev {each("from:A/C1", "cut:0/0")} 19.8@0 18@8"
   expect rates(["2019-10-01 A: C1 20x8 new", turned, "2021-10-01 A: C1 20x8 18.3@0 18@8"])
@@ -80,11 +102,8 @@ test "metal that's cut off is left out, but shows how fast the rest may wear" {
   ]) == ["6.00: 5.0"]
 }
 
-test "each spot's thickness and rate are those of a plain model" (
-  days: List<List<Job>>,
-  seed: u32,
-) {
-  for (piece, part) in crew.yard_after(days, seed).fitted() {
+fn expect_plain_spots(yard: crew.Yard) {
+  for (piece, part) in yard.fitted() {
     found = of(part).map(spot => {
       per_day = spot.rate.map(rate => F64(rate.loss.units) / F64(rate.days))
       (spot.height.units, spot.latest.thickness.units, spot.latest.date, per_day)
@@ -94,6 +113,17 @@ test "each spot's thickness and rate are those of a plain model" (
       (spot.height * 100, spot.thickness, spot.measured, spot.pace.map(pace => pace.per_day()))
     })
   }
+}
+
+test "each spot's thickness and rate are those of a plain model" (
+  days: List<List<Job>>,
+  seed: u32,
+) {
+  expect_plain_spots(crew.yard_after(days, seed))
+}
+
+test "so are those of a chain that's often turned" (turns: crew.Turns, seed: u32) {
+  expect_plain_spots(crew.yard_after(crew.turning_days(turns), seed, skip_chance: 0.3))
 }
 
 test "used metal that's measured once takes the others' rate, unless they show no wear" {

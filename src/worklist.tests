@@ -338,6 +338,58 @@ test "a turned chain has to be measured twice where it now hangs" {
     """
 }
 
+test "a turned chain's spots trade rates with their partners" {
+  rows = rows_for("""
+    2023-10-01 A: C1 20x8 new
+    2026-10-01 A: C1 20x8 rev 19.7@0 19.1@4 16.7@8
+    2022-10-01 B: C1 20x8 new
+    2025-10-01 B: C1 20x8 rev 19.7@0 16.7@8
+    2026-10-01 B: C1 20x8 18.6@0 16.6@8
+    2024-10-01 C: C1 20x8 new
+    2026-06-01 C: C1 20x8 17@0 19.5@8
+    2026-10-01 C: C1 20x8 rev
+    2022-10-01 D: C1 20x8 new
+    2025-10-01 D: C1 20x8 rev 16.7@8
+    2026-10-01 D: C1 20x8 16.6@8
+    2023-10-01 E: C1 20x8 new
+    2026-10-01 E: C1 20x7 rev cut:1/0 19.7@0 16.7@7
+    """)
+  expect rows == """
+    mooring  work         part       size    mm  measured    mm/year  reaches limit  notes
+    E        this winter  C1 at 7 m  20.0  16.7  2026-10-01     1.10  2027-05-21     measure C1 again at 0 m, 7 m
+    D        this winter  C1 at 8 m  20.0  16.6  2026-10-01     0.85  2027-06-15
+    C        measure      C1 at 8 m  20.0  17.0  2026-06-01     0.30  2028-01-28     measure C1 again at 0 m, 8 m
+    A        measure      C1 at 0 m  20.0  19.7  2026-10-01     1.10  2030-02-10     measure C1 again at 0 m, 4 m, 8 m
+    B        later        C1 at 0 m  20.0  18.6  2026-10-01     1.10  2029-02-09
+    """
+}
+
+test "a trade takes 180 days of measurements before the turn, and ends with 180 after it" {
+  rows = rows_for("""
+    2023-04-01 A: C1 20x8 new
+    2026-04-01 A: C1 20x8 rev 19.7@0 16.7@8
+    2026-09-27 A: C1 20x8 19.5@0 16.7@8
+    2023-04-01 B: C1 20x8 new
+    2026-04-01 B: C1 20x8 rev 19.7@0 16.7@8
+    2026-09-28 B: C1 20x8 19.5@0 16.7@8
+    2023-04-01 C: C1 20x8 new
+    2026-04-01 C: C1 20x8 rev 19.7@0 16.7@8
+    2026-09-27 C: C1 20x8 19.5@0 16.4@8
+    2026-04-01 D: C1 20x8 used 17.4@0 19.8@8
+    2026-09-27 D: C1 20x8 rev 19.7@0 16.9@8
+    2026-04-01 E: C1 20x8 used 17.4@0 19.8@8
+    2026-09-28 E: C1 20x8 rev 19.7@0 16.9@8
+    """)
+  expect rows == """
+    mooring  work         part       size    mm  measured    mm/year  reaches limit  notes
+    C        this winter  C1 at 8 m  20.0  16.4  2026-09-27     0.61  2027-05-23     measure C1 again at 0 m, 8 m
+    D        this winter  C1 at 8 m  20.0  16.9  2026-09-27     1.02  2027-08-15     measure C1 again at 0 m, 8 m
+    A        measure      C1 at 0 m  20.0  19.5  2026-09-27     1.10  2029-12-02     measure C1 again at 0 m, 8 m
+    E        measure      C1 at 0 m  20.0  19.7  2026-09-28     1.01  2030-05-22     measure C1 again at 0 m, 8 m
+    B        later        C1 at 0 m  20.0  19.5  2026-09-28     0.41  2035-05-14
+    """
+}
+
 test "a part that was borrowed or cut has to be measured twice where it now hangs" {
   rows = rows_for("""
     2023-10-01 A: C1 20x8 new; S1 20 new
