@@ -73,6 +73,19 @@ pub fn of(part: Part, limit: Percent, deadline: Date) -> Forecast {
   Forecast { label, size, outlook: :unknown, wear: none, left: if is_as_new { size } else { 0 } }
 }
 
+// Whether a part that's in the water is neither at its limit nor due by the deadline.
+pub fn will_last(part: Part, limit: Percent, deadline: Date) -> Bool {
+  of(part, limit, deadline).outlook.outlasts(deadline)
+}
+
+fn Outlook.outlasts(self, deadline: Date) -> Bool {
+  match self {
+    :worn_out => false
+    :due(date) => date > deadline
+    :unknown | :steady => true
+  }
+}
+
 // At this rate, the spot isn't yet below the limit so many days in the water after it was measured.
 spec fn lasts(part: Part, spot: Wear, rate: Rate, limit: Percent, days: Int) -> Bool {
   (spot.latest.thickness.units * rate.days - rate.loss.units * days) * 100

@@ -470,7 +470,7 @@ pub fn Harbor.moorings(self) -> List<Standing> {
   all.filter(mooring => mooring.fitted.size + mooring.loans.size > 0)
 }
 
-fn Harbor.standing(self, name: Str) -> Standing {
+pub fn Harbor.standing(self, name: Str) -> Standing {
   // A part has only one latest visit, so no two moorings can both have it.
   claim every id in result.fitted {
     @parts[id].last().mooring == name and @parts[id].last().until is none
@@ -522,6 +522,25 @@ fn left_off(listings: [Listing]) -> List<LeftOff> {
   }
 
   missing
+}
+
+// A place on a mooring's last line, and the part that was there, which may since have been lent.
+pub data Berth { mooring: Text, entry: Entry, part: PartId }
+
+// Returns the places on the mooring's last line, from the seabed to the buoy.
+pub fn Harbor.berths(self, mooring: Str) -> List<Berth> {
+  listing = @listings.get(mooring)?.last() else panic("a mooring is known from its inspections")
+  listing.parts.map((_, id) => {
+    visit = @parts[id].visits.last_where(visit => visit.date == listing.date)
+      else panic("the listings and the histories say the same")
+    Berth { mooring, entry: visit.entry, part: id }
+  })
+}
+
+// Returns the mooring and the date of the latest line, or none if the logs are empty.
+pub fn Harbor.last_line(self) -> (Text, Date)? {
+  lines = @listings.map((mooring, listings) => (mooring, listings[listings.size - 1].date))
+  lines.max_by(((_, date)) => date)
 }
 
 // A label on a line is about one part, and no other part was in that place that day.

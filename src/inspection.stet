@@ -43,4 +43,24 @@ pub fn kind_of(label: Str) -> Kind {
   if label.starts_with("C") { :chain } else { :shackle }
 }
 
+// The same part, with no marks or measurements.
+pub fn Entry.unmarked(self) -> Entry { Entry { label: @label, size: @size, length: @length } }
+
+// Parts of one shape can stand in for each other.
+pub data Shape { kind: Kind, size: Thickness, length: Length }
+
+pub fn Entry.shape(self) -> Shape {
+  Shape { kind: kind_of(@label), size: @size, length: @length }
+}
+
+Shape is Shown {
+  fn text(self) -> Text {
+    size = @size.text().without_trailing_zeros()
+    match @kind {
+      :chain => "chain {size}x{@length.text().without_trailing_zeros()}"
+      :shackle => "shackle {size}"
+    }
+  }
+}
+
 pub fn describe_length(length: Meters) -> Text { "{length.text().without_trailing_zeros()} m" }

@@ -7,8 +7,11 @@ import ./forecast { Percent }
 import ./history
 import ./legacy
 import ./logbook { Line }
+import ./plan
 import ./sheet
 import ./worklist
+
+const default_limit: Percent = 80
 
 // Follows mooring chains and shackles through the harbor's inspection logs.
 data Options { command: Command }
@@ -17,6 +20,7 @@ type Command =
   | check(logs: Logs)  // check every line of the logs
   | history(logs: Logs, History)  // print each part's wear history
   | work(logs: Logs, Work)  // print the winter work list
+  | plan(logs: Logs, Plan)  // print the lines for this winter's work, and what to order
   | sheet(logs: Logs, Sheet)  // print a line for each mooring, to fill in at its next inspection
   | compare(logs: Logs)  // confirm that the old Python reader reads each line the same way
 
@@ -27,7 +31,13 @@ data History {
 }
 
 data Work {
-  limit: Percent = 80,  // the percentage of its size at which a part is worn out
+  limit: Percent = default_limit,  // the percentage of its size at which a part is worn out
+  until: Date?,  // the date that parts have to last until (default: 1 November after this winter)
+}
+
+data Plan {
+  date: Date,  // the day of the work
+  limit: Percent = default_limit,  // the percentage of its size at which a part is worn out
   until: Date?,  // the date that parts have to last until (default: 1 November after this winter)
 }
 
@@ -38,6 +48,11 @@ data Sheet {
 Options is cli.Cli { command as "COMMAND" }
 History is cli.Cli { mooring as "--mooring NAME" }
 Work is cli.Cli { limit as "--limit PERCENT", until as "--until DATE" }
+
+Plan is cli.Cli {
+  date as "--date DATE", limit as "--limit PERCENT", until as "--until DATE"
+}
+
 Sheet is cli.Cli { date as "--date DATE" }
 
 data UnknownMooring { name: Text }
@@ -68,6 +83,11 @@ fn run(command: Command, today: Date) -> Text {
       deadline = options.until else worklist.default_deadline(today)
       worklist.report(logbook.follow(read_lines(logs), today), options.limit, deadline)
     }
+    :plan(logs, options) => {
+      deadline = options.until else worklist.default_deadline(today)
+      terms = plan.Terms { date: options.date, limit: options.limit, deadline }
+      plan.report(logbook.follow(read_lines(logs), today), terms)
+    }
     :sheet(logs, options) => sheet.report(logbook.follow(read_lines(logs), today), options.date)
     :compare(logs) => {
       lines = read_lines(logs)
@@ -85,6 +105,8 @@ fn main() -> u8 {
       UnknownMooring(unknown) => return io.report(2, "moorings: the logs have no {unknown.name}")
       sheet.TooEarly(early) =>
         return io.report(2, "moorings: {early.mooring} needs a --date after {early.inspected}")
+      plan.TooLate(late) =>
+        return io.report(2, "moorings: --date can't be after the deadline, {late.deadline}")
       legacy.Miswritten(wrong) =>
         return io.report(3, "moorings: the Python module wrote a wrong line: {wrong.line}")
       logbook.Refused(refused) => {

@@ -102,13 +102,36 @@ test "work takes a limit and a deadline" with scenarios {
   })
 }
 
+test "plan takes a limit and a deadline, with the same defaults as work" with scenarios {
+  with_log(["2025-01-01 A: S1 20 new", "2026-01-01 A: S1 20 18"], () => {
+    replaced = CommandResult { stdout: "2026-12-01 A: S1 20 new\n# order shackle 20: 1\n" }
+    expect run_command("plan log --date 2026-12-01") == replaced
+    expect run_command("plan log --date 2026-12-01 --limit 70 --until 2028-01-01") == replaced
+    expect run_command("plan log --date 2026-12-01 {each("--limit 70", "--until 2026-12-01")}")
+      == CommandResult { stdout: "# nothing to order\n" }
+  })
+}
+
+test "a plan's day is after every line, and not after the deadline" with scenarios {
+  lines = ["2025-10-01 A: S1 20 used 16", "2025-10-01 B: S1 20 new", "2026-10-01 B: lifted"]
+  with_log(lines, () => {
+    expect run_command("plan log --date 2026-10-01 --until 2027-11-01")
+      == CommandResult { exit_code: 2, stderr: "moorings: B needs a --date after 2026-10-01\n" }
+    expect run_command("plan log --date {each("2026-10-02", "2027-11-01")}").exit_code == 0
+    expect run_command("plan log --date 2027-11-02") == CommandResult {
+      exit_code: 2,
+      stderr: "moorings: --date can't be after the deadline, 2027-11-01\n",
+    }
+  })
+}
+
 test "no report is made from a log that contradicts itself" with scenarios {
   with_log(["2021-01-01 A: S1 20 new", "2022-01-01 A: S1 25"], () => {
-    expect run_command(each("history log", "work log", "sheet log --date 2023-01-01"))
-      == CommandResult {
-        exit_code: 1,
-        stderr: "log:2: S1 was of size 20.0 mm before: is a mark missing?\n",
-      }
+    dated = "{each("sheet", "plan")} log --date 2023-01-01"
+    expect run_command(each("history log", "work log", dated)) == CommandResult {
+      exit_code: 1,
+      stderr: "log:2: S1 was of size 20.0 mm before: is a mark missing?\n",
+    }
   })
 }
 

@@ -190,6 +190,12 @@ fn jobs_for(harbor: Harbor, limit: Percent, deadline: Date) -> List<Job> {
   jobs
 }
 
+// Returns the moorings whose work is for now or this winter, the most urgent first.
+pub fn winter_moorings(harbor: Harbor, limit: Percent, deadline: Date) -> List<Standing> {
+  jobs = jobs_for(harbor, limit, deadline).filter(job => job.action is :now | :this_winter)
+  jobs.map(job => harbor.standing(job.mooring))
+}
+
 pub fn report(harbor: Harbor, limit: Percent, deadline: Date) -> Text {
   var rows: List<List<Text>> = [
     ["mooring", "work", "part", "size", "mm", "measured", "mm/year", "reaches limit", "notes"],

@@ -1,0 +1,76 @@
+// The winter's plan: what to do about each part that won't last, as lines for the log, and what to
+// order for that.
+import time { Date }
+import ./forecast { Percent }
+import ./harbor { Berth, Harbor, Standing }
+import ./inspection { Entry, Shape }
+import ./sheet { TooEarly }
+import ./worklist
+
+// The work is done on the date, and what's then in the water has to last until the deadline.
+pub data Terms { date: Date, limit: Percent, deadline: Date }
+
+// The day of the work is after the deadline.
+pub data TooLate { deadline: Date }
+
+type Remedy = keep | order
+
+data Step { berth: Berth, remedy: Remedy }
+
+fn remedy_for(harbor: Harbor, berth: Berth, terms: Terms) -> Remedy {
+  part = harbor.parts[berth.part]
+  if part.is_in(berth.mooring) and forecast.will_last(part, terms.limit, terms.deadline) {
+    :keep
+  } else {
+    :order
+  }
+}
+
+// Returns a step for each place in the moorings, in order.
+fn steps_for(harbor: Harbor, moorings: [Standing], terms: Terms) -> List<Step> {
+  berths = moorings.flat_map(mooring => harbor.berths(mooring.name))
+  berths.map(berth => Step { berth, remedy: remedy_for(harbor, berth, terms) })
+}
+
+pub fn report(harbor: Harbor, terms: Terms) -> Text {
+  if harbor.last_line() is some((mooring, inspected)) and terms.date <= inspected {
+    fail TooEarly { mooring, inspected }
+  }
+
+  if terms.date > terms.deadline { fail TooLate { deadline: terms.deadline } }
+
+  moorings = worklist.winter_moorings(harbor, terms.limit, terms.deadline)
+  steps = steps_for(harbor, moorings, terms)
+  var entries = Map<Text, List<Entry>>()
+  for step in steps {
+    entries.get_or_insert(step.berth.mooring, []).push(entry_for(step))
+  }
+
+  var text = ""
+  for mooring in moorings {
+    line = entries.get(mooring.name) else panic("a mooring on the work list hasn't been lifted")
+    text.add(sheet.lines_for(mooring, terms.date, line))
+  }
+
+  text + order_for(steps)
+}
+
+fn entry_for(step: Step) -> Entry {
+  entry = step.berth.entry.unmarked()
+  match step.remedy {
+    :keep => entry
+    :order => Entry { ..entry, origin: :new }
+  }
+}
+
+fn order_for(steps: [Step]) -> Text {
+  var counts = Map<Shape, Int>()
+  for step in steps {
+    if step.remedy is :order { counts.increment(step.berth.entry.shape()) }
+  }
+
+  if counts.is_empty() { return "# nothing to order\n" }
+  order =
+    counts.entry_list().sorted_by(item => (Int(item.key.kind), item.key.size, item.key.length))
+  order.map(item => "# order {item.key}: {item.value}\n").join("")
+}

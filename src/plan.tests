@@ -1,0 +1,60 @@
+import ./logbook
+
+fn day(text: Str) -> Date { Date.parse(text) else panic("that's a date") }
+
+fn harbor_of(text: Str) -> Harbor { logbook.follow(logbook.lines_of("log", text)) }
+
+fn plan_for(log: Str, date: Str = "2026-12-01", limit: Percent = 80) -> Text {
+  report(harbor_of(log), Terms { date: day(date), limit, deadline: day("2027-11-01") })
+}
+
+test "a mooring that only needs measuring isn't in the plan" {
+  log = """
+    2023-10-01 A: S1 20 new; S2 20 new
+    2026-10-01 A: S1 20 16
+    2026-10-01 B: S1 20 used 18
+    """
+  expect plan_for(log, limit: 70) == "# nothing to order\n"
+  expect plan_for("") == "# nothing to order\n"
+}
+
+test "a part that's due on the deadline is replaced, and one with no rate stays" {
+  plan = plan_for("""
+    2025-11-01 A: S1 20 new; S2 20 used 16.1
+    2026-11-01 A: S1 20 18; S2 20
+    2025-11-02 B: S1 20 new
+    2026-11-02 B: S1 20 18
+    """)
+  expect plan == "2026-12-01 A: S1 20 new; S2 20\n# order shackle 20: 1\n"
+}
+
+test "a lent part's place is filled as the lender's last line had it" {
+  plan = plan_for("""
+    2025-10-01 A: S1 20 new; C1 20x8 new; S2 20 new; S3 20 new
+    2026-10-01 A: S1 20; C1 20x8; S2 20
+    2026-10-01 B: S1 25 new
+    2026-10-02 C: C2 20x6 from:A/C1 cut:2/0; S4 25 from:B/S1
+    """)
+  expect plan == """
+    # B: S1 went to C/S4 on 2026-10-02
+    2026-12-01 B: S1 25 new
+    # A: C1 went to C/C2 on 2026-10-02
+    # A: S3 was left off on 2026-10-01
+    2026-12-01 A: S1 20; C1 20x8 new; S2 20
+    # order chain 20x8: 1
+    # order shackle 25: 1
+
+    """
+}
+
+test "the order has chains first, by rising size and then length" {
+  entries = ["S1 100", "S2 9.5", "C1 20x10", "C2 20x8", "C3 12.7x30.25", "C4 20.0x8.00"]
+  worn = entries.map(entry => "{entry} used 1" + if entry.starts_with("C") { "@0" } else { "" })
+  expect plan_for("2026-10-01 A: {worn.join("; ")}").lines()[1..] == [
+    "# order chain 12.7x30.25: 1",
+    "# order chain 20x8: 2",
+    "# order chain 20x10: 1",
+    "# order shackle 9.5: 1",
+    "# order shackle 100: 1",
+  ]
+}
