@@ -280,6 +280,16 @@ pub fn Part.inspect(edit self, date: Date, mooring: Str, entry: Entry) {
   @visits.push(visit)
 }
 
+// Returns the part as it would be after a later line that lists it where it last was. The entry
+// has to match the part, and have no measurements.
+pub fn Part.relisted(self, date: Date, entry: Entry) -> Part {
+  proved require entry.origin is :same | :borrowed(_) and entry.readings.is_empty()
+
+  var part = copy self
+  part.inspect(date, @last().mooring, entry) catch _ { panic("the entry matches the part") }
+  part
+}
+
 // This is the same part with the same history, but taken ashore on the date.
 pub spec fn Part.is_landed(self, before: Part, date: Date) -> Bool {
   @visits.size == before.visits.size

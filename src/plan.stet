@@ -4,7 +4,9 @@ import time { Date }
 import ./forecast { Percent }
 import ./harbor { Berth, Harbor, Standing }
 import ./inspection { Entry, Shape }
+import ./part { Part }
 import ./sheet { TooEarly }
+import ./wear
 import ./worklist
 
 // The work is done on the date, and what's then in the water has to last until the deadline.
@@ -13,17 +15,27 @@ pub data Terms { date: Date, limit: Percent, deadline: Date }
 // The day of the work is after the deadline.
 pub data TooLate { deadline: Date }
 
-type Remedy = keep | order
+type Remedy = keep | turn | order
 
 data Step { berth: Berth, remedy: Remedy }
 
 fn remedy_for(harbor: Harbor, berth: Berth, terms: Terms) -> Remedy {
   part = harbor.parts[berth.part]
-  if part.is_in(berth.mooring) and forecast.will_last(part, terms.limit, terms.deadline) {
-    :keep
-  } else {
-    :order
+  if part.is_in(berth.mooring) {
+    if forecast.will_last(part, terms.limit, terms.deadline) { return :keep }
+    if is_worth_turning(part, terms) { return :turn }
   }
+
+  :order
+}
+
+// This tries the turn on a copy, so that it's judged just as the next work list will judge it.
+fn is_worth_turning(part: Part, terms: Terms) -> Bool {
+  if part.kind() is not :chain { return false }
+
+  turned = part.relisted(terms.date, Entry { ..part.last().entry.unmarked(), is_reversed: true })
+  wear.of(turned).all(spot => spot.trade is not none)
+    and forecast.will_last(turned, terms.limit, terms.deadline)
 }
 
 // Returns a step for each place in the moorings, in order.
@@ -59,6 +71,7 @@ fn entry_for(step: Step) -> Entry {
   entry = step.berth.entry.unmarked()
   match step.remedy {
     :keep => entry
+    :turn => Entry { ..entry, is_reversed: true }
     :order => Entry { ..entry, origin: :new }
   }
 }

@@ -58,3 +58,47 @@ test "the order has chains first, by rising size and then length" {
     "# order shackle 100: 1",
   ]
 }
+
+// Returns the mark that the plan gives a chain that was new in 2023, and then had these readings.
+fn mark_for_chain(readings: Str, date: Str = "2026-12-01") -> Text {
+  plan = plan_for("2023-10-01 A: C1 20x8 new\n2026-10-01 A: C1 20x8 {readings}", date)
+  plan.lines()[0].trim_prefix("{date} A: C1 20x8 ")
+}
+
+test "a chain is turned if its worn end would then last in quiet water" {
+  expect mark_for_chain("16.7@0 19.7@8") == "rev"
+  expect mark_for_chain("19.7@2 19.1@4 16.7@6") == "rev"
+}
+
+test "a chain isn't turned if it's at its limit, or some spot would still be due" {
+  expect mark_for_chain(each("16@0 20@8", "16.7@0 17@8", "19@0 16.7@4 19.7@8")) == "new"
+}
+
+test "a chain goes on wearing until the day of the turn" {
+  expect mark_for_chain("16.7@0 19.7@8", "2027-05-05") == "rev"
+  expect mark_for_chain("16.7@0 19.7@8", "2027-05-06") == "new"
+}
+
+test "a chain isn't turned unless every spot would trade rates" {
+  expect mark_for_chain("16.7@0 19.9@2 19.7@8") == "new"
+
+  (first, last) =
+    ("2025-10-01 A: C1 20x8 used 17.8@0 19.8@8", "2026-10-01 A: C1 20x8 16.7@0 19.7@8")
+  expect plan_for("{first}\n{last}").starts_with("2026-12-01 A: C1 20x8 rev\n")
+  expect plan_for("{first}\n{last} 19.9@4").starts_with("2026-12-01 A: C1 20x8 new\n")
+}
+
+test "a chain that has been lent isn't turned" {
+  plan = plan_for("""
+    2023-10-01 A: C1 20x8 new
+    2025-10-01 B: C1 20x8 from:A/C1 17.8@0 19.8@8
+    2026-10-01 B: C1 20x8 16.7@0 19.7@8
+    """)
+  expect plan == """
+    # A: C1 went to B/C1 on 2025-10-01
+    2026-12-01 A: C1 20x8 new
+    2026-12-01 B: C1 20x8 rev
+    # order chain 20x8: 1
+
+    """
+}
