@@ -78,6 +78,11 @@ pub fn will_last(part: Part, limit: Percent, deadline: Date) -> Bool {
   of(part, limit, deadline).outlook.outlasts(deadline)
 }
 
+// Whether a spot of the part would last, if it had worn at this rate since it was last measured.
+pub fn will_last_at(part: Part, spot: Wear, rate: Rate, limit: Percent, deadline: Date) -> Bool {
+  outlook_of(part, Wear { ..spot, rate, trade: none }, limit).outlasts(deadline)
+}
+
 fn Outlook.outlasts(self, deadline: Date) -> Bool {
   match self {
     :worn_out => false

@@ -401,8 +401,8 @@ pub data Loan { label: Text, to: Place, date: Date }
 
 pub fn Loan.message(self) -> Text { "{@label} went to {@to} on {@date}" }
 
-// The label that the part had, and the date of the line that no longer lists it.
-pub data LeftOff { label: Text, date: Date }
+// A part, the label that it had, and the date of the line that no longer lists it.
+pub data LeftOff { id: PartId, label: Text, date: Date }
 
 pub fn LeftOff.message(self) -> Text { "{@label} was left off on {@date}" }
 
@@ -422,7 +422,9 @@ spec fn is_left_off(listings: [Listing], part: LeftOff) -> Bool {
   if listings.size < 2 { return false }
   last = listings[listings.size - 1]
   id = listings[listings.size - 2].parts.get(part.label) else return false
-  part.date == last.date and every label, kept in last.parts { label != part.label and kept != id }
+  part.id == id
+    and part.date == last.date
+    and every label, kept in last.parts { label != part.label and kept != id }
 }
 
 pub spec fn Harbor.has_left_off(self, name: Str, part: LeftOff) -> Bool {
@@ -517,7 +519,7 @@ fn left_off(listings: [Listing]) -> List<LeftOff> {
     }
 
     if not kept.has(id) and not last.parts.has(label) {
-      missing.push(LeftOff { label, date: last.date })
+      missing.push(LeftOff { id, label, date: last.date })
     }
   }
 
@@ -535,6 +537,12 @@ pub fn Harbor.berths(self, mooring: Str) -> List<Berth> {
       else panic("the listings and the histories say the same")
     Berth { mooring, entry: visit.entry, part: id }
   })
+}
+
+// Whether the mooring's line of this date lifted it, and no later one has laid it again.
+pub fn Harbor.is_lifted_since(self, mooring: Str, date: Date) -> Bool {
+  listings = @listings.get(mooring) else panic("a mooring is known from its inspections")
+  listings[@listings_before(date, mooring).size..].all(listing => listing.parts.is_empty())
 }
 
 // Returns the mooring and the date of the latest line, or none if the logs are empty.

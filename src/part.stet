@@ -1,7 +1,7 @@
 // One piece of metal, and every inspection that listed it.
 import time { Date }
 import ./hanging { Hanging }
-import ./inspection { Cut, Entry, Kind, Length, Millimeters, Reading, Thickness, kind_of }
+import ./inspection { Cut, Entry, Kind, Length, Millimeters, Reading, Source, Thickness, kind_of }
 
 // How much thicker than before a spot may measure. Rust and calipers explain this much, but more
 // suggests a replacement or a turn that nobody marked.
@@ -24,6 +24,11 @@ pub data Visit {
 }
 
 pub fn Visit.place(self) -> Place { Place { mooring: @mooring, label: @entry.label } }
+
+// What a `from:` mark says to name this entry.
+pub fn Visit.source(self) -> Source {
+  Source { mooring: @mooring, label: @entry.label, date: @date }
+}
 
 pub fn Visit.spot_of(self, reading: Reading) -> Length { @hanging.spot_at(reading.height) }
 

@@ -2,10 +2,11 @@
 // order for that.
 import time { Date }
 import ./forecast { Percent }
-import ./harbor { Berth, Harbor, Standing }
+import ./harbor { Berth, Harbor, PartId, Standing }
 import ./inspection { Entry, Shape }
 import ./part { Part }
 import ./sheet { TooEarly }
+import ./spares { Spares }
 import ./wear
 import ./worklist
 
@@ -15,18 +16,19 @@ pub data Terms { date: Date, limit: Percent, deadline: Date }
 // The day of the work is after the deadline.
 pub data TooLate { deadline: Date }
 
-type Remedy = keep | turn | order
+type Remedy = keep | turn | fit(spare: PartId) | order
 
 data Step { berth: Berth, remedy: Remedy }
 
-fn remedy_for(harbor: Harbor, berth: Berth, terms: Terms) -> Remedy {
+fn remedy_for(harbor: Harbor, berth: Berth, edit spares: Spares, terms: Terms) -> Remedy {
   part = harbor.parts[berth.part]
   if part.is_in(berth.mooring) {
     if forecast.will_last(part, terms.limit, terms.deadline) { return :keep }
     if is_worth_turning(part, terms) { return :turn }
   }
 
-  :order
+  spare = spares.take_for(berth.entry.shape(), wear.fastest_rate(part), terms) else return :order
+  :fit(spare)
 }
 
 // This tries the turn on a copy, so that it's judged just as the next work list will judge it.
@@ -40,8 +42,12 @@ fn is_worth_turning(part: Part, terms: Terms) -> Bool {
 
 // Returns a step for each place in the moorings, in order.
 fn steps_for(harbor: Harbor, moorings: [Standing], terms: Terms) -> List<Step> {
-  berths = moorings.flat_map(mooring => harbor.berths(mooring.name))
-  berths.map(berth => Step { berth, remedy: remedy_for(harbor, berth, terms) })
+  var spares = Spares(harbor, terms), steps = List<Step>()
+  for berth in moorings.flat_map(mooring => harbor.berths(mooring.name)) {
+    steps.push(Step { berth, remedy: remedy_for(harbor, berth, edit spares, terms) })
+  }
+
+  steps
 }
 
 pub fn report(harbor: Harbor, terms: Terms) -> Text {
@@ -55,7 +61,7 @@ pub fn report(harbor: Harbor, terms: Terms) -> Text {
   steps = steps_for(harbor, moorings, terms)
   var entries = Map<Text, List<Entry>>()
   for step in steps {
-    entries.get_or_insert(step.berth.mooring, []).push(entry_for(step))
+    entries.get_or_insert(step.berth.mooring, []).push(entry_for(harbor, step))
   }
 
   var text = ""
@@ -67,11 +73,12 @@ pub fn report(harbor: Harbor, terms: Terms) -> Text {
   text + order_for(steps)
 }
 
-fn entry_for(step: Step) -> Entry {
+fn entry_for(harbor: Harbor, step: Step) -> Entry {
   entry = step.berth.entry.unmarked()
   match step.remedy {
     :keep => entry
     :turn => Entry { ..entry, is_reversed: true }
+    :fit(spare) => Entry { ..entry, origin: :borrowed(harbor.parts[spare].last().source()) }
     :order => Entry { ..entry, origin: :new }
   }
 }

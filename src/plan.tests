@@ -102,3 +102,158 @@ test "a chain that has been lent isn't turned" {
 
     """
 }
+
+test "each part gets the first remedy that serves" {
+  plan = plan_for("""
+    2023-10-01 A: C1 20x8 new; S1 25 new; S2 20 new
+    2026-10-01 A: C1 20x8 16.7@0 19.1@4 19.7@8; S1 25 20; S2 20 19
+    2023-10-01 B: C1 32x12 new; S1 25 new; S2 20 new; S3 20 new
+    2026-10-01 B: C1 32x12 31@0; S1 25 24; S2 20 19.4
+    2026-10-02 C: S1 25 from:B/S1 24
+    2023-10-01 D: S1 25 new
+    2025-10-01 D: S1 25 24.6
+    2025-10-02 D: lifted
+    2023-10-01 E: S1 20 new
+    2026-10-01 E: S1 20 19.1
+    """)
+  expect plan == """
+    2026-12-01 A: C1 20x8 rev; S1 25 from:D/S1@2025-10-01; S2 20
+    # B: S1 went to C/S1 on 2026-10-02
+    # B: S3 was left off on 2026-10-01
+    2026-12-01 B: C1 32x12; S1 25 new; S2 20
+    # order shackle 25: 1
+
+    """
+}
+
+test "the thickest spare that would last is taken, and each only once" {
+  plan = plan_for("""
+    2025-10-01 A: S1 20 used 19
+    2026-10-01 A: S1 20 16
+    2023-10-01 B: S1 20 new; S2 20 new; S3 20 new; S4 20 new
+    2026-10-01 B: S1 20 16.4; S2 20 16.4; S3 20 16.4; S4 20 16.4
+    2023-10-01 X: S1 20 new; S2 20 new; S3 20 new; S4 20 new; S5 25 new
+    2025-10-01 X: S1 20 18; S2 20 18.5; S3 20 18.5; S4 20 17.1; S5 25 24.9
+    2025-10-02 X: lifted
+    """)
+  expect plan == """
+    2026-12-01 A: S1 20 new
+    2026-12-01 B: S1 20 from:X/S2@2025-10-01; S2 20 from:X/S3@2025-10-01; S3 20 from:X/S1@2025-10-01; S4 20 new
+    # order shackle 20: 2
+
+    """
+}
+
+test "a spare is vouched for, and was neither left off nor lifted within a year" {
+  plan = plan_for("""
+    2023-10-01 A: S1 20 new; S2 22 new; S3 25 new; S4 28 new; S5 32 new; S6 38 new
+    2026-10-01 A: S1 20 16; S2 22 17.6; S3 25 20; S4 28 22.4; S5 32 25.6; S6 38 30.4
+    2023-10-01 U: S1 20 new
+    2025-10-01 U: S1 20 19.9
+    2025-11-30 U: lifted
+    2023-10-01 V: S1 22 new
+    2025-10-01 V: S1 22 21.9
+    2025-12-01 V: lifted
+    2023-10-01 W: C1 20x8 new; S1 25 new
+    2025-10-01 W: C1 20x8 19.8@0; S1 25 24.9
+    2025-10-02 W: C1 20x8 19.8@0
+    2023-10-01 X: S1 28 new
+    2024-10-31 X: S1 28 27.9
+    2024-11-02 X: lifted
+    2023-10-01 Y: S1 32 new
+    2025-10-01 Y: S1 32 31.9
+    2026-10-01 Y: S1 32 new
+    2025-10-01 Z: S1 38 used 37.9
+    2025-10-02 Z: lifted
+    """)
+  expect plan == """
+    2026-12-01 A: S1 20 from:U/S1@2025-10-01; S2 22 new; S3 25 new; S4 28 new; S5 32 from:Y/S1@2025-10-01; S6 38 new
+    # order shackle 22: 1
+    # order shackle 25: 1
+    # order shackle 28: 1
+    # order shackle 38: 1
+
+    """
+}
+
+test "a spare chain has the same size and length, and turning comes first" {
+  log = """
+    2023-10-01 A: C1 20x8 new
+    2026-10-01 A: C1 20x8 19@0 16.7@4 19.7@8
+    2023-10-01 B: C1 20x8 new
+    2026-10-01 B: C1 20x8 16.7@0 19.7@6
+    2023-10-01 C: C1 20x10 new
+    2026-10-01 C: C1 20x10 16.2@0 19.7@10
+    2023-10-01 D: S1 9.5 new; C1 12.7x6.25 new
+    2026-10-01 D: S1 9.5 7.6; C1 12.7x6.25 10.1@0 12.7@6.25
+    2023-10-01 E: C1 20x8 new
+    2026-10-01 E: C1 20x8 16.7@0 19.7@8
+    2023-10-01 X: C1 20x8 new; C2 20x12 new
+    2025-10-01 X: C1 20x8 19.5@0 19.9@8; C2 20x12 19.9@0
+    2025-10-02 X: lifted
+    """
+  expect plan_for(log, "2027-01-05") == """
+    2027-01-05 D: S1 9.5 new; C1 12.7x6.25 new
+    2027-01-05 C: C1 20x10 new
+    2027-01-05 A: C1 20x8 from:X/C1@2025-10-01
+    2027-01-05 B: C1 20x8 new
+    2027-01-05 E: C1 20x8 rev
+    # order chain 12.7x6.25: 1
+    # order chain 20x8: 1
+    # order chain 20x10: 1
+    # order shackle 9.5: 1
+
+    """
+}
+
+// Returns the mark that the plan gives a shackle that's at its limit and has no rate.
+fn mark_for_shackle(others: [Str]) -> Text {
+  plan = plan_for(others.join("\n") + "\n2026-10-01 A: S1 20 used 16")
+  line =
+    plan.lines().first_where(line => line.starts_with("2026-12-01 A: ")) else panic("A is worn")
+  line.trim_prefix("2026-12-01 A: S1 20 ")
+}
+
+test "a spare has to outlast the deadline, and only wears while it's in the water" {
+  (fitted, measured) = ("2024-10-01 X: S1 20 new", "2025-10-01 X: S1 20 18")
+  expect mark_for_shackle([fitted, measured, "2025-10-30 X: lifted"]) == "from:X/S1@2025-10-01"
+  expect mark_for_shackle([fitted, measured, "2025-10-31 X: lifted"]) == "new"
+}
+
+test "a lifted mooring's parts are kept for it for a year, or until it's laid again" {
+  used = "2023-10-01 X: S1 20 new\n2025-10-01 X: S1 20 19.9"
+  (lifted, again) = ("2026-01-01 X: lifted", "2026-06-01 X: lifted")
+  expect mark_for_shackle([used, lifted, each("", again)]) == "new"
+  expect mark_for_shackle([used, lifted, "2026-03-01 X: S2 25 new", each("", again)])
+    == "from:X/S1@2025-10-01"
+  expect mark_for_shackle([used, "2025-11-30 X: lifted", again]) == "from:X/S1@2025-10-01"
+  expect mark_for_shackle([used, "2026-01-01 X: S1 25 new", again]) == "from:X/S1@2025-10-01"
+}
+
+test "a part that's reported left off isn't a spare, even after another mooring has had it" {
+  lent = """
+    2023-10-01 X: S1 20 new; S2 25 new
+    2024-10-01 Y: S1 20 from:X/S1 19.9
+    2024-11-01 X: S2 25
+    2025-10-01 Y: S1 20 19.8
+    2025-10-02 Y: S1 25 new
+    """
+  expect mark_for_shackle([lent]) == "new"
+  expect mark_for_shackle([lent, "2025-11-01 X: S2 25"]) == "from:Y/S1@2025-10-01"
+}
+
+test "a spare chain is judged by the metal that's left on it, but by the rate of all it had" {
+  spare = """
+    2023-10-01 X: C1 20x10 new
+    2024-10-01 X: C1 20x10 {each("19@0", "15@0")}
+    2024-10-02 X: C1 20x8 cut:2/0 19.9@8
+    2025-10-01 X: C1 20x8 19.8@8
+    2025-10-02 X: lifted
+    2023-10-01 Y: C1 20x8 new
+    2025-10-01 Y: C1 20x8 19.5@0
+    2025-10-02 Y: lifted
+    """
+  source = if spare.contains("19@0") { "X" } else { "Y" }
+  expect plan_for("{spare}\n2026-10-01 A: C1 20x8 used 16@0")
+    == "2026-12-01 A: C1 20x8 from:{source}/C1@2025-10-01\n# nothing to order\n"
+}

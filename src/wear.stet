@@ -108,8 +108,7 @@ pub fn of(part: Part) -> List<Wear> {
   }
 
   trails = trails_of(part)
-  var fastest: Rate? = none
-  for _, trail in trails { fastest = faster(fastest, rate_of(trail)) }
+  fastest = fastest_of(trails)
 
   is_used = part.first().entry.origin is :used
   turn = last_turn(part)
@@ -163,6 +162,15 @@ pub fn of(part: Part) -> List<Wear> {
   }
 
   spots
+}
+
+// Returns the fastest rate of any spot, even one that has been cut off, by all of its measurements.
+pub fn fastest_rate(part: Part) -> Rate? { fastest_of(trails_of(part)) }
+
+fn fastest_of(trails: Map<Length, List<Point>>) -> Rate? {
+  var fastest: Rate? = none
+  for _, trail in trails { fastest = faster(fastest, rate_of(trail)) }
+  fastest
 }
 
 fn is_rehung(visit: Visit) -> Bool {
