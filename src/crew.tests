@@ -42,6 +42,7 @@ pub data Piece {
   hangs: List<Hang> = [],
   marks: Text = "",  // what today's line has to say about it
   listed: Listed? = none,
+  first_entry: (Date, Text)? = none,  // its date and place
 }
 
 // A piece's last entry in the log.
@@ -58,6 +59,9 @@ pub data Buoy {
   loans: List<Text?> = [none, none, none, none],  // what was borrowed since its last line
   listed: List<Int?> = [none, none, none, none],  // the pieces on its last line
   left_off: List<Text> = [],                      // what that line left off, unless it was lifted
+  lengths: List<Int> = [0, 0, 0, 0],              // of the pieces on that line
+  dropped: List<Int> = [],                        // the pieces that it left off
+  laid_up: List<(Int, Date)> = [],                // what came ashore with it, if it's still lifted
   last_line: Date? = none,
   is_visited: Bool = false,
 }
@@ -262,15 +266,29 @@ fn Yard.write_lines(edit self) {
 
     @log.push("{@today} B{buoy}: " + if entries.is_empty() { "lifted" } else { entries.join("; ") })
     pieces = @buoys[buoy].pieces
-    var left_off = List<Text>()
+    var left_off = List<Text>(), dropped = List<Int>(), laid_up = List<(Int, Date)>()
+    if entries.is_empty() { laid_up = @buoys[buoy].laid_up }
     for position, before in @buoys[buoy].listed {
-      if before is none or pieces[position] is not none or pieces.has(before) { continue }
-      if not entries.is_empty() {
+      id = before else continue
+      if pieces[position] is not none or pieces.has(before) { continue }
+      if entries.is_empty() {
+        laid_up.push((id, @today))
+      } else {
         left_off.push("{label_at(position)} was left off on {@today}")
+        dropped.push(id)
       }
     }
 
-    @buoys[buoy] = Buoy { pieces, listed: pieces, left_off, last_line: @today }
+    lengths = pieces.map(fitted => fitted.map(id => @pieces[id].links.size - 1) else 0)
+    @buoys[buoy] = Buoy {
+      pieces,
+      listed: pieces,
+      left_off,
+      lengths,
+      dropped,
+      laid_up,
+      last_line: @today,
+    }
   }
 }
 
@@ -289,6 +307,7 @@ fn Yard.write_entry(edit self, berth: Berth, id: Int) -> Text {
 
   was_there_before = not ["new", "used", "from"].any(mark => piece.marks.contains(mark))
   piece.listed = Listed { buoy: berth.buoy, place, date, days_in_water, was_there_before }
+  if piece.first_entry is none { piece.first_entry = (date, "B{berth.buoy}/{berth.position}") }
   if not piece.marks.is_empty() {
     piece.hangs.push(Hang { days_in_water, is_only_turn: piece.marks == " rev" })
   }

@@ -74,7 +74,7 @@ fn unturned(piece: Piece) -> Piece {
   before
 }
 
-fn fastest(paces: [Pace]) -> Pace? { paces.max_by(one => one.per_day()) }
+pub fn fastest(paces: [Pace]) -> Pace? { paces.max_by(one => one.per_day()) }
 
 pub fn fastest_pace(piece: Piece) -> Pace? {
   fastest((piece.links + piece.offcuts).flat_map(link => paces(piece, link)))

@@ -1,4 +1,6 @@
+import ./crew { Hang, Job, Piece, Yard }
 import ./logbook
+import ./plain
 
 fn day(text: Str) -> Date { Date.parse(text) else panic("that's a date") }
 
@@ -256,4 +258,164 @@ test "a spare chain is judged by the metal that's left on it, but by the rate of
   source = if spare.contains("19@0") { "X" } else { "Y" }
   expect plan_for("{spare}\n2026-10-01 A: C1 20x8 used 16@0")
     == "2026-12-01 A: C1 20x8 from:{source}/C1@2025-10-01\n# nothing to order\n"
+}
+
+// The rest of this file tries plans on the model crew's harbor.
+
+// A harbor that's inspected all over before each day's jobs, so that it has spares worth fitting.
+fn busy_yard(days: [List<Job>], seed: u32) -> Yard {
+  round: List<Job> = [:inspect(0), :inspect(1), :inspect(2)]
+  crew.yard_after(days.flat_map(jobs => [round, round, jobs]), seed, skip_chance: 0.2)
+}
+
+// Limits and dates that call for anything from no work to replacing every part.
+fn terms_to_try(yard: Yard) -> List<Terms> {
+  var all = List<Terms>()
+  for limit in [75, 80, 85, 88, 91, 94] {
+    for (wait, span) in [(1, 0), (30, 400), (366, 500)] {
+      date = yard.today.plus_days(wait) else panic("the calendar is long enough")
+      deadline = date.plus_days(span) else panic("the calendar is long enough")
+      all.push(Terms { date, limit, deadline })
+    }
+  }
+
+  all
+}
+
+// Returns the moorings that the printed work list has for now or this winter.
+fn winter_rows(harbor: Harbor, terms: Terms) -> List<Text> {
+  rows = worklist.report(harbor, terms.limit, terms.deadline).lines()[3..]
+  urgent = rows.filter(row => row.words().get(1) is some("now" | "this"))
+  urgent.map(row => "{row.cut(' ').0}")
+}
+
+test "with a plan's lines added, the logs are accepted and no work is left for this winter" (
+  days: List<List<Job>>,
+  seed: u32,
+) {
+  yard = busy_yard(days, seed)
+  harbor = yard.harbor()
+  for terms in terms_to_try(yard) {
+    after = harbor_of(yard.log.join("\n") + "\n" + report(harbor, terms))
+    expect winter_rows(after, terms).is_empty()
+    expect after.moorings().size == harbor.moorings().size
+  }
+}
+
+test "a plan only takes metal that's really ashore and wasn't left off, and each piece once" (
+  days: List<List<Job>>,
+  seed: u32,
+) {
+  yard = busy_yard(days, seed)
+  harbor = yard.harbor()
+  for terms in terms_to_try(yard) {
+    var ashore = yard.spares.filter(id => not yard.buoys.any(buoy => buoy.dropped.has(id)))
+    for word in report(harbor, terms).words() {
+      if not word.starts_with("from:") { continue }
+      at = ashore.find_where(id => from_mark(yard.pieces[id]) == word.trim_suffix(";"))
+      _ = ashore.remove(at else panic("{word} isn't free to take"))
+    }
+  }
+}
+
+fn from_mark(piece: Piece) -> Text {
+  listed = piece.listed else panic("every piece has been listed")
+  "from:{listed.place}@{listed.date}"
+}
+
+fn plain_lasts(yard: Yard, piece: Piece, terms: Terms) -> Bool {
+  match plain.verdict(yard, piece, terms.limit).outlook {
+    :worn_out => false
+    :due(date) => date > terms.deadline
+    :unknown | :steady => true
+  }
+}
+
+fn plain_is_turned(yard: Yard, piece: Piece, terms: Terms) -> Bool {
+  var turned = Piece { ..piece, links: piece.links.reversed() }
+  wait = time.days_between(yard.today, terms.date)
+  turned.hangs.push(Hang { days_in_water: piece.days_in_water + wait, is_only_turn: true })
+  piece.is_chain
+    and plain.spots(turned).all(spot => spot.old_pace is not none)
+    and plain_lasts(yard, turned, terms)
+}
+
+fn plain_is_spare(yard: Yard, id: Int, terms: Terms) -> Bool {
+  piece = yard.pieces[id]
+  home = yard.buoys[piece.listed?.buoy else panic("every piece has been listed")]
+  not plain.spots(piece).is_empty()
+    and plain.to_measure(piece, terms.deadline).is_empty()
+    and not yard.buoys.any(buoy => buoy.dropped.has(id))
+    and not home.laid_up.any(((other, date)) => {
+      other == id and time.days_between(date, terms.date) <= 365
+    })
+}
+
+// Every spot is above the limit now, and isn't below it on the day after the deadline.
+fn plain_can_replace(spare: Piece, old_piece: Piece, terms: Terms) -> Bool {
+  paces = [spare, old_piece].filter_map(piece => plain.fastest_pace(piece))
+  pace = plain.fastest(paces) else panic("a spare has been measured twice")
+  end = spare.days_in_water + time.days_between(terms.date, terms.deadline) + 1
+  plain.spots(spare).all(spot => {
+    margin = spot.thickness * 100 - spot.size * terms.limit
+    margin > 0 and margin * pace.days >= 100 * pace.loss * (end - spot.days_in_water)
+  })
+}
+
+// Works out the plan from the crew's own records, for the moorings that the work list names.
+fn plain_plan(yard: Yard, names: [Text], terms: Terms) -> Text {
+  var text = "", order = List<(Bool, Int, Int, Text)>()
+  var spares = yard.spares.filter(id => plain_is_spare(yard, id, terms))
+  spares.sort_by(id => {
+    piece = yard.pieces[id]
+    thinnest = plain.spots(piece).map(spot => spot.thickness).min() else panic("it has a spot")
+    (-thinnest, piece.first_entry else panic("every piece has been listed"))
+  })
+
+  for name in names {
+    buoy = yard.buoys[name[1..].to_int() else panic("buoys are numbered")]
+    for warning in buoy.loans.filter_map(loan => loan) + buoy.left_off {
+      text += "# {name}: {warning}\n"
+    }
+
+    var entries = List<Text>()
+    for position, listed in buoy.listed {
+      (piece, length) = (yard.pieces[listed else continue], buoy.lengths[position])
+      size: Text = "{piece.size / 10}" + if piece.is_chain { "x{length}" } else { "" }
+      is_there = buoy.pieces[position] is not none
+      best = spares.find_where(id => {
+        spare = yard.pieces[id]
+        (spare.is_chain, spare.size, spare.links.size - 1) == (piece.is_chain, piece.size, length)
+          and plain_can_replace(spare, piece, terms)
+      })
+
+      mark: Text = if is_there and plain_lasts(yard, piece, terms) {
+        ""
+      } else if is_there and plain_is_turned(yard, piece, terms) {
+        " rev"
+      } else if best is some(at) {
+        " {from_mark(yard.pieces[spares.remove(at)])}"
+      } else {
+        kind = if piece.is_chain { "chain" } else { "shackle" }
+        order.push((not piece.is_chain, piece.size, length, "{kind} {size}"))
+        " new"
+      }
+
+      entries.push("{crew.label_at(position)} {size}{mark}")
+    }
+
+    text += "{terms.date} {name}: {entries.join("; ")}\n"
+  }
+
+  order.sort()
+  for same in order.chunks_by(item => item) { text += "# order {same[0].3}: {same.size}\n" }
+  if order.is_empty() { text + "# nothing to order\n" } else { text }
+}
+
+test "the printed plan is that of a plain model" (days: List<List<Job>>, seed: u32) {
+  yard = busy_yard(days, seed)
+  harbor = yard.harbor()
+  for terms in terms_to_try(yard) {
+    expect report(harbor, terms) == plain_plan(yard, winter_rows(harbor, terms), terms)
+  }
 }
