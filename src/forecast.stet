@@ -75,6 +75,8 @@ pub fn of(part: Part, limit: Percent, deadline: Date) -> Forecast {
 
 // Whether a part that's in the water is neither at its limit nor due by the deadline.
 pub fn will_last(part: Part, limit: Percent, deadline: Date) -> Bool {
+  claim result == not is_due_by(of(part, limit, deadline).outlook, deadline)
+
   of(part, limit, deadline).outlook.outlasts(deadline)
 }
 
@@ -103,11 +105,22 @@ fn outlook_of(part: Part, spot: Wear, limit: Percent) -> Outlook {
 
   // A spot that's wearing is due on the last day in the water before its straight line goes below
   // the limit.
-  claim if result is not :worn_out and spot.rate is some(rate) {
+  claim if result is not :worn_out and spot.rate is some(rate) and spot.trade is none {
     every date: Date {
       (result == :due(date)) == any days: Int {
         lasts(part, spot, rate, limit, days)
           and not lasts(part, spot, rate, limit, days + 1)
+          and part.had_served(spot.latest.days_in_water + days, date)
+      }
+    }
+  }
+
+  // The line of one that trades rates bends at the turn.
+  claim if result is not :worn_out and spot.rate is some(rate) and spot.trade is some(trade) {
+    above_limit = spot.latest.thickness.units * 100 - part.size().units * limit
+    every date: Date {
+      (result == :due(date)) == any days: Int {
+        is_last_day(above_limit, trade, rate, days)
           and part.had_served(spot.latest.days_in_water + days, date)
       }
     }
@@ -122,18 +135,37 @@ fn outlook_of(part: Part, spot: Wear, limit: Percent) -> Outlook {
   if part.date_after(spot.latest.days_in_water + days) is some(date) { :due(date) } else { :steady }
 }
 
+// What's left of the margin after so many days, at the old rate up to the turn and at the new one
+// from then. It's multiplied by the days of both rates.
+spec fn margin_after(margin: Int, trade: Trade, rate: Rate, days: Int) -> Int {
+  (old_rate, before) = (trade.old_rate, min(days, trade.days))
+  (margin * old_rate.days - old_rate.loss.units * 100 * before) * rate.days
+    - rate.loss.units * 100 * (days - before) * old_rate.days
+}
+
+// The margin is gone by the next day, or just runs out on the day of the turn.
+spec fn is_last_day(margin: Int, trade: Trade, rate: Rate, days: Int) -> Bool {
+  opaque
+  left = margin_after(margin, trade, rate, days)
+  left >= 0
+    and (margin_after(margin, trade, rate, days + 1) < 0 or (left == 0 and days == trade.days))
+}
+
 // Returns the days in the water that a spot takes to lose its margin, or none if it never does.
 fn days_left(margin: Int, rate: Rate, trade: Trade?) -> Int? {
   require margin > 0
+  claim if trade is some(traded) {
+    every days: Int { (result == days) == is_last_day(margin, traded, rate, days) }
+  }
 
-  some(Trade { old_rate, days }) = trade
+  some(Trade { old_rate, days: to_turn }) = trade
     else return if rate.loss == 0 { none } else { days_to_lose(margin, rate) }
 
   // What's left at the turn is a fraction, so it's multiplied by the old rate's days.
-  at_turn = i128(margin) * old_rate.days - i128(old_rate.loss.units) * 100 * days
+  at_turn = i128(margin) * old_rate.days - i128(old_rate.loss.units) * 100 * to_turn
   if at_turn <= 0 { return days_to_lose(margin, old_rate) }
   if rate.loss == 0 { return none }
-  days + Int(at_turn * rate.days / (i128(rate.loss.units) * 100 * old_rate.days))
+  to_turn + Int(at_turn * rate.days / (i128(rate.loss.units) * 100 * old_rate.days))
 }
 
 // The margin is in thousandths of a millimeter. This rounds down, so that a date is never late.

@@ -53,6 +53,17 @@ spec fn has_hung_since(part: Part, date: Date) -> Bool {
   }
 }
 
+// The last line to fit, turn or cut the part only turned it.
+spec fn was_last_turned(part: Part) -> Bool {
+  opaque
+  any visit in part.visits {
+    visit.entry.origin is :same
+      and visit.entry.is_reversed
+      and visit.entry.cut is none
+      and has_hung_since(part, visit.date)
+  }
+}
+
 // The spot has two measurements 180 days apart where it now hangs, and a recent enough one.
 spec fn is_vouched_for(part: Part, spot: Length, deadline: Date) -> Bool {
   is_watched = any early: Date {
@@ -105,6 +116,15 @@ pub fn of(part: Part) -> List<Wear> {
       wear.needs_measuring(deadline)
         != is_vouched_for(part, part.last().hanging.spot_at(wear.height), deadline)
     }
+  }
+
+  // Only a chain that was turned, and not fitted or cut with it or since, trades rates.
+  claim every wear in result { wear.trade is none or was_last_turned(part) }
+
+  // **A traded rate never vouches for a spot,** so no mooring is left for later on the strength of
+  // it.
+  claim every wear in result {
+    every deadline: Date { wear.trade is none or wear.needs_measuring(deadline) }
   }
 
   trails = trails_of(part)
@@ -192,6 +212,8 @@ data Turn { date: Date, days_in_water: Int, hung_before: Date, follows_turn: Boo
 
 // Returns none unless the last line to fit, turn or cut the part only turned it.
 fn last_turn(part: Part) -> Turn? {
+  claim (result is not none) == was_last_turned(part)
+
   at = last_rehung(part.visits)
   visit = part.visits[at]
   if not is_only_turned(visit) { return none }
