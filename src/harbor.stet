@@ -531,6 +531,12 @@ pub data Berth { mooring: Text, entry: Entry, part: PartId }
 
 // Returns the places on the mooring's last line, from the seabed to the buoy.
 pub fn Harbor.berths(self, mooring: Str) -> List<Berth> {
+  claim every id, part in @parts {
+    if part.is_in(mooring) {
+      any berth in result { berth.part == id and berth.mooring == mooring }
+    }
+  }
+
   listing = @listings.get(mooring)?.last() else panic("a mooring is known from its inspections")
   listing.parts.map((_, id) => {
     visit = @parts[id].visits.last_where(visit => visit.date == listing.date)

@@ -1,12 +1,12 @@
 // The winter's plan: what to do about each part that won't last, as lines for the log, and what to
 // order for that.
 import time { Date }
-import ./forecast { Percent }
+import ./forecast { Percent, is_due_by }
 import ./harbor { Berth, Harbor, PartId, Standing }
 import ./inspection { Entry, Shape }
 import ./part { Part }
 import ./sheet { TooEarly }
-import ./spares { Spares }
+import ./spares { Spares, is_free }
 import ./wear
 import ./worklist
 
@@ -20,7 +20,30 @@ type Remedy = keep | turn | fit(spare: PartId) | order
 
 data Step { berth: Berth, remedy: Remedy }
 
+// The part is still in its place, and is neither at its limit nor due by the deadline.
+spec fn can_stay(harbor: Harbor, berth: Berth, terms: Terms) -> Bool {
+  opaque
+  berth.part < harbor.parts.size
+    and harbor.parts[berth.part].is_in(berth.mooring)
+    and not is_due_by(
+      forecast.of(harbor.parts[berth.part], terms.limit, terms.deadline).outlook,
+      terms.deadline,
+    )
+}
+
 fn remedy_for(harbor: Harbor, berth: Berth, edit spares: Spares, terms: Terms) -> Remedy {
+  claim (result is :keep) == can_stay(harbor, berth, terms)
+  claim if result is :turn { harbor.parts[berth.part].is_in(berth.mooring) }
+  claim if result is :fit(id) {
+    (old spares).has(berth.entry.shape(), id) and not spares.has(berth.entry.shape(), id)
+  }
+
+  claim every shape: Shape {
+    every id: Int {
+      if spares.has(shape, id) { (old spares).has(shape, id) }
+    }
+  }
+
   part = harbor.parts[berth.part]
   if part.is_in(berth.mooring) {
     if forecast.will_last(part, terms.limit, terms.deadline) { return :keep }
@@ -42,8 +65,46 @@ fn is_worth_turning(part: Part, terms: Terms) -> Bool {
 
 // Returns a step for each place in the moorings, in order.
 fn steps_for(harbor: Harbor, moorings: [Standing], terms: Terms) -> List<Step> {
+  claim every mooring in moorings {
+    every id, part in harbor.parts {
+      if part.is_in(mooring.name) {
+        any step in result { step.berth.part == id and step.berth.mooring == mooring.name }
+      }
+    }
+  }
+
+  // A place gets a remedy exactly if its part won't last or has been lent.
+  claim every step in result {
+    (step.remedy is :keep) == can_stay(harbor, step.berth, terms)
+  }
+
+  // **No part is taken that's in the water or reported left off,** or that doesn't fit its place.
+  claim every step in result {
+    if step.remedy is :fit(id) { is_free(harbor, step.berth.entry.shape(), id) }
+  }
+
+  // **No spare is fitted twice.**
+  claim every later in 0..result.size {
+    every earlier in 0..later {
+      if result[later].remedy is :fit(id) { result[earlier].remedy != :fit(id) }
+    }
+  }
+
   var spares = Spares(harbor, terms), steps = List<Step>()
   for berth in moorings.flat_map(mooring => harbor.berths(mooring.name)) {
+    invariant every shape: Shape {
+      every id: Int {
+        if spares.has(shape, id) { is_free(harbor, shape, id) }
+      }
+    }
+
+    invariant every step in steps {
+      if step.remedy is :fit(id) {
+        is_free(harbor, step.berth.entry.shape(), id)
+          and not spares.has(step.berth.entry.shape(), id)
+      }
+    }
+
     steps.push(Step { berth, remedy: remedy_for(harbor, berth, edit spares, terms) })
   }
 

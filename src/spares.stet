@@ -1,7 +1,7 @@
 // The parts ashore that a plan may fit.
 import time { Date }
 import ./forecast
-import ./harbor { Harbor, PartId }
+import ./harbor { Harbor, LeftOff, PartId }
 import ./inspection { Entry, Shape, Thickness }
 import ./part { Part }
 import ./plan { Terms }
@@ -15,11 +15,49 @@ data Spare { id: PartId, fitted: Part, spots: List<Wear>, thinnest: Thickness }
 
 // The spares that would last at their own rates, and haven't been taken. The best come first.
 pub type Spares { by_shape: Map<Shape, List<Spare>> }
+  claim every _, spares in @by_shape { are_distinct(spares) }
+
+spec fn are_distinct(spares: [Spare]) -> Bool {
+  every later in 0..spares.size {
+    every earlier in 0..later { spares[earlier].id != spares[later].id }
+  }
+}
+
+pub spec fn Spares.has(self, shape: Shape, id: Int) -> Bool {
+  @by_shape.get(shape) is some(spares) and any spare in spares { spare.id == id }
+}
+
+// The part is ashore and of this shape, and no mooring on the work list has left it off.
+pub spec fn is_free(harbor: Harbor, shape: Shape, id: Int) -> Bool {
+  0 <= id < harbor.parts.size
+    and harbor.parts[id].last().until is not none
+    and harbor.parts[id].last().entry.shape() == shape
+    and not is_reported(harbor, id)
+}
+
+spec fn is_reported(harbor: Harbor, id: Int) -> Bool {
+  opaque
+  any name: Text {
+    (harbor.has_lent(name) or any part in harbor.parts { part.is_in(name) })
+      and any part: LeftOff { part.id == id and harbor.has_left_off(name, part) }
+  }
+}
 
 pub fn Spares.new(harbor: Harbor, terms: Terms) -> Spares {
-  left_off = Set.of(harbor.moorings().flat_map(mooring => mooring.left_off.map(part => part.id)))
+  claim every shape: Shape {
+    every id: Int {
+      if result.has(shape, id) { is_free(harbor, shape, id) }
+    }
+  }
+
+  left_off = reported_parts(harbor)
   var by_shape = Map<Shape, List<Spare>>()
   for id, part in harbor.parts {
+    invariant every shape, spares in by_shape {
+      are_distinct(spares)
+        and every spare in spares { spare.id < id and is_free(harbor, shape, spare.id) }
+    }
+
     if part.last().until is none or left_off.has(id) or is_reserved(harbor, part, terms.date) {
       continue
     }
@@ -32,6 +70,23 @@ pub fn Spares.new(harbor: Harbor, terms: Terms) -> Spares {
   Spares { by_shape }
 }
 
+// Returns the parts that the work list says were left off.
+fn reported_parts(harbor: Harbor) -> Set<PartId> {
+  claim every id: PartId {
+    if is_reported(harbor, id) { result.has(id) }
+  }
+
+  moorings = harbor.moorings()
+  parts = moorings.flat_map(mooring => mooring.left_off)
+  prove every mooring in moorings {
+    every part: LeftOff {
+      if harbor.has_left_off(mooring.name, part) { parts.has(part) }
+    }
+  }
+
+  Set.of(parts.map(part => part.id))
+}
+
 fn is_reserved(harbor: Harbor, part: Part, date: Date) -> Bool {
   last = part.last()
   last.until is some(landed)
@@ -41,6 +96,8 @@ fn is_reserved(harbor: Harbor, part: Part, date: Date) -> Bool {
 
 // Returns none unless the measurements vouch for the part, and it would last.
 fn spare_from(id: PartId, part: Part, terms: Terms) -> Spare? {
+  claim if result is some(spare) { spare.id == id }
+
   spots = wear.of(part)
   thinnest = try spots.map(spot => spot.latest.thickness).min()
   if spots.any(spot => spot.needs_measuring(terms.deadline)) { return none }
@@ -55,6 +112,13 @@ fn spare_from(id: PartId, part: Part, terms: Terms) -> Spare? {
 
 // Takes the best spare that would also last at the rate of the part that it replaces.
 pub fn Spares.take_for(edit self, shape: Shape, old_rate: Rate?, terms: Terms) -> PartId? {
+  claim if result is some(id) { (old self).has(shape, id) and not @has(shape, id) }
+  claim every other: Shape {
+    every id: Int {
+      if @has(other, id) { (old self).has(other, id) }
+    }
+  }
+
   edit spares = @by_shape.get(shape) else return none
   at = try spares.find_where(spare => spare.will_last_at(old_rate, terms))
   spares.remove(at).id

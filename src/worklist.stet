@@ -192,6 +192,13 @@ fn jobs_for(harbor: Harbor, limit: Percent, deadline: Date) -> List<Job> {
 
 // Returns the moorings whose work is for now or this winter, the most urgent first.
 pub fn winter_moorings(harbor: Harbor, limit: Percent, deadline: Date) -> List<Standing> {
+  claim every part in harbor.parts {
+    if part.last().until is none
+        and is_due_by(forecast.of(part, limit, deadline).outlook, deadline) {
+      any mooring in result { part.is_in(mooring.name) }
+    }
+  }
+
   jobs = jobs_for(harbor, limit, deadline).filter(job => job.action is :now | :this_winter)
   jobs.map(job => harbor.standing(job.mooring))
 }
