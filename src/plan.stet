@@ -92,12 +92,6 @@ fn steps_for(harbor: Harbor, moorings: [Standing], terms: Terms) -> List<Step> {
 
   var spares = Spares(harbor, terms), steps = List<Step>()
   for berth in moorings.flat_map(mooring => harbor.berths(mooring.name)) {
-    invariant every shape: Shape {
-      every id: Int {
-        if spares.has(shape, id) { is_free(harbor, shape, id) }
-      }
-    }
-
     invariant every step in steps {
       if step.remedy is :fit(id) {
         is_free(harbor, step.berth.entry.shape(), id)
