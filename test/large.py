@@ -39,3 +39,21 @@ assert run("compare") == f"{lines:,} lines, no differences\n"
 assert run("history").count(", now at ") == MOORINGS * 4
 assert run("work", "--until", "2020-11-01").count("this winter  C2 at ") == MOORINGS
 assert run("sheet", "--date", "2020-10-01").count("C1 38x20; S2 25; C2 20x8\n") == MOORINGS
+
+# Each of these moorings has a chain to turn and a shackle to replace, and one in two left a spare.
+with open("log", "a") as log:
+    for mooring in range(MOORINGS):
+        spare = 24 if mooring % 2 else 20
+        log.write(f"2016-10-01 T{mooring}: C1 20x8 new; S1 25 new\n")
+        log.write(f"2018-10-01 T{mooring}: C1 20x8; S1 25 {spare}\n")
+        log.write(f"2018-10-02 T{mooring}: C1 20x8; S1 25 new\n")
+        log.write(f"2019-10-01 T{mooring}: C1 20x8 16.7@0 19.7@8; S1 25 22\n")
+
+plan = run("plan", "--date", "2019-12-01", "--until", "2020-11-01")
+assert plan.count("C1 20x8 rev;") == MOORINGS and plan.count("from:T") == MOORINGS // 2
+assert plan.endswith(f"# order chain 20x8: {MOORINGS}\n# order shackle 25: {MOORINGS // 2}\n")
+
+with open("log", "a") as log:
+    log.write(plan)
+
+assert run("work", "--until", "2020-11-01").count("  measure  ") == MOORINGS * 2
