@@ -54,37 +54,38 @@ Forecasts:
 - Dates are rounded to the earlier day, and may be in the past if nobody has measured since. A date
   is always one on which the part is in the water.
 - A part with a date is named before one whose rate is unknown, and the notes name the latter. A tie
-  goes to the part with the smaller share of its size left. A `new` part that has never been measured
-  counts as whole there, and any other part with no measurement as the thinnest.
+  goes to the part with the smaller share of its size left. A `new` part that has never been
+  measured counts as whole there, and any other part with no measurement as the thinnest.
 - By default, the limit is 80% for chains and shackles alike, and parts have to last until the
   1 November after this winter. From 1 April, "this winter" is the coming one.
-- A lifted mooring isn't on the work list or the sheets. One whose parts have all been borrowed heads
-  the work list.
+- A lifted mooring isn't on the work list or the sheets. One whose parts have all been borrowed
+  heads the work list.
 
 Turned chains:
-- If the last line to fit, turn or cut a chain only turned it, two measured spots that swapped heights
-  are *partners*, whenever they were measured. A middle spot is its own partner. A line with `from:`
-  or `cut:` as well as `rev` makes no partners.
+- If the last line to fit, turn or cut a chain only turned it, two measured spots that swapped
+  heights are *partners*, whenever they were measured. A middle spot is its own partner. A line with
+  `from:` or `cut:` as well as `rev` makes no partners.
 - A measurement on that line counts both before and after the turn.
 - Once a spot with a partner has two measurements 180 days apart since the turn, its rate comes from
   those since the turn alone. As ever, each counts as the least that the spot had measured by then.
 - Until then it *trades rates*, if both partners had two measurements 180 days apart where they hung
-  before. A `new` part's size counts as one. The spot wears at its old rate up to the turn, and then at
-  its partner's old rate, or its own since the turn if that's faster. The list shows the rate after the
-  turn. A rate of its own takes two measurements since the turn.
-- An old rate is the spot's rate on the day of the turn, without that turn. So after an earlier turn,
-  it comes from the measurements between the two.
-- A spot that its old rate brings to the limit by the day of the turn is due then, whatever rate follows.
+  before. A `new` part's size counts as one. The spot wears at its old rate up to the turn, and then
+  at its partner's old rate, or its own since the turn if that's faster. The list shows the rate
+  after the turn. A rate of its own takes two measurements since the turn.
+- An old rate is the spot's rate on the day of the turn, without that turn. So after an earlier
+  turn, it comes from the measurements between the two.
+- A spot that its old rate brings to the limit by the day of the turn is due then, whatever rate
+  follows.
 
 Spots to measure again:
-- A measured spot that hasn't been cut off needs measuring again unless both of these hold. While any
-  spot does, its mooring's work is at least "measure".
+- A measured spot that hasn't been cut off needs measuring again unless both of these hold. While
+  any spot does, its mooring's work is at least "measure".
   - It has two measurements at least 180 days apart, both on or after the line that last fitted its
     part (`new`, `used` or `from:`), turned it or cut it. A `new` part's full size counts as a
     measurement on the day that it was new.
   - Its latest measurement is at most 1,095 days before the deadline.
-- Rows of every kind of work end with a note for each such part: `measure C1 again at 0 m, 6 m`, with
-  the present heights in rising order, or `measure S1 again` for a shackle.
+- Rows of every kind of work end with a note for each such part: `measure C1 again at 0 m, 6 m`,
+  with the present heights in rising order, or `measure S1 again` for a shackle.
 - A part gets no such note if it's at its limit, or if none of the spots still on it has a rate.
 
 Parts that were left off:
@@ -96,25 +97,26 @@ Parts that were left off:
   all others. The sheet has them as comments, after the mooring's loans.
 
 The plan:
-- `--date` has to be after every line, even a `lifted` one, and not after the deadline. A fault in the
-  logs is reported before a wrong date.
-- The moorings for "now" and "this winter" are taken in the work list's order, each from the seabed up.
-  A part *lasts* if it's neither at its limit nor due by the deadline, so one with no rate lasts.
+- `--date` has to be after every line, even a `lifted` one, and not after the deadline. A fault in
+  the logs is reported before a wrong date.
+- The moorings for "now" and "this winter" are taken in the work list's order, each from the seabed
+  up. A part *lasts* if it's neither at its limit nor due by the deadline, so one with no rate
+  lasts.
 - Each part that doesn't last, or has been lent, gets the first of these that serves:
   1. It's turned, if it's a chain that's still there, every measured spot would trade rates, and it
      would then last.
   2. A spare is fitted, unturned, of the kind, size and length on the mooring's last line. It has to
-     last with every spot wearing at the faster of the spare's fastest rate and the old part's, for all
-     its time in the water since that spot was last measured. A lent part's fastest rate includes
-     what was measured after the loan. The spare whose thinnest remaining spot is thickest is taken,
-     and on a tie the first in the history.
+     last with every spot wearing at the faster of the spare's fastest rate and the old part's, for
+     all its time in the water since that spot was last measured. A lent part's fastest rate
+     includes what was measured after the loan. The spare whose thinnest remaining spot is thickest
+     is taken, and on a tie the first in the history.
   3. A new one like it is ordered.
-- A *spare* is a part that the logs show ashore, with a measured spot left and none that needs measuring
-  again. What the plan itself takes off isn't ashore yet.
+- A *spare* is a part that the logs show ashore, with a measured spot left and none that needs
+  measuring again. What the plan itself takes off isn't ashore yet.
 - A part that the work list says was left off isn't a spare, even if it has since been in another
   mooring.
-- Nor is a part that came ashore with its mooring 365 days or less before `--date`, unless that mooring
-  has been laid again since. A second `lifted` line doesn't restart the count.
+- Nor is a part that came ashore with its mooring 365 days or less before `--date`, unless that
+  mooring has been laid again since. A second `lifted` line doesn't restart the count.
 - Each mooring gets the sheet's comments and then its line, with the places of lent parts filled. A
   part that was left off isn't put back. The order comes last, with chains first, by rising size and
   then length.

@@ -1,7 +1,7 @@
 # Mooring chain history reader
 
 Reads a harbor's mooring inspections, and follows each chain and shackle as it's turned, shortened
-and moved between buoys. It prints wear histories and a winter work list.
+and moved between buoys. It prints wear histories, a winter work list and a plan for that work.
 
 Build it with `stet build`, which needs Python 3.11 and a C compiler. The program is tmp/main, and
 needs the folder main.foreign beside it.
@@ -9,14 +9,16 @@ needs the folder main.foreign beside it.
     tmp/main check example/harbor.log
     tmp/main history example/harbor.log --mooring B7
     tmp/main work example/harbor.log --limit 80 --until 2027-11-01
+    tmp/main plan example/harbor.log --date 2027-01-18 --until 2027-11-01
     tmp/main sheet example/harbor.log --date 2027-10-04
     tmp/main compare example/harbor.log
 
 | Command | What it prints |
 |-|-|
-| `check` | Whether the logs make sense. `history`, `work` and `sheet` make the same checks first. |
+| `check` | Whether the logs make sense. `history`, `work`, `plan` and `sheet` make the same checks first. |
 | `history` | A table for each part, with a column for each measured spot. A spot is named by its distance from the end that was first at the seabed. |
 | `work` | For each mooring, the part expected to reach its limit first, with the most urgent on top. |
+| `plan` | The lines for this winter's work, with the chains to turn and the spares to fit, and what to order. |
 | `sheet` | A line for each mooring as it stands, for the crew to fill in. Python writes these. |
 | `compare` | Any line that the old Python reader takes differently from this one. |
 
@@ -54,10 +56,10 @@ python/shorthand.py is the Python module that writes and reads single lines.
     B7       measure  C2 at 0 m  20.0  18.5  2025-10-06     1.10  2028-01-11     measure C2 again at 0 m, 4 m
     B3       measure  S1         25.0  23.0  2025-10-06     0.70  2030-01-13     C2 has no rate yet
 
-A part is at its limit when any spot is down to `--limit` percent of its size. The work is **now** if
-a part has measured that thin, or has been borrowed since the mooring's last line. It's **this
-winter** if a part is expected to get there by `--until`, **measure** if some part's rate isn't known
-yet, a spot needs measuring again or a part was left off, and otherwise **later**.
+A part is at its limit when any spot is down to `--limit` percent of its size. The work is **now**
+if a part has measured that thin, or has been borrowed since the mooring's last line. It's **this
+winter** if a part is expected to get there by `--until`, **measure** if some part's rate isn't
+known yet, a spot needs measuring again or a part was left off, and otherwise **later**.
 
 `mm` is the least that the spot has ever measured, and `measured` is when it was last measured.
 Forecasts are straight lines through the measurements, and NOTES.md says how they're drawn. A rate
@@ -67,10 +69,43 @@ as where it's thinnest.
 A measured spot needs measuring again unless it has two measurements at least 180 days apart since
 its part was last fitted, turned or cut, and its latest is at most 1,095 days before the deadline.
 
+When a chain is only turned, two measured spots that swapped heights are partners. If both were
+watched for 180 days where they hung before, each wears at the other's old rate from the turn, or at
+its own since then if that's faster. Once a spot with a partner has been watched for 180 days since
+the turn, its rate comes from those measurements alone. So measure a chain at heights that mirror
+each other, such as both ends and the middle.
+
 Going ashore needs no mark, so a part can drop off a line by mistake. If a mooring's last line has
 neither a part from the line before nor its label, the work list and the sheet say so until the next
 line, as in `S1 was left off on 2026-10-01`. That has two limits. A replacement under a different
 label is warned of too, and a part that's left off a mooring's first line can't be noticed.
+
+## The plan
+
+    2026-12-01 A: C1 20x8 rev; S1 25 from:D/S1@2025-10-01; S2 20
+    # B: S1 went to C/S1 on 2026-10-02
+    2026-12-01 B: C1 32x12; S1 25 new; S2 20
+    # order shackle 25: 1
+
+`plan` takes `--limit` and `--until` as `work` does. `--date` is the day of the work, which has to
+be after every line and not after the deadline. Each mooring for "now" or "this winter" gets a line,
+in the work list's order, that can be added to the logs once the work is done. A part that's at its
+limit, is due by the deadline or has been lent gets the first of these that serves:
+
+1. `rev`, if it's a chain that's still there, all its measured spots would trade rates with their
+   partners, and it would then last.
+2. `from:` a spare of the same kind, size and length that would last at its own fastest rate and at
+   the old part's. The one whose thinnest spot is thickest is taken.
+3. `new`, which goes on the order.
+
+A spare is a part that the logs show ashore, with a measured spot left and none that needs measuring
+again. It can't be one that the work list says was left off, or that came ashore in the 365 days
+before the work with a mooring that's still lifted.
+
+The plan has limits. It never cuts a chain, so it neither cuts off a worn end nor shortens a longer
+spare. It can't know that a spare was scrapped, so check that each is still in the yard. And it
+doesn't put back a part that was left off. Like any line, the plan's ends that warning, and a later
+plan may then take the part for a spare.
 
 ## What's proved, and what's only tested
 The proofs start from a log's lines as the reader takes them, and stop before anything is printed.
@@ -95,14 +130,25 @@ Proved, of the work list:
 - The work is "now" exactly if a part on the mooring's last line has been borrowed, or one in the
   mooring has ever measured at its limit on metal that hasn't been cut off. If a part is forecast to
   get there by the deadline, it's "now" or "this winter".
-- The work is "later" exactly if none of those holds, no part's forecast is unknown, no measured spot
-  needs measuring again by the rule above, and the mooring's last line left no part off.
+- The work is "later" exactly if none of those holds, no part's forecast is unknown, no measured
+  spot needs measuring again by the rule above, and the mooring's last line left no part off.
 - A mooring's row has a note for each part that its last line left off.
 - A spot's thickness is the least that was measured on that metal of that part. Given the spot's
   rate and when it was measured, its date is the last day in the water before a straight line goes
   below the limit. A part's date is no later than any of its spots'.
+- If a spot trades rates, that line bends from its old rate to its new one, given those rates and
+  the days until the turn. Only a chain whose last handling was just a turn has such spots, and they
+  always need measuring again, so "later" never rests on a traded rate.
 - The rate of a series of measurements is the fastest average from any of them to the latest.
-  Making that series, and choosing whose rate a spot gets, are only tested.
+  Making that series, finding partners and choosing whose rate a spot gets are only tested.
+
+Proved, of the remedies that a plan chooses:
+- A mooring with a part that's at its limit or due by the deadline is chosen for the plan, and each
+  part in a chosen mooring is considered. A part is left as it is exactly if it's still there and
+  lasts.
+- No spare is fitted twice. Each is ashore, has the kind, size and length that were asked for, and
+  isn't a part that the work list says was left off. Finding the places of lent parts, and what each
+  place asks for, is only tested.
 
 Only tested:
 - That the histories match the real metal, and that a true log is accepted. A model crew turns,
@@ -113,10 +159,16 @@ Only tested:
 - That no measured metal wears out before the deadline in a mooring that's left for "later". This is
   tested on new and used chains that are turned, cut, borrowed and kept ashore, wear steadily
   wherever they hang, and are measured exactly.
+- That with a plan's lines added, the logs are accepted and no mooring is for "now" or "this
+  winter".
+- Whether a plan turns a chain, fits a spare or orders new, which spare it takes, and its lines and
+  order. The crew's own records have to give the same plan.
 - Which line is blamed for a conflict, and the day that a part went ashore, against a plain model of
   the marks on random logs.
 - That the same lines in any order give the same reports.
-- Splitting a file into lines, refusing a future date, the default deadline and the exit codes.
+- Splitting a file into lines, refusing a future date, the default deadline, a plan's `--date` and
+  the exit codes.
 - The Python module, the reader, and that the two agree, on generated and damaged lines.
 
-Checked on every run: each line that Python writes for a sheet is read back before it's printed.
+Checked on every run: each line that Python writes for a sheet or a plan is read back before it's
+printed.
