@@ -1,7 +1,12 @@
 # Notes
 
 ## Open questions about the spec
-None.
+Should `work` forget the rate of metal that has been cut off? The ticket on cutting spares says that
+what's cut off doesn't count against a spare, but also that `work` is unchanged. And `work` gives a
+part that was just fitted its fastest rate, even if that was measured on the offcut. So with a spare
+that went from `20x12 new` to `10@0 19@6 19.2@12` in two years, a plan that cut off the worn end
+would leave its mooring for "this winter", against rule 9. For now rule 9 wins: the plan passes over
+just those cuts, and takes the next best or orders new.
 
 ## Rules that must always hold
 1. A part is never in two moorings at once.
@@ -19,6 +24,10 @@ None.
 9. With a plan's lines added to the logs, once their day has come, the logs are accepted, and no
    mooring is for "now" or "this winter" at the plan's limit and deadline.
 10. A plan never fits one spare twice, or takes a part that's in the water or reported left off.
+11. A cut only ever takes the place of an order. Every turn and every whole spare that the plan
+    would have without cuts stays.
+12. A cut spare has just the size and length of its place, and keeps no spot that has measured at
+    its limit.
 
 ## Other rules that a user would notice
 Checking a log:
@@ -110,9 +119,9 @@ The plan:
      all its time in the water since that spot was last measured. A lent part's fastest rate
      includes what was measured after the loan. The spare whose thinnest remaining spot is thickest
      is taken, and on a tie the first in the history.
-  3. A new one like it is ordered.
-- A *spare* is a part that the logs show ashore, with a measured spot left and none that needs
-  measuring again. What the plan itself takes off isn't ashore yet.
+  3. A new one like it is ordered, unless it's a chain that can be cut from a spare, as below.
+- A *spare* is a part that the logs show ashore. To be fitted whole, it needs a measured spot left
+  and none that needs measuring again. What the plan itself takes off isn't ashore yet.
 - A part that the work list says was left off isn't a spare, even if it has since been in another
   mooring.
 - Nor is a part that came ashore with its mooring 365 days or less before `--date`, unless that
@@ -120,3 +129,15 @@ The plan:
 - Each mooring gets the sheet's comments and then its line, with the places of lent parts filled. A
   part that was left off isn't put back. The order comes last, with chains first, by rising size and
   then length.
+
+Cutting a spare:
+- Once all the turns and whole spares are chosen, each chain that would be ordered is cut, in the
+  same order, from a longer spare of its size that the plan hasn't taken, if a cut serves.
+- All the excess comes off the bottom or the top, as the spare last hung, and it's fitted unturned.
+  A spot exactly at the cut is kept. The offcut is scrap, so a spare gives only one chain.
+- A cut *serves* if it keeps a measured spot, no kept spot needed measuring again before the cut,
+  and the kept spots last as a whole spare's do, at the faster of their own fastest rate and the old
+  part's. How thin the offcut is, and when it was measured, don't matter.
+- For rule 9, the kept spots also have to last at the part's fastest rate, which may be an offcut's.
+- The cut that wastes the least chain is taken. A tie goes to the one whose thinnest kept spot is
+  thickest, then to the first part in the history, and then to cutting the bottom.
