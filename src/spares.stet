@@ -27,12 +27,15 @@ pub spec fn Spares.has(self, shape: Shape, id: Int) -> Bool {
   @by_shape.get(shape) is some(spares) and any spare in spares { spare.id == id }
 }
 
-// The part is ashore and of this shape, and no mooring on the work list has left it off.
-pub spec fn is_free(harbor: Harbor, shape: Shape, id: Int) -> Bool {
+// The part is ashore, and no mooring on the work list has left it off.
+pub spec fn is_available(harbor: Harbor, id: Int) -> Bool {
   0 <= id < harbor.parts.size
     and harbor.parts[id].last().until is not none
-    and harbor.parts[id].last().entry.shape() == shape
     and not is_reported(harbor, id)
+}
+
+pub spec fn is_free(harbor: Harbor, shape: Shape, id: Int) -> Bool {
+  is_available(harbor, id) and harbor.parts[id].last().entry.shape() == shape
 }
 
 spec fn is_reported(harbor: Harbor, id: Int) -> Bool {
@@ -50,24 +53,43 @@ pub fn Spares.new(harbor: Harbor, terms: Terms) -> Spares {
     }
   }
 
-  left_off = reported_parts(harbor)
+  ids = available(harbor, terms.date)
   var by_shape = Map<Shape, List<Spare>>()
-  for id, part in harbor.parts {
+  for done, id in ids {
     invariant every shape, spares in by_shape {
-      are_distinct(spares)
-        and every spare in spares { spare.id < id and is_free(harbor, shape, spare.id) }
+      are_distinct(spares) and every spare in spares {
+        ids[..done].has(spare.id) and is_free(harbor, shape, spare.id)
+      }
     }
 
-    if part.last().until is none or left_off.has(id) or is_reserved(harbor, part, terms.date) {
-      continue
-    }
-
+    part = harbor.parts[id]
     spare = spare_from(id, part, terms) else continue
     by_shape.get_or_insert(part.last().entry.shape(), []).push(spare)
   }
 
   for _, edit spares in by_shape { spares.sort_by(spare => -spare.thinnest.units) }
   Spares { by_shape }
+}
+
+// Returns the parts ashore that are neither reported left off nor kept for a lifted mooring, in the
+// history's order.
+pub fn available(harbor: Harbor, date: Date) -> List<PartId> {
+  claim every id in result { is_available(harbor, id) }
+  claim every later in 0..result.size {
+    every earlier in 0..later { result[earlier] < result[later] }
+  }
+
+  left_off = reported_parts(harbor)
+  var ids = List<PartId>()
+  for id, part in harbor.parts {
+    if part.last().until is not none
+        and not left_off.has(id)
+        and not is_reserved(harbor, part, date) {
+      ids.push(id)
+    }
+  }
+
+  ids
 }
 
 // Returns the parts that the work list says were left off.
@@ -103,11 +125,15 @@ fn spare_from(id: PartId, part: Part, terms: Terms) -> Spare? {
   if spots.any(spot => spot.needs_measuring(terms.deadline)) { return none }
 
   // The work list gives every spot of a part that was just fitted the part's fastest rate.
-  last = part.last()
-  fitted =
-    part.relisted(terms.date, Entry { ..last.entry.unmarked(), origin: :borrowed(last.source()) })
+  fitted = as_fitted(part, terms.date)
   if not forecast.will_last(fitted, terms.limit, terms.deadline) { return none }
   Spare { id, fitted, spots, thinnest }
+}
+
+// Returns a spare as it would be if it were fitted whole on the date.
+pub fn as_fitted(part: Part, date: Date) -> Part {
+  last = part.last()
+  part.relisted(date, Entry { ..last.entry.unmarked(), origin: :borrowed(last.source()) })
 }
 
 // Takes the best spare that would also last at the rate of the part that it replaces.
