@@ -1,9 +1,10 @@
 // The winter's plan: what to do about each part that won't last, as lines for the log, and what to
 // order for that.
 import time { Date }
+import ./cuts { Stock }
 import ./forecast { Percent, is_due_by }
 import ./harbor { Berth, Harbor, PartId, Standing }
-import ./inspection { Entry, Shape }
+import ./inspection { Cut, Entry, Shape }
 import ./part { Part }
 import ./sheet { TooEarly }
 import ./spares { Spares, is_free }
@@ -16,7 +17,14 @@ pub data Terms { date: Date, limit: Percent, deadline: Date }
 // The day of the work is after the deadline.
 pub data TooLate { deadline: Date }
 
-type Remedy = keep | turn | fit(spare: PartId) | order
+type Remedy = keep | turn | fit(spare: PartId) | cut(spare: PartId, cut: Cut) | order
+
+fn Remedy.spare(self) -> PartId? {
+  match self {
+    :fit(id) | :cut(id, _) => id
+    :keep | :turn | :order => none
+  }
+}
 
 data Step { berth: Berth, remedy: Remedy }
 
@@ -63,7 +71,7 @@ fn is_worth_turning(part: Part, terms: Terms) -> Bool {
     and forecast.will_last(turned, terms.limit, terms.deadline)
 }
 
-// Returns a step for each place in the moorings, in order.
+// Returns a step for each place in the moorings, in order, before any spare is cut.
 fn steps_for(harbor: Harbor, moorings: [Standing], terms: Terms) -> List<Step> {
   claim every mooring in moorings {
     every id, part in harbor.parts {
@@ -105,6 +113,21 @@ fn steps_for(harbor: Harbor, moorings: [Standing], terms: Terms) -> List<Step> {
   steps
 }
 
+// Cuts what it can of the order from longer spares that the steps have left.
+fn with_cuts(harbor: Harbor, steps: [Step], terms: Terms) -> List<Step> {
+  stock = Stock(harbor, terms)
+  var planned = copy steps, taken = Set.of(steps.filter_map(step => step.remedy.spare()))
+  for at, step in steps {
+    if step.remedy is not :order { continue }
+    old_rate = wear.fastest_rate(harbor.parts[step.berth.part])
+    offer = stock.best_for(step.berth.entry.shape(), old_rate, taken, terms) else continue
+    taken.add(offer.spare)
+    planned[at].remedy = :cut(offer.spare, offer.cut)
+  }
+
+  planned
+}
+
 pub fn report(harbor: Harbor, terms: Terms) -> Text {
   if harbor.last_line() is some((mooring, inspected)) and terms.date <= inspected {
     fail TooEarly { mooring, inspected }
@@ -113,7 +136,7 @@ pub fn report(harbor: Harbor, terms: Terms) -> Text {
   if terms.date > terms.deadline { fail TooLate { deadline: terms.deadline } }
 
   moorings = worklist.winter_moorings(harbor, terms.limit, terms.deadline)
-  steps = steps_for(harbor, moorings, terms)
+  steps = with_cuts(harbor, steps_for(harbor, moorings, terms), terms)
   var entries = Map<Text, List<Entry>>()
   for step in steps {
     entries.get_or_insert(step.berth.mooring, []).push(entry_for(harbor, step))
@@ -134,6 +157,11 @@ fn entry_for(harbor: Harbor, step: Step) -> Entry {
     :keep => entry
     :turn => Entry { ..entry, is_reversed: true }
     :fit(spare) => Entry { ..entry, origin: :borrowed(harbor.parts[spare].last().source()) }
+    :cut(spare, cut) => Entry {
+      ..entry,
+      origin: :borrowed(harbor.parts[spare].last().source()),
+      cut,
+    }
     :order => Entry { ..entry, origin: :new }
   }
 }

@@ -178,7 +178,7 @@ test "a spare is vouched for, and was neither left off nor lifted within a year"
     """
 }
 
-test "a spare chain has the same size and length, and turning comes first" {
+test "a whole spare has the same size and length, and turning comes first" {
   log = """
     2023-10-01 A: C1 20x8 new
     2026-10-01 A: C1 20x8 19@0 16.7@4 19.7@8
@@ -196,13 +196,12 @@ test "a spare chain has the same size and length, and turning comes first" {
     """
   expect plan_for(log, "2027-01-05") == """
     2027-01-05 D: S1 9.5 new; C1 12.7x6.25 new
-    2027-01-05 C: C1 20x10 new
+    2027-01-05 C: C1 20x10 from:X/C2@2025-10-01 cut:0/2
     2027-01-05 A: C1 20x8 from:X/C1@2025-10-01
     2027-01-05 B: C1 20x8 new
     2027-01-05 E: C1 20x8 rev
     # order chain 12.7x6.25: 1
     # order chain 20x8: 1
-    # order chain 20x10: 1
     # order shackle 9.5: 1
 
     """
@@ -258,6 +257,203 @@ test "a spare chain is judged by the metal that's left on it, but by the rate of
   source = if spare.contains("19@0") { "X" } else { "Y" }
   expect plan_for("{spare}\n2026-10-01 A: C1 20x8 used 16@0")
     == "2026-12-01 A: C1 20x8 from:{source}/C1@2025-10-01\n# nothing to order\n"
+}
+
+test "a longer spare's worn end is cut off, and the offcut is scrap" {
+  log = """
+    2021-10-01 A: C1 20x8 new
+    2026-10-01 A: C1 20x8 16@0 16.5@8
+    2021-10-01 B: C1 20x8 new
+    2026-10-01 B: C1 20x8 16@0 16.5@8
+    2021-10-01 X: C1 20x20 new
+    2025-10-01 X: C1 20x20 15.6@0 18.4@6 19.2@12 19.6@20
+    2025-10-02 X: lifted
+    """
+  expect plan_for(log, "2027-01-05") == """
+    2027-01-05 A: C1 20x8 from:X/C1@2025-10-01 cut:12/0
+    2027-01-05 B: C1 20x8 new
+    # order chain 20x8: 1
+
+    """
+}
+
+test "a spare is cut as it last hung, and a spot exactly at the cut is kept" {
+  log = """
+    2021-10-01 A: C1 20x8 new
+    2026-10-01 A: C1 20x8 16@0 16.5@8
+    2021-10-01 B: C1 20x6.25 new
+    2026-10-01 B: C1 20x6.25 16@0 16.5@6.25
+    2019-10-01 X: C1 20x12 new
+    2023-10-01 X: C1 20x12 16.8@0 19.6@6 19.8@12
+    2023-10-02 X: C1 20x11 rev cut:1/0 19.8@0 19.6@5 16.8@11
+    2025-10-01 X: C1 20x11 19@0 19.4@5 16@11
+    2025-10-02 X: lifted
+    2021-10-01 Y: C1 20x10 new
+    2025-10-01 Y: C1 20x10 19.6@0 16@8 15.8@10
+    2025-10-02 Y: lifted
+    """
+  expect plan_for(log, "2027-01-05") == """
+    2027-01-05 A: C1 20x8 from:X/C1@2025-10-01 cut:0/3
+    2027-01-05 B: C1 20x6.25 from:Y/C1@2025-10-01 cut:0/3.75
+    # nothing to order
+
+    """
+}
+
+test "a spare that fits a later place whole isn't cut for an earlier one" {
+  log = """
+    2021-10-01 A: C1 20x6 new
+    2026-10-01 A: C1 20x6 16@0 16.5@6
+    2021-10-01 B: C1 20x8 new
+    2026-10-01 B: C1 20x8 16@0 16.5@8
+    2021-10-01 C: C1 20x8 new
+    2026-10-01 C: C1 20x8 16@0 16.5@8
+    2021-10-01 X: C1 20x8 new
+    2025-10-01 X: C1 20x8 18.8@0 19.2@8
+    2025-10-02 X: lifted
+    2021-10-01 Y: C1 20x7 new
+    2025-10-01 Y: C1 20x7 19.8@0 19.8@7
+    2025-10-02 Y: lifted
+    """
+  expect plan_for(log, "2027-01-05") == """
+    2027-01-05 A: C1 20x6 from:Y/C1@2025-10-01 cut:1/0
+    2027-01-05 B: C1 20x8 from:X/C1@2025-10-01
+    2027-01-05 C: C1 20x8 new
+    # order chain 20x8: 1
+
+    """
+}
+
+test "the cut that wastes least is taken, then the thickest, the first and the bottom" {
+  log = """
+    2021-10-01 A: C1 20x8 new
+    2026-10-01 A: C1 20x8 16@0 16.5@8
+    2021-10-01 B: C1 20x8 new
+    2026-10-01 B: C1 20x8 16@0 16.5@8
+    2021-10-01 C: C1 20x8 new
+    2026-10-01 C: C1 20x8 16@0 16.5@8
+    2021-10-01 D: C1 20x8 new
+    2026-10-01 D: C1 20x8 16@0 16.5@8
+    2021-10-01 V: C1 20x12 new
+    2025-10-01 V: C1 20x12 19.9@0 19.9@12
+    2025-10-02 V: lifted
+    2021-10-01 W: C1 20x9.5 new
+    2025-10-01 W: C1 20x9.5 19@0 19.2@9.5
+    2025-10-02 W: lifted
+    2021-10-01 X: C1 20x9.5 new
+    2025-10-01 X: C1 20x9.5 19.4@0 19.2@9.5
+    2025-10-02 X: lifted
+    2021-10-01 Y: C1 20x9.5 new
+    2025-10-01 Y: C1 20x9.5 19.2@0 19.2@9.5
+    2025-10-02 Y: lifted
+    """
+  expect plan_for(log, "2027-01-05") == """
+    2027-01-05 A: C1 20x8 from:X/C1@2025-10-01 cut:0/1.5
+    2027-01-05 B: C1 20x8 from:W/C1@2025-10-01 cut:1.5/0
+    2027-01-05 C: C1 20x8 from:Y/C1@2025-10-01 cut:1.5/0
+    2027-01-05 D: C1 20x8 from:V/C1@2025-10-01 cut:4/0
+    # nothing to order
+
+    """
+}
+
+test "a spare to cut is longer and of the same size, and its kept spots are vouched for" {
+  log = """
+    2021-10-01 A: C1 20x8 new
+    2026-10-01 A: C1 20x8 16@0 16.5@8
+    2021-10-01 B: C1 20x8 new
+    2026-10-01 B: C1 20x8 16@0 16.5@8
+    2021-10-01 U: C1 20x7.99 new
+    2025-10-01 U: C1 20x7.99 19.9@0 19.9@7
+    2025-10-02 U: lifted
+    2021-10-01 V: C1 22x9 new
+    2025-10-01 V: C1 22x9 21.9@0 21.9@9
+    2025-10-02 V: lifted
+    2021-10-01 W: C1 20x9 new
+    2025-10-02 W: lifted
+    2021-10-01 X: C1 20x9 used 19.9@0 19.9@9
+    2025-10-01 X: C1 20x9 19.7@0 19.7@4 19.7@9
+    2025-10-02 X: lifted
+    2021-10-01 Y: C1 20x10 used 19.2@0 19.9@10
+    2025-10-01 Y: C1 20x10 18.8@0
+    2025-10-02 Y: lifted
+    """
+  expect plan_for(log, "2027-01-05") == """
+    2027-01-05 A: C1 20x8 from:Y/C1@2025-10-01 cut:0/2
+    2027-01-05 B: C1 20x8 new
+    # order chain 20x8: 1
+
+    """
+}
+
+test "a cut spare can fill a lent part's place, and has to last at the old part's rate" {
+  log = """
+    2024-10-01 A: C1 20x8 new; S1 25 new
+    2026-10-01 A: C1 20x8 15.6@0 16@8; S1 25 19.8
+    2022-10-01 B: C1 20x8 new
+    2026-10-01 B: C1 20x8 19.2@0 19.6@8
+    2026-10-02 C: C1 20x8 from:B/C1
+    2021-10-01 X: C1 20x10 new
+    2025-10-01 X: C1 20x10 17.6@0 17.2@10
+    2025-10-02 X: lifted
+    2021-10-01 Y: C1 20x11 new
+    2025-10-01 Y: C1 20x11 17.6@0 17.2@11
+    2025-10-02 Y: lifted
+    """
+  expect plan_for(log, "2027-01-05") == """
+    # B: C1 went to C/C1 on 2026-10-02
+    2027-01-05 B: C1 20x8 from:X/C1@2025-10-01 cut:0/2
+    2027-01-05 A: C1 20x8 new; S1 25 new
+    # order chain 20x8: 1
+    # order shackle 25: 1
+
+    """
+}
+
+test "no chain is cut that's in the water, was left off or is kept for a lifted mooring" {
+  log = """
+    2021-10-01 A: C1 20x8 new
+    2026-10-01 A: C1 20x8 16@0 16.5@8
+    2021-10-01 B: C1 20x8 new
+    2026-10-01 B: C1 20x8 16@0 16.5@8
+    2021-10-01 W: C1 20x9 new
+    2026-10-01 W: C1 20x9 19.8@0 19.8@9
+    2021-10-01 X: C1 20x9 new; S1 25 new
+    2025-10-01 X: C1 20x9 19.8@0 19.8@9; S1 25 24.8
+    2026-10-01 X: S1 25 24.7
+    2021-10-01 Y: C1 20x9 new
+    2025-10-01 Y: C1 20x9 19.8@0 19.8@9
+    2026-01-05 Y: lifted
+    2021-10-01 Z: C1 20x14 new
+    2025-10-01 Z: C1 20x14 19@0 19.4@14
+    2026-01-04 Z: lifted
+    """
+  expect plan_for(log, "2027-01-05") == """
+    2027-01-05 A: C1 20x8 from:Z/C1@2025-10-01 cut:6/0
+    2027-01-05 B: C1 20x8 new
+    # order chain 20x8: 1
+
+    """
+}
+
+test "a cut isn't made if the offcut's rate would leave its mooring for this winter" {
+  log = """
+    2026-10-01 A: C1 20x8 used 16@0
+    2023-10-01 X: C1 20x12 new
+    2025-10-01 X: C1 20x12 10@0 19@6 19.2@12
+    2025-10-02 X: lifted
+    2023-10-01 Y: C1 20x14 new
+    2025-10-01 Y: C1 20x14 19@0
+    2025-10-02 Y: lifted
+    """
+  from_x = "A: C1 20x8 from:X/C1@2025-10-01 cut:4/0"
+  terms = Terms { date: day("2027-03-28"), limit: 80, deadline: day("2027-11-01") }
+  expect winter_rows(harbor_of("{log}\n2027-03-28 {from_x}"), terms) == ["A"]
+  expect plan_for(log, "2027-03-28")
+    == "2027-03-28 A: C1 20x8 from:Y/C1@2025-10-01 cut:0/6\n# nothing to order\n"
+
+  // A day later, the work list has nothing against it.
+  expect plan_for(log, "2027-03-29") == "2027-03-29 {from_x}\n# nothing to order\n"
 }
 
 // The rest of this file tries plans on the model crew's harbor.
@@ -340,19 +536,20 @@ fn plain_is_turned(yard: Yard, piece: Piece, terms: Terms) -> Bool {
     and plain_lasts(yard, turned, terms)
 }
 
-fn plain_is_spare(yard: Yard, id: Int, terms: Terms) -> Bool {
-  piece = yard.pieces[id]
-  home = yard.buoys[piece.listed?.buoy else panic("every piece has been listed")]
-  not plain.spots(piece).is_empty()
-    and plain.to_measure(piece, terms.deadline).is_empty()
-    and not yard.buoys.any(buoy => buoy.dropped.has(id))
-    and not home.laid_up.any(((other, date)) => {
-      other == id and time.days_between(date, terms.date) <= 365
-    })
+fn plain_is_available(yard: Yard, id: Int, terms: Terms) -> Bool {
+  home = yard.buoys[yard.pieces[id].listed?.buoy else panic("every piece has been listed")]
+  not yard.buoys.any(buoy => buoy.dropped.has(id)) and not home.laid_up.any(((other, date)) => {
+    other == id and time.days_between(date, terms.date) <= 365
+  })
 }
 
-// Every spot is above the limit now, and isn't below it on the day after the deadline.
+// There's a measured spot, and none needs measuring again. Each is above the limit now, and isn't
+// below it on the day after the deadline.
 fn plain_can_replace(spare: Piece, old_piece: Piece, terms: Terms) -> Bool {
+  if plain.spots(spare).is_empty() or not plain.to_measure(spare, terms.deadline).is_empty() {
+    return false
+  }
+
   paces = [spare, old_piece].filter_map(piece => plain.fastest_pace(piece))
   pace = plain.fastest(paces) else panic("a spare has been measured twice")
   end = spare.days_in_water + time.days_between(terms.date, terms.deadline) + 1
@@ -362,29 +559,55 @@ fn plain_can_replace(spare: Piece, old_piece: Piece, terms: Terms) -> Bool {
   })
 }
 
-// Works out the plan from the crew's own records, for the moorings that the work list names.
-fn plain_plan(yard: Yard, names: [Text], terms: Terms) -> Text {
-  var text = "", order = List<(Bool, Int, Int, Text)>()
-  var spares = yard.spares.filter(id => plain_is_spare(yard, id, terms))
-  spares.sort_by(id => {
-    piece = yard.pieces[id]
-    thinnest = plain.spots(piece).map(spot => spot.thickness).min() else panic("it has a spot")
-    (-thinnest, piece.first_entry else panic("every piece has been listed"))
-  })
+// A key that puts the thickest first, and then the first in the history.
+fn plain_rank(piece: Piece) -> (Int, (Date, Text)) {
+  thinnest = plain.spots(piece).map(spot => spot.thickness).min() else panic("it has a spot")
+  (-thinnest, piece.first_entry else panic("every piece has been listed"))
+}
+
+// A place on a mooring's line, the piece that the line had there, and the mark that the plan gives.
+data PlainPlace { mooring: Text, position: Int, piece: Piece, length: Int, mark: Text }
+
+// Tries both ends of every spare. Returns the best one's position in the list, and its mark.
+fn plain_cut(spares: [Piece], place: PlainPlace, terms: Terms) -> (Int, Text)? {
+  var serving = List<((Int, (Int, (Date, Text)), Int), Int, Text)>()
+  for at, spare in spares {
+    excess = spare.links.size - 1 - place.length
+    if not place.piece.is_chain or spare.size != place.piece.size or excess <= 0 { continue }
+    for (bottom, top) in [(excess, 0), (0, excess)] {
+      kept = Piece { ..spare, links: copy spare.links[bottom..spare.links.size - top], offcuts: [] }
+      if not plain_can_replace(kept, place.piece, terms) { continue }
+
+      // The plan mustn't leave work for this winter, and the work list remembers offcuts.
+      var fitted = Piece { ..kept, offcuts: spare.offcuts }
+      fitted.offcuts.extend(spare.links.first_items(bottom))
+      fitted.offcuts.extend(spare.links.last_items(top))
+      if not plain_can_replace(fitted, fitted, terms) { continue }
+      serving.push(((excess, plain_rank(kept), top), at, " {from_mark(spare)} cut:{bottom}/{top}"))
+    }
+  }
+
+  serving.min().map(((_, at, mark)) => (at, mark))
+}
+
+fn plain_buoy(yard: Yard, name: Str) -> read crew.Buoy {
+  yard.buoys[name[1..].to_int() else panic("buoys are numbered")]
+}
+
+// Marks each place in the moorings, from the crew's own records.
+fn plain_places(yard: Yard, names: [Text], terms: Terms) -> List<PlainPlace> {
+  var places = List<PlainPlace>()
+  var spares =
+    yard.spares.filter(id => plain_is_available(yard, id, terms)).map(id => yard.pieces[id])
+  spares.retain(spare => not plain.spots(spare).is_empty())
+  spares.sort_by(spare => plain_rank(spare))
 
   for name in names {
-    buoy = yard.buoys[name[1..].to_int() else panic("buoys are numbered")]
-    for warning in buoy.loans.filter_map(loan => loan) + buoy.left_off {
-      text += "# {name}: {warning}\n"
-    }
-
-    var entries = List<Text>()
+    buoy = plain_buoy(yard, name)
     for position, listed in buoy.listed {
       (piece, length) = (yard.pieces[listed else continue], buoy.lengths[position])
-      size: Text = "{piece.size / 10}" + if piece.is_chain { "x{length}" } else { "" }
       is_there = buoy.pieces[position] is not none
-      best = spares.find_where(id => {
-        spare = yard.pieces[id]
+      best = spares.find_where(spare => {
         (spare.is_chain, spare.size, spare.links.size - 1) == (piece.is_chain, piece.size, length)
           and plain_can_replace(spare, piece, terms)
       })
@@ -394,14 +617,44 @@ fn plain_plan(yard: Yard, names: [Text], terms: Terms) -> Text {
       } else if is_there and plain_is_turned(yard, piece, terms) {
         " rev"
       } else if best is some(at) {
-        " {from_mark(yard.pieces[spares.remove(at)])}"
+        " {from_mark(spares.remove(at))}"
       } else {
-        kind = if piece.is_chain { "chain" } else { "shackle" }
-        order.push((not piece.is_chain, piece.size, length, "{kind} {size}"))
         " new"
       }
 
-      entries.push("{crew.label_at(position)} {size}{mark}")
+      places.push(PlainPlace { mooring: name, position, piece, length, mark })
+    }
+  }
+
+  for edit place in places {
+    if place.mark != " new" { continue }
+    (at, mark) = plain_cut(spares, place, terms) else continue
+    _ = spares.remove(at)
+    place.mark = mark
+  }
+
+  places
+}
+
+// Works out the plan for the moorings that the work list names.
+fn plain_plan(yard: Yard, names: [Text], terms: Terms) -> Text {
+  var text = "", order = List<(Bool, Int, Int, Text)>()
+  for line in plain_places(yard, names, terms).chunks_by(place => place.mooring) {
+    name = line[0].mooring
+    buoy = plain_buoy(yard, name)
+    for warning in buoy.loans.filter_map(loan => loan) + buoy.left_off {
+      text += "# {name}: {warning}\n"
+    }
+
+    var entries = List<Text>()
+    for place in line {
+      piece = place.piece
+      size: Text = "{piece.size / 10}" + if piece.is_chain { "x{place.length}" } else { "" }
+      entries.push("{crew.label_at(place.position)} {size}{place.mark}")
+      if place.mark == " new" {
+        kind = if piece.is_chain { "chain" } else { "shackle" }
+        order.push((not piece.is_chain, piece.size, place.length, "{kind} {size}"))
+      }
     }
 
     text += "{terms.date} {name}: {entries.join("; ")}\n"

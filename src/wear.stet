@@ -365,7 +365,7 @@ fn rate_of(trail: [Point]) -> Rate? {
   rate
 }
 
-fn faster(one: Rate?, other: Rate?) -> Rate? {
+pub fn faster(one: Rate?, other: Rate?) -> Rate? {
   a = one else return other
   b = other else return one
   if a.loss * b.days >= b.loss * a.days { a } else { b }
