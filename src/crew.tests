@@ -109,6 +109,22 @@ pub fn turning_days(turns: Turns) -> List<List<Job>> {
   }))
 }
 
+// What's cut from each end of the six chains.
+pub type Trims = [(Offcut, Offcut); 6]
+
+// Returns days of work that leave six long chains ashore, and shorter ones in the water.
+pub fn shortening_days(ashore: Trims, in_water: Trims) -> List<List<Job>> {
+  berths = List.filled_by(6, at => Berth { buoy: at / 2, position: at % 2 * 2 })
+  inspections = berths.map(berth => Job.inspect(berth.buoy))
+  [
+    List.filled_by(6, at => Job.cut(berths[at], ashore[at].0 / 2, ashore[at].1 / 2)),
+    inspections,
+    inspections,
+    berths.map(berth => Job.replace(berth, is_new: berth.position == 0)),
+    List.filled_by(6, at => Job.cut(berths[at], in_water[at].0, in_water[at].1)),
+  ]
+}
+
 pub fn Yard.harbor(self) -> Harbor { logbook.follow(logbook.lines_of("log", @log.join("\n"))) }
 
 // Pairs each piece that's in the water with the part that the program has in its place.

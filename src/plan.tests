@@ -1,4 +1,4 @@
-import ./crew { Hang, Job, Piece, Yard }
+import ./crew { Hang, Job, Piece, Trims, Yard }
 import ./logbook
 import ./plain
 
@@ -456,6 +456,35 @@ test "a cut isn't made if the offcut's rate would leave its mooring for this win
   expect plan_for(log, "2027-03-29") == "2027-03-29 {from_x}\n# nothing to order\n"
 }
 
+// Returns the mark that an 8 m chain with no rate gets, if a 10 m one with these readings is
+// ashore.
+fn mark_beside_spare(readings: Str) -> Text {
+  plan = plan_for("""
+    2026-10-01 A: C1 20x8 used 16@0
+    2015-10-01 X: C1 20x10 new
+    2025-10-01 X: C1 20x10 {readings}
+    2025-10-02 X: lifted
+    """)
+  plan.lines()[0].words().last() else panic("the line has a mark")
+}
+
+test "a spot at its limit has to be wholly cut off, from one end" {
+  expect mark_beside_spare("16@1.99 19@5") == "cut:2/0"
+  expect mark_beside_spare("19@5 16@8.01") == "cut:0/2"
+  expect mark_beside_spare(each("16@2 19@5", "19@5 16@8", "16@0 19@5 16@10")) == "new"
+}
+
+test "a cut has to keep a measured spot" {
+  expect mark_beside_spare("19@1.99") == "cut:0/2"
+  expect mark_beside_spare("19@2") == "cut:2/0"
+  expect mark_beside_spare(each("16@0", "16@10")) == "new"
+}
+
+test "a shackle isn't cut from a chain of its size" {
+  spare = ["2023-10-01 X: C1 20x8 new", "2025-10-01 X: C1 20x8 19.9@0", "2025-10-02 X: lifted"]
+  expect mark_for_shackle(spare) == "new"
+}
+
 // The rest of this file tries plans on the model crew's harbor.
 
 // A harbor that's inspected all over before each day's jobs, so that it has spares worth fitting.
@@ -670,5 +699,34 @@ test "the printed plan is that of a plain model" (days: List<List<Job>>, seed: u
   harbor = yard.harbor()
   for terms in terms_to_try(yard) {
     expect report(harbor, terms) == plain_plan(yard, winter_rows(harbor, terms), terms)
+  }
+}
+
+// The crew's random jobs seldom leave a long chain ashore while a shorter one wears out.
+fn yard_with_long_spares(ashore: Trims, in_water: Trims, seed: u32) -> Yard {
+  crew.yard_after(crew.shortening_days(ashore, in_water), seed, skip_chance: 0.2)
+}
+
+test "a plan cuts spares as the plain model does" (ashore: Trims, in_water: Trims, seed: u32) {
+  yard = yard_with_long_spares(ashore, in_water, seed)
+  harbor = yard.harbor()
+  for terms in terms_to_try(yard) {
+    expect report(harbor, terms) == plain_plan(yard, winter_rows(harbor, terms), terms)
+  }
+}
+
+// The work is for "now" if any metal that's left has measured at its limit, and a chain of the
+// wrong size or length is refused.
+test "with cut spares fitted, the logs are accepted and no work is left for this winter" (
+  ashore: Trims,
+  in_water: Trims,
+  seed: u32,
+) {
+  yard = yard_with_long_spares(ashore, in_water, seed)
+  harbor = yard.harbor()
+  for terms in terms_to_try(yard) {
+    after = harbor_of(yard.log.join("\n") + "\n" + report(harbor, terms))
+    expect winter_rows(after, terms).is_empty()
+    expect after.moorings().size == harbor.moorings().size
   }
 }
