@@ -57,3 +57,20 @@ with open("log", "a") as log:
     log.write(plan)
 
 assert run("work", "--until", "2020-11-01").count("  measure  ") == MOORINGS * 2
+
+# Each of these moorings has a worn-out chain, and left a longer one ashore. Half of those have a
+# good end, and the rest are worn in the middle.
+with open("log", "a") as log:
+    for mooring in range(MOORINGS):
+        readings = "15.9@0 19@6 19@12" if mooring % 2 else "19@0 15.9@6 19@12"
+        log.write(f"2012-10-01 U{mooring}: C1 20x12 new\n")
+        log.write(f"2018-10-01 U{mooring}: C1 20x12 {readings}\n")
+        log.write(f"2018-10-02 U{mooring}: C1 20x{7 + mooring % 200 / 100:.2f} used 16@0\n")
+
+plan = run("plan", "--date", "2019-12-02", "--until", "2020-11-01")
+assert plan.count(" cut:") == plan.count("/0\n") == plan.count(" new\n") == MOORINGS // 2
+
+with open("log", "a") as log:
+    log.write(plan)
+
+assert run("work", "--until", "2020-11-01").count("  measure  ") == MOORINGS * 3
