@@ -82,6 +82,8 @@ pub fn will_last(part: Part, limit: Percent, deadline: Date) -> Bool {
 
 // Whether a spot of the part would last, if it had worn at this rate since it was last measured.
 pub fn will_last_at(part: Part, spot: Wear, rate: Rate, limit: Percent, deadline: Date) -> Bool {
+  claim if result { spot.latest.thickness * 100 > part.size() * limit }
+
   outlook_of(part, Wear { ..spot, rate, trade: none }, limit).outlasts(deadline)
 }
 

@@ -1,13 +1,13 @@
 // The winter's plan: what to do about each part that won't last, as lines for the log, and what to
 // order for that.
 import time { Date }
-import ./cuts { Stock }
+import ./cuts { Stock, keeps_worn_spot, leaves_shape }
 import ./forecast { Percent, is_due_by }
 import ./harbor { Berth, Harbor, PartId, Standing }
 import ./inspection { Cut, Entry, Shape }
 import ./part { Part }
 import ./sheet { TooEarly }
-import ./spares { Spares, is_free }
+import ./spares { Spares, is_available, is_free }
 import ./wear
 import ./worklist
 
@@ -37,6 +37,15 @@ spec fn can_stay(harbor: Harbor, berth: Berth, terms: Terms) -> Bool {
       forecast.of(harbor.parts[berth.part], terms.limit, terms.deadline).outlook,
       terms.deadline,
     )
+}
+
+// **No spare is fitted twice,** whether whole or cut.
+spec fn takes_no_spare_twice(steps: [Step]) -> Bool {
+  every later in 0..steps.size {
+    every earlier in 0..later {
+      if steps[later].remedy.spare() is some(id) { steps[earlier].remedy.spare() != id }
+    }
+  }
 }
 
 fn remedy_for(harbor: Harbor, berth: Berth, edit spares: Spares, terms: Terms) -> Remedy {
@@ -91,12 +100,8 @@ fn steps_for(harbor: Harbor, moorings: [Standing], terms: Terms) -> List<Step> {
     if step.remedy is :fit(id) { is_free(harbor, step.berth.entry.shape(), id) }
   }
 
-  // **No spare is fitted twice.**
-  claim every later in 0..result.size {
-    every earlier in 0..later {
-      if result[later].remedy is :fit(id) { result[earlier].remedy != :fit(id) }
-    }
-  }
+  claim every step in result { step.remedy is not :cut(_, _) }
+  claim takes_no_spare_twice(result)
 
   var spares = Spares(harbor, terms), steps = List<Step>()
   for berth in moorings.flat_map(mooring => harbor.berths(mooring.name)) {
@@ -115,12 +120,39 @@ fn steps_for(harbor: Harbor, moorings: [Standing], terms: Terms) -> List<Step> {
 
 // Cuts what it can of the order from longer spares that the steps have left.
 fn with_cuts(harbor: Harbor, steps: [Step], terms: Terms) -> List<Step> {
+  proved require every step in steps { step.remedy is not :cut(_, _) }
+  proved require takes_no_spare_twice(steps)
+  claim takes_no_spare_twice(result)
+
+  // **A cut only ever takes the place of an order.**
+  claim result.size == steps.size and every at, step in steps {
+    result[at].berth == step.berth
+      and (result[at].remedy == step.remedy
+        or (step.remedy is :order and result[at].remedy is :cut(_, _)))
+  }
+
+  // **A cut spare is free to take, fits its place and keeps no spot that has measured at its
+  // limit.**
+  claim every step in result {
+    if step.remedy is :cut(id, cut) {
+      is_available(harbor, id)
+        and leaves_shape(harbor.parts[id], cut, step.berth.entry.shape())
+        and not keeps_worn_spot(harbor.parts[id], cut, terms.limit)
+    }
+  }
+
   stock = Stock(harbor, terms)
   var planned = copy steps, taken = Set.of(steps.filter_map(step => step.remedy.spare()))
   for at, step in steps {
+    invariant takes_no_spare_twice(planned)
+    invariant every other in planned {
+      if other.remedy.spare() is some(id) { taken.has(id) }
+    }
+
     if step.remedy is not :order { continue }
     old_rate = wear.fastest_rate(harbor.parts[step.berth.part])
     offer = stock.best_for(step.berth.entry.shape(), old_rate, taken, terms) else continue
+    proof cuts.offer_is_sound(harbor, stock, offer, step.berth.entry.shape(), terms.limit)
     taken.add(offer.spare)
     planned[at].remedy = :cut(offer.spare, offer.cut)
   }

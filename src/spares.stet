@@ -132,6 +132,8 @@ fn spare_from(id: PartId, part: Part, terms: Terms) -> Spare? {
 
 // Returns a spare as it would be if it were fitted whole on the date.
 pub fn as_fitted(part: Part, date: Date) -> Part {
+  claim result.size() == part.size()
+
   last = part.last()
   part.relisted(date, Entry { ..last.entry.unmarked(), origin: :borrowed(last.source()) })
 }
