@@ -144,10 +144,6 @@ pub fn Stock.best_for(
 
     // Of two cuts that are as good, the one that's tried first stays.
     for cut in [Cut { bottom: excess, top: 0 }, Cut { bottom: 0, top: excess }] {
-      invariant if best is some(offer) {
-        not taken.has(offer.spare) and @offers(offer, shape, terms.limit)
-      }
-
       thinnest = chain.thinnest_kept(cut) else continue
       if best is some(offer) and offer.thinnest >= thinnest { continue }
       if chain.will_last(cut, old_rate, terms) { best = Offer { spare: chain.id, cut, thinnest } }

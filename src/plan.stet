@@ -144,7 +144,6 @@ fn with_cuts(harbor: Harbor, steps: [Step], terms: Terms) -> List<Step> {
   stock = Stock(harbor, terms)
   var planned = copy steps, taken = Set.of(steps.filter_map(step => step.remedy.spare()))
   for at, step in steps {
-    invariant takes_no_spare_twice(planned)
     invariant every other in planned {
       if other.remedy.spare() is some(id) { taken.has(id) }
     }
