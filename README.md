@@ -18,7 +18,7 @@ needs the folder main.foreign beside it.
 | `check` | Whether the logs make sense. `history`, `work`, `plan` and `sheet` make the same checks first. |
 | `history` | A table for each part, with a column for each measured spot. A spot is named by its distance from the end that was first at the seabed. |
 | `work` | For each mooring, the part expected to reach its limit first, with the most urgent on top. |
-| `plan` | The lines for this winter's work, with the chains to turn and the spares to fit, and what to order. |
+| `plan` | The lines for this winter's work, with the chains to turn and the spares to fit or cut, and what to order. |
 | `sheet` | A line for each mooring as it stands, for the crew to fill in. Python writes these. |
 | `compare` | Any line that the old Python reader takes differently from this one. |
 
@@ -85,6 +85,7 @@ label is warned of too, and a part that's left off a mooring's first line can't 
     2026-12-01 A: C1 20x8 rev; S1 25 from:D/S1@2025-10-01; S2 20
     # B: S1 went to C/S1 on 2026-10-02
     2026-12-01 B: C1 32x12; S1 25 new; S2 20
+    2026-12-01 E: C1 20x8 from:X/C1@2025-10-01 cut:4/0
     # order shackle 25: 1
 
 `plan` takes `--limit` and `--until` as `work` does. `--date` is the day of the work, which has to
@@ -96,16 +97,28 @@ limit, is due by the deadline or has been lent gets the first of these that serv
    partners, and it would then last.
 2. `from:` a spare of the same kind, size and length that would last at its own fastest rate and at
    the old part's. The one whose thinnest spot is thickest is taken.
-3. `new`, which goes on the order.
+3. `from:` and `cut:`, if it's a chain that can be cut from a longer spare of the same size. Cuts
+   are chosen last, from the spares that the whole plan's first two steps have left.
+4. `new`, which goes on the order.
 
-A spare is a part that the logs show ashore, with a measured spot left and none that needs measuring
-again. It can't be one that the work list says was left off, or that came ashore in the 365 days
-before the work with a mooring that's still lifted.
+A spare is a part that the logs show ashore. It can't be one that the work list says was left off,
+or that came ashore in the 365 days before the work with a mooring that's still lifted. The metal
+that's fitted has to have a measured spot, and none that needs measuring again.
 
-The plan has limits. It never cuts a chain, so it neither cuts off a worn end nor shortens a longer
-spare. It can't know that a spare was scrapped, so check that each is still in the yard. And it
-doesn't put back a part that was left off. Like any line, the plan's ends that warning, and a later
-plan may then take the part for a spare.
+A cut takes all the excess off the bottom or the top, as the spare last hung, and the rest is fitted
+unturned. A spot exactly at the cut is kept. The kept spots have to last at their own fastest rate
+and at the old part's, however thin the offcut is. The cut that wastes the least chain is taken, and
+then the one whose thinnest kept spot is thickest.
+
+The plan has limits:
+- It cuts only spares, and only at one end. The offcut is scrap.
+- The metal beside a cut may never have been measured, so **measure the new end before fitting it.**
+- The work list gives a chain that was just fitted its fastest rate, even if that's the offcut's.
+  The plan passes over a cut that this would make due by the deadline, so that it leaves no work for
+  this winter.
+- It can't know that a spare was scrapped, so check that each is still in the yard.
+- It doesn't put back a part that was left off. Like any line, the plan's ends that warning, and a
+  later plan may then take the part for a spare.
 
 ## What's proved, and what's only tested
 The proofs start from a log's lines as the reader takes them, and stop before anything is printed.
@@ -146,9 +159,12 @@ Proved, of the remedies that a plan chooses:
 - A mooring with a part that's at its limit or due by the deadline is chosen for the plan, and each
   part in a chosen mooring is considered. A part is left as it is exactly if it's still there and
   lasts.
-- No spare is fitted twice. Each is ashore, has the kind, size and length that were asked for, and
-  isn't a part that the work list says was left off. Finding the places of lent parts, and what each
-  place asks for, is only tested.
+- No spare is fitted twice, whether whole or cut. Each is ashore, has the kind, size and length that
+  were asked for once any cut is made, and isn't a part that the work list says was left off.
+  Finding the places of lent parts, and what each place asks for, is only tested.
+- A cut only ever takes the place of an order, and changes no other remedy.
+- A cut is at one end of a chain, and keeps no spot that has ever measured at its limit. That the
+  kept spots are vouched for and will last is only tested.
 
 Only tested:
 - That the histories match the real metal, and that a true log is accepted. A model crew turns,
@@ -161,8 +177,8 @@ Only tested:
   wherever they hang, and are measured exactly.
 - That with a plan's lines added, the logs are accepted and no mooring is for "now" or "this
   winter".
-- Whether a plan turns a chain, fits a spare or orders new, which spare it takes, and its lines and
-  order. The crew's own records have to give the same plan.
+- Whether a plan turns a chain, fits a spare, cuts one or orders new, which spare and which end it
+  takes, and its lines and order. The crew's own records have to give the same plan.
 - Which line is blamed for a conflict, and the day that a part went ashore, against a plain model of
   the marks on random logs.
 - That the same lines in any order give the same reports.
