@@ -68,6 +68,7 @@ as where it's thinnest.
 
 A measured spot needs measuring again unless it has two measurements at least 180 days apart since
 its part was last fitted, turned or cut, and its latest is at most 1,095 days before the deadline.
+A `new` part's full size counts as a measurement on the day that it was new.
 
 When a chain is only turned, two measured spots that swapped heights are partners. If both were
 watched for 180 days where they hung before, each wears at the other's old rate from the turn, or at
@@ -125,13 +126,12 @@ The proofs start from a log's lines as the reader takes them, and stop before an
 They cover the runs that finish, and don't rule out a crash.
 
 Proved, of following the parts:
-- In a part's history, each stay ends before or as the next begins, and no two entries are on one
-  day. A part counts as in the water exactly if its last entry is on that mooring's latest line.
+- A part is never in two moorings at once, and is never listed twice on one day. It counts as in the
+  water exactly if the last line to list it is still its mooring's latest.
 - An unmarked entry is filed with the part that had its label at the mooring's previous inspection,
   and a `from:` entry with the part that its mark names. Every entry of an accepted log is filed.
-- From each entry in a part's history to the next, every height on the chain maps to the metal that
-  the `rev` and `cut:` marks brought there. Adding an entry to a part, or taking it ashore, changes
-  none of its earlier measurements.
+- When a chain is marked `rev` or `cut:`, each measurement stays with the metal that was measured.
+  Listing a part again, or taking it ashore, changes none of its earlier measurements.
 - An entry marked `new` or `used` starts a history of its own, and adds nothing to any other.
 - A log with an unreadable line or a senseless field is refused. An unmarked or borrowed entry is
   accepted exactly if its mark names a part that's free to be there, and its kind, size, length and
@@ -143,30 +143,35 @@ Proved, of the work list:
 - The work is "now" exactly if a part on the mooring's last line has been borrowed, or one in the
   mooring has ever measured at its limit on metal that hasn't been cut off. If a part is forecast to
   get there by the deadline, it's "now" or "this winter".
-- The work is "later" exactly if none of those holds, no part's forecast is unknown, no measured
-  spot needs measuring again by the rule above, and the mooring's last line left no part off.
+- If nothing has been borrowed, is at its limit or is due, the work is "later" exactly if no part's
+  forecast is unknown, no measured spot needs measuring again, and the mooring's last line left no
+  part off. That a part with no measurements gets an unknown forecast is only tested.
 - A mooring's row has a note for each part that its last line left off.
 - A spot's thickness is the least that was measured on that metal of that part. Given the spot's
   rate and when it was measured, its date is the last day in the water before a straight line goes
-  below the limit. A part's date is no later than any of its spots'.
-- If a spot trades rates, that line bends from its old rate to its new one, given those rates and
-  the days until the turn. Only a chain whose last handling was just a turn has such spots, and they
-  always need measuring again, so "later" never rests on a traded rate.
+  below the limit. A part's date is no later than any of its spots'. Which spot a row shows is only
+  tested.
+- If a spot trades rates with its partner, that line bends at the turn, from the old rate to the new
+  one. Such a spot always needs measuring again, so "later" never rests on a traded rate. No spot
+  trades rates if its chain was fitted or cut with the turn, or has been since.
 - The rate of a series of measurements is the fastest average from any of them to the latest.
-  Making that series, finding partners and choosing whose rate a spot gets are only tested.
+  Making that series, counting the days to a turn, finding partners and choosing whose rate a spot
+  gets are only tested.
 
 Proved, of the remedies that a plan chooses:
 - A mooring with a part that's at its limit or due by the deadline is chosen for the plan, and each
   part in a chosen mooring is considered. A part is left as it is exactly if it's still there and
   lasts.
-- No spare is fitted twice, whether whole or cut. Each is ashore, has the kind, size and length that
-  were asked for once any cut is made, and isn't a part that the work list says was left off.
-  Finding the places of lent parts, and what each place asks for, is only tested.
+- No spare is fitted twice, whether whole or cut. The logs show each one ashore, and the work list
+  doesn't say that it was left off. That it isn't being kept for a lifted mooring is only tested.
+- Once any cut is made, a spare has the kind, size and length that its place asks for. Reading those
+  from the mooring's last line, and finding the places of lent parts, are only tested.
 - A cut only ever takes the place of an order, and changes no other remedy.
-- A cut is at one end of a chain, and keeps no spot that has ever measured at its limit. That the
-  kept spots are vouched for and will last is only tested.
+- A cut is at one end of a chain, and keeps no spot that has ever measured at its limit.
 
 Only tested:
+- That a chain which the plan turns, or a spare which it fits whole or cut, will last. The same goes
+  for a spare having no spot that needs measuring again, and a whole spare having none at its limit.
 - That the histories match the real metal, and that a true log is accepted. A model crew turns,
   cuts, swaps, borrows and replaces chains and shackles, lifts moorings and writes the log.
 - Rates and dates from start to finish, ties, the order of the rows, the other notes, the order and
@@ -174,7 +179,8 @@ Only tested:
   sheets and measurements in each table.
 - That no measured metal wears out before the deadline in a mooring that's left for "later". This is
   tested on new and used chains that are turned, cut, borrowed and kept ashore, wear steadily
-  wherever they hang, and are measured exactly.
+  wherever they hang, and are measured exactly. It can fail for a chain that changes its place in a
+  mooring with no mark, as REVIEWS.md shows.
 - That with a plan's lines added, the logs are accepted and no mooring is for "now" or "this
   winter".
 - Whether a plan turns a chain, fits a spare, cuts one or orders new, which spare and which end it
