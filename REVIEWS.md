@@ -76,3 +76,88 @@ Each of these follows the written rules, but could hurt. The worst come first.
    wearing", though 0.1 mm is both its whole margin and the smallest step that a line can show.
 8. **An offcut's rate can still bar a cut,** against the ticket. This is NOTES.md's open question,
    and its example does end in an order for new chain.
+
+## 2027-01-09, a second review of the same code
+
+No new bug was found. The one above is still open, and is wider than its examples.
+
+### What was tried
+- A crew that follows the plan every winter, on 2,000 moorings for 28 years, with steady wear and
+  exact measurements, some of them skipped. No measured spot wore out before the deadline in a
+  mooring for "later", or on the 4,418 chains just turned and 1,245 spares just fitted or cut. It
+  happened 18 times to parts that the plan left alone, in moorings for "measure" or "this winter".
+  In the four cases that were read, the spot hadn't been measured twice since a move or a turn.
+- Those logs shuffled, in lower case and with every date shifted, which gave the same plans. A higher
+  limit or a later deadline never made a mooring less urgent.
+- The example cut short at every byte, UTF-16, 20,000 files, odd file names, a log behind a link,
+  closed standard streams, and 300,000 faults sent to a slow reader, none of which was lost.
+- The Python side with an empty environment, with look-alike modules in the working folder and on
+  PYTHONPATH, and without main.foreign. The module by itself, on lines and values from a caller.
+- 5,000 orders against 10,000 spares of which none serves, which took 7 s.
+
+The runs below have `--until 2027-11-01`, and each plan has `--date 2027-01-09`.
+
+### More cases of the open bug
+A fix that only looks at the order of the chains would miss these. Both give "later".
+- Two shackles swap places and keep their labels. S2 has 0.7 mm to spare, and moves to where S1 lost
+  1.0 mm a year:
+
+      2024-10-01 A: S1 20 new; C1 30x8 new; S2 20 used 16.9
+      2026-10-01 A: S1 20 18; C1 30x8 28@0 29.8@8; S2 20 16.7
+      2026-10-02 A: S2 20; C1 30x8; S1 20
+
+- The chain below is cut, so C2 hangs 7 m lower, where metal lost 1.0 mm a year. Every mark is right,
+  and the order is unchanged:
+
+      2023-10-01 A: C1 20x8 new; C2 20x8 used 16.9@0 16.9@8
+      2025-10-01 A: C1 20x1 cut:7/0 18@0 18@1; C2 20x8 16.7@0 16.7@8
+      2026-10-01 A: C1 20x1 17.5@0 17.5@1; C2 20x8
+
+### For the owner to decide
+Each of these follows the written rules, but could hurt. The worst come first.
+
+1. **A mooring that's lifted for the winter gets no winter work.** Below, both parts are past their
+   limits, and the plan keeps them for A, as if it will be laid again. But `work` has no row for A,
+   and the plan says `# nothing to order`. The warning only comes once they're back in the water.
+
+       2022-04-01 A: C1 20x8 new; S1 25 new
+       2026-10-01 A: C1 20x8 15@0 19@8; S1 25 18
+       2026-10-02 A: lifted
+
+2. **The first measurement after a turn can't raise the rate.** The plan's `rev` lines have no
+   measurements, so this is the usual case. Below, the end that's now at the seabed went from 19.7 to
+   16.7 in a year. `work` gives it 0.50 mm a year and a date in 2028, the work is "measure", and the
+   plan does nothing. With `19.7@0` repeated on the turn's line, it's due on 2026-12-10 and replaced.
+
+       2019-10-01 A: C1 20x8 new
+       2025-10-01 A: C1 20x8 17@0 19.7@8
+       2025-12-01 A: C1 20x8 rev
+       2026-10-01 A: C1 20x8 16.7@0 16.9@8
+
+3. **The measurement that condemns a part has no place in that day's line,** which lists only its
+   replacement. Below, the plan fits A's old shackle in B, though it's 1 mm under its limit. This is
+   point 6 above, but for plain wear. An extra line dated the day before would record it, but
+   README.md doesn't say so.
+
+       2022-10-01 A: S1 25 new
+       2025-10-01 A: S1 25 23.5
+       2026-10-01 A: S1 25 new # the old one measured 19
+       2020-10-01 B: S1 25 new
+       2026-10-01 B: S1 25 20.3
+
+4. **One low measurement hides the next millimeter of wear.** A used 20 mm shackle measures 16.2,
+   17.2, 16.7 and 16.2 in four autumns. It's "not wearing" and for "later", though the last three lose
+   0.5 mm a year, and 0.2 mm is left.
+5. **A year that's mistyped into the past is accepted,** on a mooring's first line. A new 25 mm
+   shackle that measures 22 a year later is due in June 2027. With 2015 typed for 2025, it's for
+   "later", and even 1025 gets no warning.
+6. **The plan turns a chain on measurements too old for a spare.** A 20x8 that was new in 2014 has
+   `19.7@0 20@8` in 2015 and `16.2@0` in 2026. The plan turns it, trusting an 11-year-old reading to
+   say both that the top is sound and that nothing wears there. The work list's
+   `measure C1 again at 8 m` isn't in the plan.
+7. **New metal that's oversize hides its wear.** With `C1 20x8 new 21.5@8`, and `20@0 21.4@8` a year
+   later, the bottom has most likely lost 1.5 mm. It's taken to have lost none, and the work is
+   "later", with a date in 2080.
+8. **The Python module refuses a line with a comment,** such as `2025-10-06 B7: S1 25 new 24.2 # ok`,
+   or one that still has its newline. The command accepts it, and `compare` reports no difference,
+   since it takes the comment off first. Is a comment part of the line in NOTES.md's rule 6?
