@@ -50,6 +50,30 @@ test "a chain that's ashore has no height now" {
   expect report(parts, "B").contains("2023-04-01   ashore\nlast height ")
 }
 
+test "parts that swap places have moved, though they have no from: mark" {
+  swapped = """
+    2023-10-01 A: C1 20x8 new; C2 20x6 new
+    2026-10-01 A: C1 20x8 18@0 19@8; C2 20x6 19.4@0 19.7@6
+    2026-10-02 A: C2 20x6 rev; C1 20x8
+    """
+  expect report(logbook.follow(logbook.lines_of("log", swapped)).parts, none) == """
+    A/C1@2023-10-01: 20.0 mm chain, now at A/C1
+    date        place  work    0 m   8 m
+    2023-10-01  A/C1   new       -     -
+    2026-10-01  A/C1          18.0  19.0
+    2026-10-02  A/C1   moved     -     -
+    height now                 0 m   8 m
+
+    A/C2@2023-10-01: 20.0 mm chain, now at A/C2
+    date        place  work            0 m   6 m
+    2023-10-01  A/C2   new               -     -
+    2026-10-01  A/C2                  19.4  19.7
+    2026-10-02  A/C2   moved, turned     -     -
+    height now                         6 m   0 m
+
+    """
+}
+
 // Reads the measurements back from one part's table, each with its date, its place and its spot.
 fn printed_measurements(section: Str) -> List<Text> {
   lines = section.lines()

@@ -407,6 +407,39 @@ test "a part that was borrowed or cut has to be measured twice where it now hang
     """
 }
 
+test "a part has moved if the length of chain below it has changed" {
+  rows = rows_for("""
+    2024-10-01 A: C1 20x8 new; C2 20x8 used 16.9@0 16.9@8
+    2026-10-01 A: C1 20x8 18@0 18@8; C2 20x8 16.7@0 16.7@8
+    2026-10-02 A: C2 20x8; C1 20x8
+    2023-10-01 B: C1 20x8 new; C2 20x8 used 16.9@0 16.9@8
+    2025-10-01 B: C1 20x8 18@0 18@8; C2 20x8 16.7@0 16.7@8
+    2025-10-02 B: C2 20x8
+    2026-10-01 B: C2 20x8
+    2024-10-01 C: S1 20 new; C1 30x8 new; S2 20 used 16.9
+    2026-10-01 C: S1 20 18; C1 30x8 28@0 29.8@8; S2 20 16.7
+    2026-10-02 C: S2 20; C1 30x8; S1 20
+    2023-10-01 D: C1 20x8 new; C2 20x8 used 16.9@0 16.9@8
+    2025-10-01 D: C1 20x1 cut:7/0 18@0 18@1; C2 20x8 16.7@0 16.7@8
+    2026-10-01 D: C1 20x1 17.5@0 17.5@1; C2 20x8
+    2023-10-01 E: C1 20x8 new; S1 20 new; S2 20 new
+    2025-10-01 E: C1 20x5 new; C2 20x3 new; S2 20 19.6; S1 20 19.4
+    2026-10-01 E: C1 20x5 19.8@0; C2 20x3 19.9@0; S2 20; S1 20
+    2023-10-01 F: C1 20x8 new; S1 20 new
+    2025-10-01 F: S1 20 19.8; C1 20x8 19.6@0
+    2026-10-01 F: S1 20 19.2; C1 20x8
+    """)
+  expect rows == """
+    mooring  work     part       size    mm  measured    mm/year  reaches limit  notes
+    D        measure  C1 at 0 m  20.0  17.5  2026-10-01     0.83  2028-07-19     measure C2 again at 0 m, 8 m
+    A        measure  C1 at 0 m  20.0  18.0  2026-10-01     1.00  2028-09-30     measure C2 again at 0 m, 8 m; measure C1 again at 0 m, 8 m
+    C        measure  S1         20.0  18.0  2026-10-01     1.00  2028-09-30     measure S2 again; measure S1 again
+    B        measure  C2 at 0 m  20.0  16.7  2025-10-01     0.10  2032-10-02     measure C2 again at 0 m, 8 m
+    F        later    S1         20.0  19.2  2026-10-01     0.60  2032-01-29
+    E        later    S1         20.0  19.4  2025-10-01     0.30  2037-02-02
+    """
+}
+
 test "a worn-out part, or one with no rate, gets no note to measure it again" {
   rows = rows_for("""
     2026-10-01 A: S1 25 used 24.8
