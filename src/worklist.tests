@@ -260,6 +260,102 @@ test "no measured metal wears out in a mooring that's for later, however its cha
   }
 }
 
+type Slot = Int where 0 <= it < 3  // counted from the seabed
+data Purchase { is_chain: Bool, lost_before: TenthsLost }
+
+type Rework =
+  | nothing
+  | swap(Slot, Slot)
+  | take_out(Slot)
+  | put_in(Slot, Purchase)
+  | replace(Slot, Purchase)
+  | turn(Slot)
+  | cut(Slot, is_at_bottom: Bool)
+
+// Each rework is followed by up to two more inspections, half a year apart.
+type Revisits = Int where 0 <= it <= 2
+type Reworks = List<(Rework, Revisits)> where it.size <= 6
+
+// The links are a meter apart, and hold the tenths of a millimeter that are left.
+data Metal { label: Text, links: List<Int>, mark: Text }
+
+fn Purchase.metal(self, number: Int) -> Metal {
+  Metal {
+    label: if @is_chain { "C{number}" } else { "S{number}" },
+    links: List.filled(if @is_chain { 3 } else { 1 }, 1000 - @lost_before),
+    mark: "used",
+  }
+}
+
+fn Rework.apply(self, edit mooring: List<Metal>, number: Int) {
+  size = mooring.size
+  match self {
+    :nothing => {}
+    :swap(one, other) => mooring.swap(one % size, other % size)
+    :take_out(slot) => if size > 1 { _ = mooring.remove(slot % size) }
+    :put_in(slot, purchase) => mooring.insert(slot % size, purchase.metal(number))
+    :replace(slot, purchase) => mooring[slot % size] = purchase.metal(number)
+    :turn(slot) => {
+      edit metal = mooring[slot % size]
+      if metal.links.size == 1 { return }
+      metal.links.reverse()
+      metal.mark = "rev"
+    }
+    :cut(slot, is_at_bottom) => {
+      edit metal = mooring[slot % size]
+      if metal.links.size <= 2 { return }
+      _ = metal.links.remove(if is_at_bottom { 0 } else { metal.links.size - 1 })
+      metal.mark = if is_at_bottom { "cut:1/0" } else { "cut:0/1" }
+    }
+  }
+}
+
+// Measures every link.
+fn Metal.entry(self) -> Text {
+  if @links.size == 1 { return "{@label} 100 {@mark} {crew.millimeters(@links[0])}" }
+  readings = List.filled_by(@links.size, at => "{crew.millimeters(@links[at])}@{at}")
+  "{@label} 100x{@links.size - 1} {@mark} {readings.join(" ")}"
+}
+
+// The losses are tenths of a millimeter in a quarter, by meters above the seabed.
+fn worn_for(quarters: Int, take mooring: List<Metal>, losses: [Loss]) -> List<Metal> {
+  var bottom = 0
+  for edit metal in mooring {
+    for at, edit tenths in metal.links { tenths -= losses[bottom + at] * quarters }
+    bottom += metal.links.size - 1
+  }
+
+  mooring
+}
+
+// Here the wear belongs to the height, whichever metal hangs there. As above, each limit that's
+// tried is the lowest that the real metal would go below.
+test "no metal wears out in a mooring that's for later, however its parts changed places" (
+  laid: [Purchase; 3],
+  losses: [Loss; 19],
+  reworks: Reworks,
+) {
+  var steps: List<Rework> = [:nothing, :nothing]
+  for (rework, revisits) in reworks { steps += [rework] + List.filled(revisits, Rework.nothing) }
+
+  var mooring = List.filled_by(3, at => laid[at].metal(at)), date = day("2000-10-01"), lines = ""
+  for at, step in steps {
+    step.apply(edit mooring, 3 + at)
+    lines += "{date} A: {mooring.map(metal => metal.entry()).join("; ")}\n"
+    for edit metal in mooring { metal.mark = "" }
+
+    harbor = harbor_of(lines)
+    for quarters in [1, 4, 12] {
+      left = worn_for(quarters, mooring, losses).flat_map(metal => metal.links)
+      limit = Percent.of((left.min() else continue) / 10 + 1) else continue
+      expect jobs_for(harbor, limit, quarters_after(date, quarters))[0].action != :later
+    }
+
+    mooring = worn_for(2, mooring, losses)
+    date = quarters_after(date, 2)
+  }
+}
+
 test "a worn-out shackle that a remark hides isn't left for later" {
   harbor = harbor_of("""
     2025-10-01 A: C1 20x8 new; S1 20 new
