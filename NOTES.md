@@ -19,7 +19,8 @@ just those cuts, and takes the next best or orders new.
 6. A line means the same to the command as it did to the Python reader.
 7. If new parts start at their size, and metal wears steadily wherever it hangs and is measured
    exactly, no measured spot in a mooring that's left for "later" goes below its limit before the
-   deadline. That goes for parts that were turned, cut or borrowed too.
+   deadline. That goes for parts that were turned, cut or borrowed too, and for those that change
+   places, if the wear is steady at each height above the seabed.
 8. A mooring whose last line left a part off is never left for "later", and its row names that part.
 9. With a plan's lines added to the logs, once their day has come, the logs are accepted, and no
    mooring is for "now" or "this winter" at the plan's limit and deadline.
@@ -71,9 +72,9 @@ Forecasts:
   heads the work list.
 
 Turned chains:
-- If the last line to fit, turn or cut a chain only turned it, two measured spots that swapped
-  heights are *partners*, whenever they were measured. A middle spot is its own partner. A line with
-  `from:` or `cut:` as well as `rev` makes no partners.
+- If the last line to fit, move, turn or cut a chain only turned it, two measured spots that swapped
+  heights are *partners*, whenever they were measured. A middle spot is its own partner. A line that
+  moves a chain as it turns it, or has `from:` or `cut:` as well as `rev`, makes no partners.
 - A measurement on that line counts both before and after the turn.
 - Once a spot with a partner has two measurements 180 days apart since the turn, its rate comes from
   those since the turn alone. As ever, each counts as the least that the spot had measured by then.
@@ -90,8 +91,8 @@ Spots to measure again:
 - A measured spot that hasn't been cut off needs measuring again unless both of these hold. While
   any spot does, its mooring's work is at least "measure".
   - It has two measurements at least 180 days apart, both on or after the line that last fitted its
-    part (`new`, `used` or `from:`), turned it or cut it. A `new` part's full size counts as a
-    measurement on the day that it was new.
+    part (`new`, `used` or `from:`), moved it, turned it or cut it. A `new` part's full size counts
+    as a measurement on the day that it was new.
   - Its latest measurement is at most 1,095 days before the deadline.
 - Rows of every kind of work end with a note for each such part: `measure C1 again at 0 m, 6 m`,
   with the present heights in rising order, or `measure S1 again` for a shackle.

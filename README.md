@@ -49,6 +49,11 @@ A part that a line leaves out has gone ashore. Upper and lower case are the same
 comment. Numbers have up to four digits, and then one decimal for millimeters or two for meters.
 python/shorthand.py is the Python module that writes and reads single lines.
 
+A part with no `new`, `used` or `from:` has *moved* if the chains before it on its line add up to
+another length than on the mooring's previous line. Every report treats it as if it were marked
+`from:` its old place. **A move shows only in the length of chain below,** so none is seen when two
+shackles swap places with no chain between them.
+
 ## The work list
 
     mooring  work     part       size    mm  measured    mm/year  reaches limit  notes
@@ -67,8 +72,8 @@ comes from measuring the same spot twice, so measure a chain at the same heights
 as where it's thinnest.
 
 A measured spot needs measuring again unless it has two measurements at least 180 days apart since
-its part was last fitted, turned or cut, and its latest is at most 1,095 days before the deadline.
-A `new` part's full size counts as a measurement on the day that it was new.
+its part was last fitted, moved, turned or cut, and its latest is at most 1,095 days before the
+deadline. A `new` part's full size counts as a measurement on the day that it was new.
 
 When a chain is only turned, two measured spots that swapped heights are partners. If both were
 watched for 180 days where they hung before, each wears at the other's old rate from the turn, or at
@@ -179,8 +184,8 @@ Only tested:
   sheets and measurements in each table.
 - That no measured metal wears out before the deadline in a mooring that's left for "later". This is
   tested on new and used chains that are turned, cut, borrowed and kept ashore, wear steadily
-  wherever they hang, and are measured exactly. It can fail for a chain that changes its place in a
-  mooring with no mark, as REVIEWS.md shows.
+  wherever they hang, and are measured exactly. It's also tested on chains and shackles that change
+  places in a mooring, where the wear is steady at each height above the seabed.
 - That with a plan's lines added, the logs are accepted and no mooring is for "now" or "this
   winter".
 - Whether a plan turns a chain, fits a spare, cuts one or orders new, which spare and which end it

@@ -51,6 +51,7 @@ pub data Listed {
   place: Text,
   date: Date,
   days_in_water: Int,
+  chain_below: Int,
   was_there_before: Bool,
 }
 
@@ -310,6 +311,8 @@ fn Yard.write_lines(edit self) {
 
 // Measures some of the links. Rust sometimes makes one seem up to a millimeter thicker.
 fn Yard.write_entry(edit self, berth: Berth, id: Int) -> Text {
+  below = @buoys[berth.buoy].pieces[..berth.position].filter_map(fitted => fitted)
+  chain_below = below.sum(other => @pieces[other].links.size - 1)
   edit piece = @pieces[id]
   (date, place, days_in_water) = (@today, berth.place(), piece.days_in_water)
   length: Text = if piece.is_chain { "x{piece.links.size - 1}" } else { "" }
@@ -322,10 +325,19 @@ fn Yard.write_entry(edit self, berth: Berth, id: Int) -> Text {
   }
 
   was_there_before = not ["new", "used", "from"].any(mark => piece.marks.contains(mark))
-  piece.listed = Listed { buoy: berth.buoy, place, date, days_in_water, was_there_before }
+  has_moved = was_there_before and piece.listed?.chain_below != chain_below
+  piece.listed = Listed {
+    buoy: berth.buoy,
+    place,
+    date,
+    days_in_water,
+    chain_below,
+    was_there_before,
+  }
+
   if piece.first_entry is none { piece.first_entry = (date, "B{berth.buoy}/{berth.position}") }
-  if not piece.marks.is_empty() {
-    piece.hangs.push(Hang { days_in_water, is_only_turn: piece.marks == " rev" })
+  if has_moved or not piece.marks.is_empty() {
+    piece.hangs.push(Hang { days_in_water, is_only_turn: piece.marks == " rev" and not has_moved })
   }
 
   piece.marks = ""

@@ -4,7 +4,7 @@
 // in one day, and it doesn't matter which of their lines is recorded first.
 import time { Date }
 import ./fields
-import ./inspection { Entry, Inspection, Source }
+import ./inspection { Entry, Inspection, Meters, Source }
 import ./part { Mismatch, Part, Place, Visit }
 
 // An index into a Harbor's parts.
@@ -188,12 +188,17 @@ pub fn Harbor.record(edit self, inspection: Inspection) {
   }
 
   @begin_listing(date, mooring)
+  var chain_below: Meters = 0
   for at, entry in inspection.entries {
     invariant every later in at..inspection.entries.size {
       @awaits(date, mooring, inspection.entries[later].label)
     }
 
-    _ = @fit(date, mooring, entry) catch e { fail Conflict { subject: entry.label, reason: e } }
+    _ = @fit(date, mooring, entry, chain_below) catch e {
+      fail Conflict { subject: entry.label, reason: e }
+    }
+
+    chain_below += entry.length
   }
 }
 
@@ -242,7 +247,7 @@ spec fn Harbor.is_meant(self, part: Part, date: Date, mooring: Str, entry: Entry
 
 // Records an entry in the history of the part that it's about and in today's listing, and returns
 // that part.
-fn Harbor.fit(edit self, date: Date, mooring: Str, entry: Entry) -> PartId {
+fn Harbor.fit(edit self, date: Date, mooring: Str, entry: Entry, chain_below: Meters) -> PartId {
   proved require @is_up_to(date) and @awaits(date, mooring, entry.label)
   proved require every reading in entry.readings { reading.height <= entry.length }
   claim @is_up_to(date)
@@ -282,9 +287,9 @@ fn Harbor.fit(edit self, date: Date, mooring: Str, entry: Entry) -> PartId {
   }
 
   if entry.origin is :new | :used {
-    @parts.push(Part(date, mooring, entry))
+    @parts.push(Part(date, mooring, entry, chain_below))
   } else {
-    @parts[id].inspect(date, mooring, entry) catch e { fail Reason.mismatch(e) }
+    @parts[id].inspect(date, mooring, entry, chain_below) catch e { fail Reason.mismatch(e) }
   }
 
   edit listings = @listings.get(mooring) else panic("the line's listing has been begun")

@@ -1,7 +1,7 @@
 // The wear histories: a table for each part, with a row for each inspection and a column for each
 // spot of metal that has been measured.
 import unicode
-import ./inspection { Entry, Length, describe_length }
+import ./inspection { Length, describe_length }
 import ./part { Part, Visit }
 
 // With a mooring's name, this leaves out the parts that have never been in it.
@@ -29,7 +29,7 @@ fn wear_table(part: Part) -> Text {
   titles = spots.map(spot => if is_chain { describe_length(spot) } else { "mm" })
   var rows: List<List<Text>> = [row("date", "place", "work", titles)]
   for at, visit in part.visits {
-    rows.push(row("{visit.date}", "{visit.place()}", work(visit.entry), thicknesses(visit, spots)))
+    rows.push(row("{visit.date}", "{visit.place()}", work(visit), thicknesses(visit, spots)))
     if visit.until is some(until) and part.visits.get(at + 1)?.date != until {
       rows.push(row("{until}", "ashore", "", []))
     }
@@ -66,13 +66,13 @@ fn thicknesses(visit: Visit, spots: [Length]) -> List<Text> {
   spots.map(spot => if measured.get(spot) is some(thickness) { "{thickness}" } else { "-" })
 }
 
-fn work(entry: Entry) -> Text {
+fn work(visit: Visit) -> Text {
+  entry = visit.entry
   var done = List<Text>()
   match entry.origin {
-    :same => {}
     :new => done.push("new")
     :used => done.push("used")
-    :borrowed(_) => done.push("moved")
+    :same | :borrowed(_) => if visit.has_moved { done.push("moved") }
   }
 
   if entry.is_reversed { done.push("turned") }

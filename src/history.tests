@@ -30,9 +30,9 @@ const shackles = """
   2020-10-01  ashore
 
   A/S1@2020-10-01: 25.0 mm shackle, now at A/S1
-  date        place  work    mm
-  2020-10-01  A/S1   new      -
-  2021-10-01  A/S1         24.5
+  date        place  work     mm
+  2020-10-01  A/S1   new       -
+  2021-10-01  A/S1   moved  24.5
 
   """
 

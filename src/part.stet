@@ -1,7 +1,9 @@
 // One piece of metal, and every inspection that listed it.
 import time { Date }
 import ./hanging { Hanging }
-import ./inspection { Cut, Entry, Kind, Length, Millimeters, Reading, Source, Thickness, kind_of }
+import ./inspection {
+  Cut, Entry, Kind, Length, Meters, Millimeters, Reading, Source, Thickness, kind_of,
+}
 
 // How much thicker than before a spot may measure. Rust and calipers explain this much, but more
 // suggests a replacement or a turn that nobody marked.
@@ -19,6 +21,8 @@ pub data Visit {
   mooring: Text,
   entry: Entry,
   hanging: Hanging,
+  chain_below: Meters,  // the length of the chains before it on the line
+  has_moved: Bool,      // it was borrowed, or the length of chain below it has changed
   days_in_water: Int,   // before this date, and since the part's first visit
   until: Date? = none,  // when it was next inspected or taken out, or none if it's still there
 }
@@ -47,6 +51,14 @@ pub type Part { pub readonly visits: List<Visit>, thinnest: Map<Length, Thicknes
   // **Measurements stay with the metal,** from each visit to the next.
   claim every at in 1..@visits.size {
     is_same_metal(@visits[at - 1].hanging, @visits[at].entry, @visits[at].hanging)
+  }
+
+  // **A part has moved if it was borrowed, or the length of chain below it has changed.**
+  claim not @visits[0].has_moved
+  claim every at in 1..@visits.size {
+    @visits[at].has_moved
+      == (@visits[at].entry.origin is :borrowed(_)
+        or @visits[at].chain_below != @visits[at - 1].chain_below)
   }
 
   // **A replacement inherits nothing.** An entry marked new or used only ever begins a history.
@@ -148,7 +160,7 @@ pub fn Mismatch.message(self) -> Text {
 }
 
 // Starts the history of a part that the log hasn't seen before.
-pub fn Part.new(date: Date, mooring: Str, entry: Entry) -> Part {
+pub fn Part.new(date: Date, mooring: Str, entry: Entry, chain_below: Meters) -> Part {
   proved require entry.origin is :new | :used
   proved require every reading in entry.readings { reading.height <= entry.length }
   claim result.visits.size == 1 and result.last().entry == entry
@@ -156,7 +168,16 @@ pub fn Part.new(date: Date, mooring: Str, entry: Entry) -> Part {
   claim result.was_at(mooring, entry.label, date)
   claim result.last().days_in_water == 0
 
-  visit = Visit { date, mooring, entry, hanging: Hanging.whole(entry.length), days_in_water: 0 }
+  visit = Visit {
+    date,
+    mooring,
+    entry,
+    hanging: Hanging.whole(entry.length),
+    chain_below,
+    has_moved: false,
+    days_in_water: 0,
+  }
+
   var thinnest = Map<Length, Thickness>()
   note_thinnest(edit thinnest, visit)
   Part { visits: [visit], thinnest }
@@ -243,7 +264,7 @@ pub spec fn Part.has_past_of(self, before: Part) -> Bool {
 }
 
 // Adds an inspection, which takes the part out of wherever it was. Inspections come in date order.
-pub fn Part.inspect(edit self, date: Date, mooring: Str, entry: Entry) {
+pub fn Part.inspect(edit self, date: Date, mooring: Str, entry: Entry, chain_below: Meters) {
   require (@last().until else @last().date) <= date
   proved require entry.origin is :same | :borrowed(_)
   proved require every reading in entry.readings { reading.height <= entry.length }
@@ -274,7 +295,9 @@ pub fn Part.inspect(edit self, date: Date, mooring: Str, entry: Entry) {
 
   until = before.until else date
   days_in_water = before.days_in_water + time.days_between(before.date, until)
-  visit = Visit { date, mooring, entry, hanging: rehung(before.hanging, entry), days_in_water }
+  hanging = rehung(before.hanging, entry)
+  has_moved = entry.origin is :borrowed(_) or chain_below != before.chain_below
+  visit = Visit { date, mooring, entry, hanging, chain_below, has_moved, days_in_water }
   for reading in entry.readings {
     thinnest = @thinnest.get(visit.spot_of(reading)) else continue
     if reading.thickness > thinnest + tolerance { fail Mismatch.grew(reading, thinnest) }
@@ -291,7 +314,10 @@ pub fn Part.relisted(self, date: Date, entry: Entry) -> Part {
   proved require entry.origin is :same | :borrowed(_) and entry.readings.is_empty()
 
   var part = copy self
-  part.inspect(date, @last().mooring, entry) catch _ { panic("the entry matches the part") }
+  part.inspect(date, @last().mooring, entry, @last().chain_below) catch _ {
+    panic("the entry matches the part")
+  }
+
   part
 }
 

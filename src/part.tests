@@ -3,10 +3,10 @@ import ./reader
 // Follows the one part that each line lists.
 fn followed(lines: [Str]) -> Part {
   first = reader.read(lines[0])
-  var part = Part(first.date, first.mooring, first.entries[0])
+  var part = Part(first.date, first.mooring, first.entries[0], chain_below: 0)
   for line in lines[1..] {
     next = reader.read(line)
-    part.inspect(next.date, next.mooring, next.entries[0])
+    part.inspect(next.date, next.mooring, next.entries[0], chain_below: 0)
   }
 
   part
@@ -52,6 +52,11 @@ test "time ashore isn't time in the water" {
   part.take_ashore(Date { year: 2020, month: 1, day: 31 })
   expect not part.is_in("B1")
 
-  part.inspect(Date { year: 2023, month: 1, day: 1 }, "B2", Entry { label: "S4", size: 20 })
+  part.inspect(
+    Date { year: 2023, month: 1, day: 1 },
+    "B2",
+    Entry { label: "S4", size: 20 },
+    chain_below: 0,
+  )
   expect part.is_in("B2") and part.last().days_in_water == 30
 }

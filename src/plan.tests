@@ -90,6 +90,14 @@ test "a chain isn't turned unless every spot would trade rates" {
   expect plan_for("{first}\n{last} 19.9@4").starts_with("2026-12-01 A: C1 20x8 new\n")
 }
 
+test "a chain that hangs above another is turned where it is, unless it has just moved" {
+  fitted = "2023-10-01 A: C1 30x5 new; C2 20x8 new"
+  expect plan_for("{fitted}\n2026-10-01 A: C1 30x5; C2 20x8 16.7@0 19.7@8")
+    .starts_with("2026-12-01 A: C1 30x5; C2 20x8 rev\n")
+  expect plan_for("{fitted}\n2026-10-01 A: C1 30x4 cut:1/0; C2 20x8 16.7@0 19.7@8")
+    .starts_with("2026-12-01 A: C1 30x4; C2 20x8 new\n")
+}
+
 test "a chain that has been lent isn't turned" {
   plan = plan_for("""
     2023-10-01 A: C1 20x8 new

@@ -45,19 +45,23 @@ spec fn is_known_on(part: Part, spot: Length, date: Date) -> Bool {
   }
 }
 
-// No line after this date has fitted the part, turned it or cut it.
+// No line after this date has fitted the part, moved it, turned it or cut it.
 spec fn has_hung_since(part: Part, date: Date) -> Bool {
   every visit in part.visits {
     visit.date <= date
-      or (visit.entry.origin is :same and not visit.entry.is_reversed and visit.entry.cut is none)
+      or (visit.entry.origin is :same
+        and not visit.has_moved
+        and not visit.entry.is_reversed
+        and visit.entry.cut is none)
   }
 }
 
-// The last line to fit, turn or cut the part only turned it.
+// The last line to fit, move, turn or cut the part only turned it.
 spec fn was_last_turned(part: Part) -> Bool {
   opaque
   any visit in part.visits {
     visit.entry.origin is :same
+      and not visit.has_moved
       and visit.entry.is_reversed
       and visit.entry.cut is none
       and has_hung_since(part, visit.date)
@@ -118,7 +122,7 @@ pub fn of(part: Part) -> List<Wear> {
     }
   }
 
-  // Only a chain that was turned, and not fitted or cut with it or since, trades rates.
+  // Only a chain that was turned, and not fitted, moved or cut with it or since, trades rates.
   claim every wear in result { wear.trade is none or was_last_turned(part) }
 
   // **A traded rate never vouches for a spot,** so no mooring is left for later on the strength of
@@ -194,14 +198,20 @@ fn fastest_of(trails: Map<Length, List<Point>>) -> Rate? {
 }
 
 fn is_rehung(visit: Visit) -> Bool {
-  visit.entry.origin is not :same or visit.entry.is_reversed or visit.entry.cut is not none
+  visit.entry.origin is :new | :used
+    or visit.has_moved
+    or visit.entry.is_reversed
+    or visit.entry.cut is not none
 }
 
 fn is_only_turned(visit: Visit) -> Bool {
-  visit.entry.origin is :same and visit.entry.is_reversed and visit.entry.cut is none
+  visit.entry.origin is :same
+    and not visit.has_moved
+    and visit.entry.is_reversed
+    and visit.entry.cut is none
 }
 
-// Returns the position of the last of a part's visits to fit, turn or cut it.
+// Returns the position of the last of a part's visits to fit, move, turn or cut it.
 fn last_rehung(visits: [Visit]) -> Int {
   visits.find_last_where(visit => is_rehung(visit))
     else panic("the first visit is marked new or used")
@@ -210,7 +220,7 @@ fn last_rehung(visits: [Visit]) -> Int {
 // A line that only turned a chain, and how the chain came to hang where it did until then.
 data Turn { date: Date, days_in_water: Int, hung_before: Date, follows_turn: Bool }
 
-// Returns none unless the last line to fit, turn or cut the part only turned it.
+// Returns none unless the last line to fit, move, turn or cut the part only turned it.
 fn last_turn(part: Part) -> Turn? {
   claim (result is not none) == was_last_turned(part)
 

@@ -83,6 +83,11 @@ test "a line that fits or cuts a chain as it turns it makes no partners" {
     == ["8.00: 1.0", "0.00: 1.5"]
 }
 
+test "nor does one that changes the length of chain below it" {
+  lines = ["2019-10-01 A: C1 30x5 new; C2 20x8 new", "2020-10-01 A: C2 20x8 rev 19.8@0 18@8"]
+  expect rates(lines) == ["8.00: 2.0", "0.00: 2.0"]
+}
+
 test "a moved chain gets its fastest rate all over, until it's measured again" {
   (fitted, moved) = ("2019-10-01 A: C1 20x8 new", "2020-10-01 B: C1 20x8 from:A/C1 18@0 19.8@8")
   expect rates([fitted, moved]) == ["0.00: 2.0", "8.00: 2.0"]
