@@ -486,6 +486,34 @@ test "a trade takes 180 days of measurements before the turn, and ends with 180 
     """
 }
 
+test "the first measurement after a turn can raise the rate" {
+  rows = rows_for("""
+    2019-10-01 A: C1 20x8 new
+    2025-10-01 A: C1 20x8 17@0 19.7@8
+    2025-12-01 A: C1 20x8 rev
+    2026-10-01 A: C1 20x8 16.7@0 16.9@8
+    2022-10-01 B: C1 20x8 new
+    2025-10-01 B: C1 20x8 17@0 19.7@8
+    2026-03-01 B: C1 20x8 rev
+    2026-10-01 B: C1 20x8 19.2@0 16.5@8
+    2022-10-01 C: C1 20x8 new
+    2026-06-01 C: C1 20x8 17@0 19.7@8
+    2026-09-01 C: C1 20x8 rev
+    2026-10-01 C: C1 20x8 19.6@0 16.7@8
+    2019-10-01 D: C1 20x8 new
+    2025-10-01 D: C1 20x8 17@0 19.7@8
+    2025-12-01 D: C1 20x8 rev
+    2026-10-01 D: C1 20x8 19.5@0 17@8
+    """)
+  expect rows == """
+    mooring  work         part       size    mm  measured    mm/year  reaches limit  notes
+    A        this winter  C1 at 0 m  20.0  16.7  2026-10-01     3.60  2026-12-10     measure C1 again at 0 m, 8 m
+    B        measure      C1 at 8 m  20.0  16.5  2026-10-01     0.17  2029-09-05     measure C1 again at 0 m, 8 m
+    C        measure      C1 at 8 m  20.0  16.7  2026-10-01     0.20  2030-03-14     measure C1 again at 0 m, 8 m
+    D        measure      C1 at 0 m  20.0  19.5  2026-10-01     0.50  2033-10-01     measure C1 again at 0 m, 8 m
+    """
+}
+
 test "a part that was borrowed or cut has to be measured twice where it now hangs" {
   rows = rows_for("""
     2023-10-01 A: C1 20x8 new; S1 20 new
