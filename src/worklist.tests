@@ -260,6 +260,51 @@ test "no measured metal wears out in a mooring that's for later, however its cha
   }
 }
 
+// The chain is watched for a year, is turned, and then wears at quite other rates. It's inspected
+// each quarter, but may be measured at any of those inspections or none. Once a link has been
+// measured half a year after the turn, the log shows how it really wears.
+test "wear that has been measured since a turn is never left out of the winter's work" (
+  losses_before: [Loss; 3],
+  losses_after: [Loss; 3],
+  wait: Quarters,
+  seasons: Seasons,
+) {
+  var links = List.filled_by(3, at => SteadyLink {
+    tenths: 1000 - losses_before[at] * 4,
+    loss: losses_before[at],
+  })
+
+  laid = day("2000-10-01")
+  var date = quarters_after(laid, 4)
+  var lines = "{laid} A: C1 100x2 new\n{date} A: C1 100x2"
+  for height, link in links { lines += " {crew.millimeters(link.tenths)}@{height}" }
+
+  for edit link in links { link.tenths -= link.loss * wait }
+  links.reverse()
+  for height, edit link in links { link.loss = losses_after[height] }
+  date = quarters_after(date, wait)
+
+  for since_turn, is_measured in seasons {
+    lines += "\n{date} A: C1 100x2" + if since_turn == 0 { " rev" } else { "" }
+    for height, edit link in links {
+      if not is_measured[height] { continue }
+      link.is_measured = since_turn >= 2
+      lines += " {crew.millimeters(link.tenths)}@{height}"
+    }
+
+    harbor = harbor_of(lines)
+    for quarters in [0, 1, 4, 12] {
+      left = links.filter(link => link.is_measured).map(link => link.tenths - link.loss * quarters)
+      limit = Percent.of((left.min() else continue) / 10 + 1) else continue
+      job = jobs_for(harbor, limit, quarters_after(date, quarters))[0]
+      expect job.action is :now | :this_winter
+    }
+
+    for edit link in links { link.tenths -= link.loss }
+    date = quarters_after(date, 1)
+  }
+}
+
 type Slot = Int where 0 <= it < 3  // counted from the seabed
 data Purchase { is_chain: Bool, lost_before: TenthsLost }
 
