@@ -82,6 +82,9 @@ Turned chains:
   before. A `new` part's size counts as one. The spot wears at its old rate up to the turn, and then
   at its partner's old rate, or its own since the turn if that's faster. The list shows the rate
   after the turn. A rate of its own takes two measurements since the turn.
+- While a spot trades rates, its thickness at the turn is taken to be what its old rate would have
+  left by then, rounded up to 0.1 mm. Its rate after the turn is at least its loss from that to its
+  latest thickness, over the days from the turn to that measurement, or over 180 if that's more.
 - An old rate is the spot's rate on the day of the turn, without that turn. So after an earlier
   turn, it comes from the measurements between the two.
 - A spot that its old rate brings to the limit by the day of the turn is due then, whatever rate

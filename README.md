@@ -77,9 +77,10 @@ deadline. A `new` part's full size counts as a measurement on the day that it wa
 
 When a chain is only turned, two measured spots that swapped heights are partners. If both were
 watched for 180 days where they hung before, each wears at the other's old rate from the turn, or at
-its own since then if that's faster. Once a spot with a partner has been watched for 180 days since
-the turn, its rate comes from those measurements alone. So measure a chain at heights that mirror
-each other, such as both ends and the middle.
+its own since then if that's faster. One measurement after the turn can raise the rate, if it's
+thinner than what the old rate would have left at the turn. Once a spot with a partner has been
+watched for 180 days since the turn, its rate comes from those measurements alone. So measure a
+chain at heights that mirror each other, such as both ends and the middle.
 
 Going ashore needs no mark, so a part can drop off a line by mistake. If a mooring's last line has
 neither a part from the line before nor its label, the work list and the sheet say so until the next
@@ -186,6 +187,8 @@ Only tested:
   tested on new and used chains that are turned, cut, borrowed and kept ashore, wear steadily
   wherever they hang, and are measured exactly. It's also tested on chains and shackles that change
   places in a mooring, where the wear is steady at each height above the seabed.
+- That a spot which trades rates, was measured 180 days or more after the turn, and would wear out
+  by the deadline makes the work "now" or "this winter". This too is tested with steady wear.
 - That with a plan's lines added, the logs are accepted and no mooring is for "now" or "this
   winter".
 - Whether a plan turns a chain, fits a spare, cuts one or orders new, which spare and which end it

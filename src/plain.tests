@@ -80,6 +80,17 @@ pub fn fastest_pace(piece: Piece) -> Pace? {
   fastest((piece.links + piece.offcuts).flat_map(link => paces(piece, link)))
 }
 
+// Returns the link's loss since the turn, from the thinnest whole tenth that's no less than what
+// its old pace would have left by then. It's negative if the link has measured more than that.
+fn pace_from_turn(piece: Piece, link: Link, old_pace: Pace) -> Pace {
+  turn = piece.last_hang().days_in_water
+  (then, thickness) =
+    points(piece, link).last_where(((days, _)) => days <= turn) else panic("it was watched")
+  (now, left) = points(piece, link).last() else panic("it was watched")
+  at_turn = (thickness * old_pace.days - old_pace.loss * (turn - then)).ceil_div(old_pace.days)
+  Pace { loss: at_turn - left, days: max(now - turn, 180) }
+}
+
 // Returns how fast the link at this height is wearing, and how fast it did before if it trades
 // rates.
 fn judge(piece: Piece, height: Int) -> (Pace?, Pace?) {
@@ -91,7 +102,8 @@ fn judge(piece: Piece, height: Int) -> (Pace?, Pace?) {
     (before, mirror) = (unturned(piece), piece.links.size - 1 - height)
     if [height, mirror].all(at => is_settled(before, before.links[at])) {
       partners = judge(before, height).0 else panic("it has two measurements")
-      return (fastest([partners] + own), judge(before, mirror).0)
+      old_pace = judge(before, mirror).0 else panic("it has two measurements")
+      return (fastest([partners, pace_from_turn(piece, link, old_pace)] + own), old_pace)
     }
   }
 

@@ -173,7 +173,7 @@ pub fn of(part: Part) -> List<Wear> {
       if days_watched >= min_days_watched {
         rate = own
       } else if last.old_rate(trail) is some(old_rate) and last.old_rate(partner) is some(traded) {
-        rate = faster(traded, own)
+        rate = faster(faster(traded, own), last.shown_rate(trail, old_rate))
         days = max(last.days_in_water - trail[trail.size - 1].days_in_water, 0)
         trade = Trade { old_rate, days }
       }
@@ -240,9 +240,28 @@ fn last_turn(part: Part) -> Turn? {
 // Returns the rate that a spot with a partner had on the day of the turn, or none if it hadn't been
 // watched for long enough where it hung. An earlier turn gave it the same partner.
 fn Turn.old_rate(self, trail: [Point]) -> Rate? {
-  before = trail[..trail.partition_point(point => point.date <= @date)]
+  before = points_up_to(trail, @date)
   if days_spanned(before, @hung_before) < min_days_watched { return none }
   rate_of(if @follows_turn { points_since(before, @hung_before) } else { before })
+}
+
+// Returns the wear that a spot's latest measurement shows since the turn, or none if it shows none.
+// That's spread over at least 180 days, since the thickness at the turn may only be an estimate.
+fn Turn.shown_rate(self, trail: [Point], old_rate: Rate) -> Rate? {
+  before = points_up_to(trail, @date).last() else panic("an old rate comes from measurements")
+  latest = trail[trail.size - 1]
+
+  // Rounding the wear down rounds the thickness up.
+  worn = old_rate.loss.units * (@days_in_water - before.days_in_water) / old_rate.days
+  at_turn: Millimeters = before.thickness - Millimeters.units(worn)
+  if at_turn <= latest.thickness { return none }
+
+  days = max(latest.days_in_water - @days_in_water, min_days_watched)
+  Rate { loss: at_turn - latest.thickness, days }
+}
+
+fn points_up_to(trail: [Point], date: Date) -> [Point] {
+  trail[..trail.partition_point(point => point.date <= date)]
 }
 
 fn points_since(trail: [Point], date: Date) -> [Point] {

@@ -62,6 +62,24 @@ test "until then it has its partner's old rate, or its own since the turn if tha
     == ["8.00: 0.5", "4.00: 1.0", "0.00: 2.0"]
 }
 
+test "a loss since the turn counts from what the old rate left, and over at least 180 days" {
+  (fitted, measured) = ("2019-10-01 A: C1 20x8 new", "2020-10-01 A: C1 20x8 18@0 20@8")
+
+  // The worn end loses its next 0.1 mm in 18.3 days.
+  later = "2021-01-01 A: C1 20x8 17@8"
+  expect rates([fitted, measured, "2020-10-19 A: C1 20x8 rev", later])[0] == "8.00: 2.0"
+  expect rates([fitted, measured, "2020-10-20 A: C1 20x8 rev", later])[0] == "8.00: 1.8"
+}
+
+test "a spot that its old rate would have worn through by the turn shows no loss since" {
+  expect rates([
+    "2000-10-01 A: C1 20x8 new",
+    "2001-10-01 A: C1 20x8 10@0 19.9@8",
+    "2020-10-01 A: C1 20x8 rev",
+    "2021-10-01 A: C1 20x8 0@8",
+  ])[0] == "8.00: 0.1"
+}
+
 test "rates are traded only if both partners were watched where they hung before" {
   (fitted, moved) = ("2018-10-01 B: C1 20x8 new", "2019-10-01 A: C1 20x8 from:B/C1 19@0")
   turned = "2020-10-01 A: C1 20x8 rev 19.8@0 18@8"
