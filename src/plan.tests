@@ -239,6 +239,35 @@ test "a lifted mooring's parts are kept for it for a year, or until it's laid ag
   expect mark_for_shackle([used, "2026-01-01 X: S1 25 new", again]) == "from:X/S1@2025-10-01"
 }
 
+test "a part that's kept for a lifted mooring is ordered if it wouldn't last" {
+  log = """
+    2022-04-01 A: C1 20x8 new; S1 25 new; S2 20 new
+    2026-10-01 A: C1 20x8 15@0 19@8; S1 25 18; S2 20 19.5
+    2026-10-02 A: lifted
+    2022-10-01 B: S1 25 new; S2 20 new
+    2026-10-01 B: S1 25 20.4; S2 20 16
+    2026-10-02 B: lifted
+    2026-10-03 C: S1 20 from:B/S2@2026-10-01
+    2021-10-01 D: S1 25 new
+    2025-10-01 D: S1 25 20
+    2025-11-01 D: lifted
+    2021-10-01 E: S1 25 new
+    2025-10-01 E: S1 25 20
+    2025-10-31 E: lifted
+    2026-10-01 E: lifted
+    """
+  expect plan_for(log, "2027-01-05") == """
+    2027-01-05 C: S1 20 new
+    # A is lifted: replace C1
+    # A is lifted: replace S1
+    # B is lifted: replace S1
+    # order chain 20x8: 1
+    # order shackle 20: 1
+    # order shackle 25: 2
+
+    """
+}
+
 test "a part that's reported left off isn't a spare, even after another mooring has had it" {
   lent = """
     2023-10-01 X: S1 20 new; S2 25 new

@@ -669,6 +669,33 @@ test "a replaced or relabeled part wasn't left off, and the next line ends a war
     """
 }
 
+test "a lifted mooring's parts that are at their limits are named after the table" {
+  rows = rows_for("""
+    2022-04-01 A: C1 20x8 new; S1 25 new; S2 20 new
+    2026-10-01 A: C1 20x8 15@0 19@8; S1 25 18; S2 20 19.5
+    2026-10-02 A: lifted
+    2022-10-01 B: S1 25 new; S2 20 new
+    2026-10-01 B: S1 25 20.4; S2 20 16
+    2026-10-02 B: lifted
+    2026-10-03 C: S1 20 from:B/S2@2026-10-01
+    2021-10-01 D: S1 25 new
+    2025-10-01 D: S1 25 20
+    2025-11-01 D: lifted
+    2021-10-01 E: S1 25 new
+    2025-10-01 E: S1 25 20
+    2025-10-31 E: lifted
+    2026-10-01 E: lifted
+    """)
+  expect rows == """
+    mooring  work  part  size    mm  measured    mm/year  reaches limit  notes
+    C        now   S1    20.0  16.0  2026-10-01     1.00  already
+
+    A is lifted: C1 is at its limit
+    A is lifted: S1 is at its limit
+    D is lifted: S1 is at its limit
+    """
+}
+
 // A row of the work list as the crew's own records give it, with a space between its cells.
 data PlainRow { rank: (Int, Text, F64), text: Text }
 
