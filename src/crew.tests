@@ -142,6 +142,15 @@ pub fn Yard.fitted(self) -> List<(Piece, Part)> {
   pairs
 }
 
+// Returns the pieces that came ashore with a buoy that's still lifted and haven't been used since,
+// from the seabed up. Each has its label and the day that it came ashore.
+pub fn Yard.laid_up(self, buoy: Int) -> List<(Text, Piece, Date)> {
+  @buoys[buoy].laid_up.filter_map(((id, landed)) => {
+    label = try @pieces[id].listed?.place.strip_prefix("B{buoy}/")
+    ("{label}", @pieces[id], landed)
+  })
+}
+
 pub fn Piece.last_hang(self) -> Hang { @hangs.last() else panic("it has been fitted") }
 
 pub fn label_at(position: Int) -> Text {

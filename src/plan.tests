@@ -564,6 +564,43 @@ test "with a plan's lines added, the logs are accepted and no work is left for t
   }
 }
 
+// Returns the lines that lay the moorings again that were lifted in the last year. They get their
+// own parts back, but for those that the plan says to replace.
+fn relaying_lines(yard: Yard, plan: Str, date: Date) -> Text {
+  var lines = ""
+  for number in 0..3 {
+    var entries = List<Text>()
+    for (label, piece, landed) in yard.laid_up(number) {
+      if time.days_between(landed, date) > 365 { continue }
+      is_replaced = plan.contains("# B{number} is lifted: replace {label}\n")
+      mark: Text = if is_replaced { "new" } else { from_mark(piece) }
+      length: Text = if piece.is_chain { "x{piece.links.size - 1}" } else { "" }
+      entries.push("{label} {piece.size / 10}{length} {mark}")
+    }
+
+    if not entries.is_empty() { lines += "{date} B{number}: {entries.join("; ")}\n" }
+  }
+
+  lines
+}
+
+test "a plan orders all that it takes to lay the lifted moorings again, with no work left" (
+  days: List<List<Job>>,
+  seed: u32,
+) {
+  yard = busy_yard(days + [[:lift(0)]], seed)
+  harbor = yard.harbor()
+  for terms in terms_to_try(yard) {
+    plan = report(harbor, terms)
+    work = plan + relaying_lines(yard, plan, terms.date)
+    expect winter_rows(harbor_of(yard.log.join("\n") + "\n" + work), terms).is_empty()
+
+    orders = plan.lines().filter(line => line.starts_with("# order "))
+    ordered = orders.sum(line => line.words().last()?.to_int() else panic("an order has a count"))
+    expect ordered == work.count(" new")
+  }
+}
+
 test "a plan only takes metal that's really ashore and wasn't left off, and each piece once" (
   days: List<List<Job>>,
   seed: u32,

@@ -696,6 +696,32 @@ test "a lifted mooring's parts that are at their limits are named after the tabl
     """
 }
 
+test "all metal that has measured at its limit is named, in the water or lately lifted" (
+  days: List<List<crew.Job>>,
+  seed: u32,
+) {
+  yard = crew.yard_after(days, seed)
+  for limit in [80, 90, 95] {
+    lines = report(yard.harbor(), limit, yard.today).lines()
+    for number, buoy in yard.buoys {
+      var pieces = List<(Text, crew.Piece)>()
+      for position, fitted in buoy.pieces {
+        pieces.push((crew.label_at(position), yard.pieces[fitted else continue]))
+      }
+
+      for (label, piece, landed) in yard.laid_up(number) {
+        if time.days_between(landed, yard.today) <= 730 { pieces.push((label, piece)) }
+      }
+
+      for (label, piece) in pieces {
+        measured = piece.links.flat_map(link => link.measurements)
+        if measured.all(one => one.thickness * 100 > piece.size * limit) { continue }
+        expect lines.any(line => line.starts_with("B{number} ") and line.contains(" {label} "))
+      }
+    }
+  }
+}
+
 // A row of the work list as the crew's own records give it, with a space between its cells.
 data PlainRow { rank: (Int, Text, F64), text: Text }
 
