@@ -68,8 +68,7 @@ Forecasts:
   measured counts as whole there, and any other part with no measurement as the thinnest.
 - By default, the limit is 80% for chains and shackles alike, and parts have to last until the
   1 November after this winter. From 1 April, "this winter" is the coming one.
-- A lifted mooring isn't on the work list or the sheets. One whose parts have all been borrowed
-  heads the work list.
+- A mooring whose parts have all been borrowed heads the work list.
 
 Turned chains:
 - If the last line to fit, move, turn or cut a chain only turned it, two measured spots that swapped
@@ -108,6 +107,17 @@ Parts that were left off:
 - Each gets a note such as `S1 was left off on 2026-10-01`, with its label on the earlier line and
   the date of the last. These come in the earlier line's order, after the notes of loans and before
   all others. The sheet has them as comments, after the mooring's loans.
+
+Lifted moorings:
+- A lifted mooring has no row in the work list, and no line in a sheet or a plan.
+- Its parts are those that came ashore with it and haven't been borrowed since. They're taken by
+  mooring name, and then from the seabed up. A second `lifted` line doesn't change when they came
+  ashore.
+- If one is at its limit, and came ashore at most 730 days before the deadline, `work` says
+  `A is lifted: C1 is at its limit`. These lines follow the table and one blank line.
+- If the plan keeps one for its mooring, and it wouldn't last if it were fitted again with `from:`
+  on `--date`, a new one like it is ordered. It's never turned, or replaced by a spare. Just before
+  the order, the plan says `# A is lifted: replace C1`.
 
 The plan:
 - `--date` has to be after every line, even a `lifted` one, and not after the deadline. A fault in

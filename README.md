@@ -87,6 +87,11 @@ neither a part from the line before nor its label, the work list and the sheet s
 line, as in `S1 was left off on 2026-10-01`. That has two limits. A replacement under a different
 label is warned of too, and a part that's left off a mooring's first line can't be noticed.
 
+A lifted mooring gets no row. If a part that came ashore with it is at its limit, a line after the
+table says so, as in `A is lifted: C1 is at its limit`. That lasts until the mooring is laid again,
+the part is borrowed, or the deadline is more than 730 days after the lift. **`work` doesn't
+forecast a lifted mooring,** so it says nothing of a part there that's only near its limit.
+
 ## The plan
 
     2026-12-01 A: C1 20x8 rev; S1 25 from:D/S1@2025-10-01; S2 20
@@ -111,6 +116,9 @@ limit, is due by the deadline or has been lent gets the first of these that serv
 A spare is a part that the logs show ashore. It can't be one that the work list says was left off,
 or that came ashore in the 365 days before the work with a mooring that's still lifted. The metal
 that's fitted has to have a measured spot, and none that needs measuring again.
+
+A lifted mooring gets no line. But if a part that's kept for it wouldn't last once fitted again on
+`--date`, a new one goes on the order, and the plan says `# A is lifted: replace C1`.
 
 A cut takes all the excess off the bottom or the top, as the spare last hung, and the rest is fitted
 unturned. A spot exactly at the cut is kept. The kept spots have to last at their own fastest rate

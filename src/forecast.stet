@@ -33,6 +33,13 @@ pub spec fn has_reached_limit(part: Part, limit: Percent) -> Bool {
   }
 }
 
+// This needs no forecast, so the part may be ashore.
+pub fn is_at_limit(part: Part, limit: Percent) -> Bool {
+  claim result == has_reached_limit(part, limit)
+
+  wear.of(part).any(spot => spot.latest.thickness * 100 <= part.size() * limit)
+}
+
 // The part has to be in the water.
 pub fn of(part: Part, limit: Percent, deadline: Date) -> Forecast {
   claim result.label == part.last().entry.label and result.size == part.size()

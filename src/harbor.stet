@@ -550,10 +550,21 @@ pub fn Harbor.berths(self, mooring: Str) -> List<Berth> {
   })
 }
 
-// Whether the mooring's line of this date lifted it, and no later one has laid it again.
-pub fn Harbor.is_lifted_since(self, mooring: Str, date: Date) -> Bool {
+// Returns the parts that came ashore with a mooring that's still lifted, at most so many days
+// before the date, and haven't been borrowed since. They're by mooring, and from the seabed up.
+pub fn Harbor.laid_up(self, date: Date, max_days: Int) -> List<PartId> {
+  @listings.keys().sorted().flat_map(mooring => @laid_up_with(mooring, date, max_days))
+}
+
+fn Harbor.laid_up_with(self, mooring: Str, date: Date, max_days: Int) -> List<PartId> {
   listings = @listings.get(mooring) else panic("a mooring is known from its inspections")
-  listings[@listings_before(date, mooring).size..].all(listing => listing.parts.is_empty())
+  laid = listings.last_where(listing => not listing.parts.is_empty()) else return []
+  laid.parts.values().filter(id => {
+    last = @parts[id].last()
+    last.date == laid.date
+      and last.until is some(landed)
+      and time.days_between(landed, date) <= max_days
+  })
 }
 
 // Returns the mooring and the date of the latest line, or none if the logs are empty.

@@ -159,6 +159,14 @@ fn with_cuts(harbor: Harbor, steps: [Step], terms: Terms) -> List<Step> {
   planned
 }
 
+// Returns the parts that are kept for a lifted mooring, but wouldn't last if fitted again.
+fn lifted_to_replace(harbor: Harbor, terms: Terms) -> List<PartId> {
+  spares.reserved(harbor, terms.date).filter(id => {
+    fitted = spares.as_fitted(harbor.parts[id], terms.date)
+    not forecast.will_last(fitted, terms.limit, terms.deadline)
+  })
+}
+
 pub fn report(harbor: Harbor, terms: Terms) -> Text {
   if harbor.last_line() is some((mooring, inspected)) and terms.date <= inspected {
     fail TooEarly { mooring, inspected }
@@ -179,7 +187,14 @@ pub fn report(harbor: Harbor, terms: Terms) -> Text {
     text.add(sheet.lines_for(mooring, terms.date, line))
   }
 
-  text + order_for(steps)
+  var order = steps.filter(step => step.remedy is :order).map(step => step.berth.entry.shape())
+  for id in lifted_to_replace(harbor, terms) {
+    last = harbor.parts[id].last()
+    text.add("# {last.mooring} is lifted: replace {last.entry.label}\n")
+    order.push(last.entry.shape())
+  }
+
+  text + order_for(order)
 }
 
 fn entry_for(harbor: Harbor, step: Step) -> Entry {
@@ -197,11 +212,9 @@ fn entry_for(harbor: Harbor, step: Step) -> Entry {
   }
 }
 
-fn order_for(steps: [Step]) -> Text {
+fn order_for(shapes: [Shape]) -> Text {
   var counts = Map<Shape, Int>()
-  for step in steps {
-    if step.remedy is :order { counts.increment(step.berth.entry.shape()) }
-  }
+  for shape in shapes { counts.increment(shape) }
 
   if counts.is_empty() { return "# nothing to order\n" }
   order =

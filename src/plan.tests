@@ -1,6 +1,6 @@
 import ./crew { Hang, Job, Piece, Trims, Yard }
 import ./logbook
-import ./plain
+import ./plain { Pace, Spot }
 
 fn day(text: Str) -> Date { Date.parse(text) else panic("that's a date") }
 
@@ -266,6 +266,18 @@ test "a part that's kept for a lifted mooring is ordered if it wouldn't last" {
     # order shackle 25: 2
 
     """
+}
+
+test "a lifted mooring's part is ordered for 365 days, if it's due by the deadline once fitted" {
+  log = "2024-10-01 X: S1 20 new\n2025-10-01 X: S1 20 18\n2025-12-01 X: lifted"
+  ordered = "# X is lifted: replace S1\n# order shackle 20: 1\n"
+  expect plan_for(log, "2026-12-01") == ordered
+  expect plan_for(log, "2026-12-02") == "# nothing to order\n"
+
+  later = log.replace("2025-12-01", "2026-06-01")
+  expect plan_for(later, "2027-05-31") == ordered
+  expect plan_for(later, "2027-05-31", limit: 75) == "# nothing to order\n"
+  expect plan_for("2026-10-01 X: S1 20 used 16.1\n2026-10-02 X: lifted") == "# nothing to order\n"
 }
 
 test "a part that's reported left off isn't a spare, even after another mooring has had it" {
@@ -646,8 +658,15 @@ fn plain_is_available(yard: Yard, id: Int, terms: Terms) -> Bool {
   })
 }
 
-// There's a measured spot, and none needs measuring again. Each is above the limit now, and isn't
-// below it on the day after the deadline.
+// The spot of a piece ashore is above the limit now. If the piece is fitted on the day of the work,
+// it isn't below it on the day after the deadline.
+fn plain_spot_lasts(piece: Piece, spot: Spot, pace: Pace, terms: Terms) -> Bool {
+  end = piece.days_in_water + time.days_between(terms.date, terms.deadline) + 1
+  margin = spot.thickness * 100 - spot.size * terms.limit
+  margin > 0 and margin * pace.days >= 100 * pace.loss * (end - spot.days_in_water)
+}
+
+// There's a measured spot, none needs measuring again, and each lasts.
 fn plain_can_replace(spare: Piece, old_piece: Piece, terms: Terms) -> Bool {
   if plain.spots(spare).is_empty() or not plain.to_measure(spare, terms.deadline).is_empty() {
     return false
@@ -655,11 +674,7 @@ fn plain_can_replace(spare: Piece, old_piece: Piece, terms: Terms) -> Bool {
 
   paces = [spare, old_piece].filter_map(piece => plain.fastest_pace(piece))
   pace = plain.fastest(paces) else panic("a spare has been measured twice")
-  end = spare.days_in_water + time.days_between(terms.date, terms.deadline) + 1
-  plain.spots(spare).all(spot => {
-    margin = spot.thickness * 100 - spot.size * terms.limit
-    margin > 0 and margin * pace.days >= 100 * pace.loss * (end - spot.days_in_water)
-  })
+  plain.spots(spare).all(spot => plain_spot_lasts(spare, spot, pace, terms))
 }
 
 // A key that puts the thickest first, and then the first in the history.
@@ -739,6 +754,19 @@ fn plain_places(yard: Yard, names: [Text], terms: Terms) -> List<PlainPlace> {
   places
 }
 
+// Whether a piece that's ashore would last if it were fitted on the day of the work.
+fn plain_lasts_again(piece: Piece, terms: Terms) -> Bool {
+  pace = plain.fastest_pace(piece) else Pace { loss: 0, days: 1 }
+  plain.spots(piece).all(spot => plain_spot_lasts(piece, spot, pace, terms))
+}
+
+// Returns a key that puts the order's items in order, and ends with the item.
+fn plain_item(piece: Piece, length: Int) -> (Bool, Int, Int, Text) {
+  size = piece.size / 10
+  item: Text = if piece.is_chain { "chain {size}x{length}" } else { "shackle {size}" }
+  (not piece.is_chain, piece.size, length, item)
+}
+
 // Works out the plan for the moorings that the work list names.
 fn plain_plan(yard: Yard, names: [Text], terms: Terms) -> Text {
   var text = "", order = List<(Bool, Int, Int, Text)>()
@@ -754,13 +782,18 @@ fn plain_plan(yard: Yard, names: [Text], terms: Terms) -> Text {
       piece = place.piece
       size: Text = "{piece.size / 10}" + if piece.is_chain { "x{place.length}" } else { "" }
       entries.push("{crew.label_at(place.position)} {size}{place.mark}")
-      if place.mark == " new" {
-        kind = if piece.is_chain { "chain" } else { "shackle" }
-        order.push((not piece.is_chain, piece.size, place.length, "{kind} {size}"))
-      }
+      if place.mark == " new" { order.push(plain_item(piece, place.length)) }
     }
 
     text += "{terms.date} {name}: {entries.join("; ")}\n"
+  }
+
+  for number in 0..3 {
+    for (label, piece, landed) in yard.laid_up(number) {
+      if time.days_between(landed, terms.date) > 365 or plain_lasts_again(piece, terms) { continue }
+      text += "# B{number} is lifted: replace {label}\n"
+      order.push(plain_item(piece, piece.links.size - 1))
+    }
   }
 
   order.sort()

@@ -80,13 +80,10 @@ pub fn available(harbor: Harbor, date: Date) -> List<PartId> {
   }
 
   left_off = reported_parts(harbor)
+  kept = Set.of(reserved(harbor, date))
   var ids = List<PartId>()
   for id, part in harbor.parts {
-    if part.last().until is not none
-        and not left_off.has(id)
-        and not is_reserved(harbor, part, date) {
-      ids.push(id)
-    }
+    if part.last().until is not none and not left_off.has(id) and not kept.has(id) { ids.push(id) }
   }
 
   ids
@@ -109,12 +106,8 @@ fn reported_parts(harbor: Harbor) -> Set<PartId> {
   Set.of(parts.map(part => part.id))
 }
 
-fn is_reserved(harbor: Harbor, part: Part, date: Date) -> Bool {
-  last = part.last()
-  last.until is some(landed)
-    and time.days_between(landed, date) <= days_reserved
-    and harbor.is_lifted_since(last.mooring, landed)
-}
+// Returns the parts that a plan of this date keeps for their lifted moorings.
+pub fn reserved(harbor: Harbor, date: Date) -> List<PartId> { harbor.laid_up(date, days_reserved) }
 
 // Returns none unless the measurements vouch for the part, and it would last.
 fn spare_from(id: PartId, part: Part, terms: Terms) -> Spare? {
@@ -130,7 +123,7 @@ fn spare_from(id: PartId, part: Part, terms: Terms) -> Spare? {
   Spare { id, fitted, spots, thinnest }
 }
 
-// Returns a spare as it would be if it were fitted whole on the date.
+// Returns a part ashore as it would be if it were fitted whole on the date.
 pub fn as_fitted(part: Part, date: Date) -> Part {
   claim result.size() == part.size()
 

@@ -2,13 +2,16 @@
 import time { Date }
 import unicode
 import ./forecast { Forecast, Percent, has_reached_limit, is_as_urgent, is_due_by }
-import ./harbor { Harbor, LeftOff, Standing }
+import ./harbor { Harbor, LeftOff, PartId, Standing }
 import ./inspection { describe_length, kind_of }
 import ./wear
 
 // Winter work runs from November to March.
 const first_winter_month = 11
 const last_winter_month = 3
+
+// A lifted mooring's worn parts are named until the deadline is more than this after the lift.
+const max_days_lifted = 730
 
 table Action  | title: Str {
   now         | "now"
@@ -203,14 +206,26 @@ pub fn winter_moorings(harbor: Harbor, limit: Percent, deadline: Date) -> List<S
   jobs.map(job => harbor.standing(job.mooring))
 }
 
+// Returns the parts that are at their limits, of the moorings that were lately lifted.
+fn worn_while_lifted(harbor: Harbor, limit: Percent, deadline: Date) -> List<PartId> {
+  lifted = harbor.laid_up(deadline, max_days_lifted)
+  lifted.filter(id => forecast.is_at_limit(harbor.parts[id], limit))
+}
+
 pub fn report(harbor: Harbor, limit: Percent, deadline: Date) -> Text {
   var rows: List<List<Text>> = [
     ["mooring", "work", "part", "size", "mm", "measured", "mm/year", "reaches limit", "notes"],
   ]
   for job in jobs_for(harbor, limit, deadline) { rows.push(row(job)) }
 
+  warnings = worn_while_lifted(harbor, limit, deadline).map(id => {
+    last = harbor.parts[id].last()
+    "{last.mooring} is lifted: {last.entry.label} is at its limit\n"
+  })
+
   "Work list for a limit of {limit}% of size, to last until {deadline}\n\n"
     + unicode.format_table(rows, [:left, :left, :left, :right, :right, :left, :right])
+    + if warnings.is_empty() { "" } else { "\n" + warnings.join("") }
 }
 
 fn row(job: Job) -> List<Text> {

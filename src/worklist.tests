@@ -37,6 +37,8 @@ test "each mooring in the water has a row, and the most urgent come first" {
     A        later        C1 at 4 m  20.0  19.5  2022-01-01     0.50  2028-12-30
     I        later        S1         20.0  20.0  2022-01-01     0.00  not wearing
 
+    G is lifted: S1 is at its limit
+
     """
 }
 
@@ -696,6 +698,28 @@ test "a lifted mooring's parts that are at their limits are named after the tabl
     """
 }
 
+test "a lifted mooring's parts come from the seabed up, and only until it's laid again" {
+  lifted = """
+    2026-01-01 B: S1 20 used 16
+    2026-10-01 B: S2 20 used 16; C1 20x7 used 19@7; S1 20; S3 20 used 16
+    2026-10-02 B: lifted
+    2026-10-01 A: C1 20x8 used 15@0 19@8; S9 20 used 16
+    2026-10-02 A: C1 20x7 cut:1/0; S1 20 from:A/S9
+    2026-10-03 A: lifted
+    2026-10-01 C: lifted
+    """
+  expect rows_for(lifted).lines()[1..] == [
+    "",
+    "A is lifted: S1 is at its limit",
+    "B is lifted: S2 is at its limit",
+    "B is lifted: S1 is at its limit",
+    "B is lifted: S3 is at its limit",
+  ]
+
+  laid = "2026-11-01 B: S1 25 new\n2026-11-02 B: {each("S1 25", "lifted")}"
+  expect not rows_for("{lifted}\n{laid}").contains("B is lifted")
+}
+
 test "all metal that has measured at its limit is named, in the water or lately lifted" (
   days: List<List<crew.Job>>,
   seed: u32,
@@ -793,6 +817,21 @@ fn plain_row(yard: Yard, number: Int, limit: Int, deadline: Date) -> PlainRow? {
   }
 }
 
+// Returns the lines that follow the table.
+fn plain_lifted(yard: Yard, limit: Int, deadline: Date) -> List<Text> {
+  var lines: List<Text> = [""]
+  for number in 0..3 {
+    for (label, piece, landed) in yard.laid_up(number) {
+      is_worn = plain.spots(piece).any(spot => spot.thickness * 100 <= spot.size * limit)
+      if is_worn and deadline.day_number() - landed.day_number() <= 730 {
+        lines.push("B{number} is lifted: {label} is at its limit")
+      }
+    }
+  }
+
+  if lines.size > 1 { lines } else { [] }
+}
+
 test "the printed work list is that of a plain model" (days: List<List<crew.Job>>, seed: u32) {
   yard = crew.yard_after(days, seed)
   harbor = yard.harbor()
@@ -801,6 +840,7 @@ test "the printed work list is that of a plain model" (days: List<List<crew.Job>
     rows = [0, 1, 2].filter_map(number => plain_row(yard, number, limit, deadline))
     printed =
       report(harbor, limit, deadline).lines()[3..].map(line => line.words().list().join(" "))
-    expect printed == rows.sorted_by(one => one.rank).map(one => one.text)
+    expect printed
+      == rows.sorted_by(one => one.rank).map(one => one.text) + plain_lifted(yard, limit, deadline)
   }
 }
