@@ -186,6 +186,33 @@ test "a spare is vouched for, and was neither left off nor lifted within a year"
     """
 }
 
+test "a part that went unmeasured for over 180 days before it was replaced is no spare" {
+  log = """
+    2022-10-01 A: S1 25 new
+    2025-10-01 A: S1 25 23.5
+    2026-10-01 A: S1 25 new # the old one measured 19
+    2020-10-01 B: S1 25 new; S2 20 new; S3 22 new; S4 28 new; C1 20x8 new
+    2026-10-01 B: S1 25 20.3; S2 20 16; S3 22 17.6; S4 28 22.4; C1 20x8 16@0 16.5@8
+    2022-10-01 W: S1 20 new; S2 22 new
+    2025-10-01 W: S1 20 19.5; S2 22 21.5
+    2026-03-30 W: S1 20 new; S2 22
+    2026-03-31 W: S1 20; S2 22 new
+    2022-10-01 X: S1 28 new
+    2024-12-01 X: S1 28 27.5
+    2025-10-01 X: lifted
+    2022-10-01 Y: C1 20x12 new
+    2025-10-01 Y: C1 20x12 19.4@0 19.7@12
+    2026-10-01 Y: C1 20x12 new
+    """
+  expect plan_for(log, "2027-01-05") == """
+    2027-01-05 B: S1 25 new; S2 20 from:W/S1@2025-10-01; S3 22 new; S4 28 from:X/S1@2024-12-01; C1 20x8 new
+    # order chain 20x8: 1
+    # order shackle 22: 1
+    # order shackle 25: 1
+
+    """
+}
+
 test "a whole spare has the same size and length, and turning comes first" {
   log = """
     2023-10-01 A: C1 20x8 new
