@@ -550,6 +550,12 @@ pub fn Harbor.berths(self, mooring: Str) -> List<Berth> {
   })
 }
 
+pub spec fn Harbor.has_lifted_line(self, mooring: Str, date: Date) -> Bool {
+  any listing in listings_of(@listings, mooring) {
+    listing.date == date and listing.parts.size == 0
+  }
+}
+
 // Returns the parts that came ashore with a mooring that's still lifted, at most so many days
 // before the date, and haven't been borrowed since. They're by mooring, and from the seabed up.
 pub fn Harbor.laid_up(self, date: Date, max_days: Int) -> List<PartId> {

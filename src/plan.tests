@@ -561,6 +561,44 @@ test "a shackle isn't cut from a chain of its size" {
   expect mark_for_shackle(spare) == "new"
 }
 
+type Removal = for_new | for_used | for_borrowed | for_another_label | for_nothing
+type Excess = Int where 0 <= it <= 3
+type UnmeasuredDays = Int where 181 <= it <= 380
+
+// X's part is sound when it's last measured, but is worn out when the crew next looks at it. That
+// day's line has no place to say so. A needs one just like it, or one that can be cut from it.
+test "a part that the crew took off as worn out is never fitted again" (
+  is_chain: Bool,
+  excess: Excess,
+  removal: Removal,
+  wait: UnmeasuredDays,
+  is_listed_between: Bool,
+  is_lifted_later: Bool,
+) {
+  (label, at) = if is_chain { ("C1", "@4") } else { ("S1", "") }
+  needed: Text = if is_chain { "20x8" } else { "20" }
+  size: Text = if is_chain { "20x{8 + excess}" } else { "20" }
+  found = day("2025-10-01").plus_days(wait) else panic("the calendar is long enough")
+  successor: Text = match removal {
+    :for_new => "; {label} {size} new"
+    :for_used => "; {label} {size} used"
+    :for_borrowed => "; {label} {size} from:Y/{label}"
+    :for_another_label => "; {label}0 {size} new"
+    :for_nothing => ""
+  }
+
+  plan = plan_for("""
+    2026-10-01 A: {label} {needed} used 16{at}
+    2023-10-01 Y: {label} {size} new
+    2023-10-01 X: S2 30 new; {label} {size} new
+    2025-10-01 X: S2 30; {label} {size} 19.8{at}
+    {if is_listed_between { "2026-03-01 X: S2 30; {label} {size}" } else { "" }}
+    {found} X: S2 30{successor}
+    2026-11-01 X: {if is_lifted_later { "lifted" } else { "S2 30" }}
+    """)
+  expect plan.contains("A: {label} {needed} new\n") and not plan.contains("from:")
+}
+
 // The rest of this file tries plans on the model crew's harbor.
 
 // A harbor that's inspected all over before each day's jobs, so that it has spares worth fitting.

@@ -27,11 +27,22 @@ pub spec fn Spares.has(self, shape: Shape, id: Int) -> Bool {
   @by_shape.get(shape) is some(spares) and any spare in spares { spare.id == id }
 }
 
-// The part is ashore, and no mooring on the work list has left it off.
+// The part is ashore, no mooring on the work list has left it off, and the crew can't have taken it
+// off for wear that the log doesn't show.
 pub spec fn is_available(harbor: Harbor, id: Int) -> Bool {
   0 <= id < harbor.parts.size
     and harbor.parts[id].last().until is not none
     and not is_reported(harbor, id)
+    and is_known_as_landed(harbor, harbor.parts[id])
+}
+
+// The part came ashore because its whole mooring did, or at most 180 days after a measurement.
+spec fn is_known_as_landed(harbor: Harbor, part: Part) -> Bool {
+  opaque
+  landed = part.last().until else return false
+  harbor.has_lifted_line(part.last().mooring, landed) or any visit in part.visits {
+    visit.entry.readings.size > 0 and time.days_between(visit.date, landed) <= 180
+  }
 }
 
 pub spec fn is_free(harbor: Harbor, shape: Shape, id: Int) -> Bool {
