@@ -140,6 +140,8 @@ The plan:
   mooring.
 - Nor is a part that came ashore with its mooring 365 days or less before `--date`, unless that
   mooring has been laid again since. A second `lifted` line doesn't restart the count.
+- Nor is one that came ashore more than 180 days after it was last measured at any spot, unless it
+  came ashore by a `lifted` line. That holds even if its mooring has been laid again.
 - Each mooring gets the sheet's comments and then its line, with the places of lent parts filled. A
   part that was left off isn't put back. The order comes last, with chains first, by rising size and
   then length.

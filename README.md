@@ -114,8 +114,10 @@ limit, is due by the deadline or has been lent gets the first of these that serv
 4. `new`, which goes on the order.
 
 A spare is a part that the logs show ashore. It can't be one that the work list says was left off,
-or that came ashore in the 365 days before the work with a mooring that's still lifted. The metal
-that's fitted has to have a measured spot, and none that needs measuring again.
+or that came ashore in the 365 days before the work with a mooring that's still lifted. Nor can it
+have come ashore more than 180 days after it was last measured, unless that was by a `lifted` line,
+since the crew may have found it worn out. The metal that's fitted has to have a measured spot, and
+none that needs measuring again.
 
 A lifted mooring gets no line. But if a part that's kept for it wouldn't last once fitted again on
 `--date`, a new one goes on the order, and the plan says `# A is lifted: replace C1`.
@@ -131,7 +133,8 @@ The plan has limits:
 - The work list gives a chain that was just fitted its fastest rate, even if that's the offcut's.
   The plan passes over a cut that this would make due by the deadline, so that it leaves no work for
   this winter.
-- It can't know that a spare was scrapped, so check that each is still in the yard.
+- It can't know that a spare was scrapped, or was condemned within 180 days of its last measurement,
+  so check that each is still in the yard and sound.
 - It doesn't put back a part that was left off. Like any line, the plan's ends that warning, and a
   later plan may then take the part for a spare.
 

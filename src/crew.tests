@@ -43,6 +43,7 @@ pub data Piece {
   marks: Text = "",  // what today's line has to say about it
   listed: Listed? = none,
   first_entry: (Date, Text)? = none,  // its date and place
+  taken_off: Date? = none,            // when it came ashore, unless that was with its whole mooring
 }
 
 // A piece's last entry in the log.
@@ -113,7 +114,8 @@ pub fn turning_days(turns: Turns) -> List<List<Job>> {
 // What's cut from each end of the six chains.
 pub type Trims = [(Offcut, Offcut); 6]
 
-// Returns days of work that leave six long chains ashore, and shorter ones in the water.
+// Returns days of work that leave six long chains ashore, and shorter ones in the water. Four
+// come ashore with their moorings, and so are spares however long they had gone unmeasured.
 pub fn shortening_days(ashore: Trims, in_water: Trims) -> List<List<Job>> {
   berths = List.filled_by(6, at => Berth { buoy: at / 2, position: at % 2 * 2 })
   inspections = berths.map(berth => Job.inspect(berth.buoy))
@@ -121,6 +123,7 @@ pub fn shortening_days(ashore: Trims, in_water: Trims) -> List<List<Job>> {
     List.filled_by(6, at => Job.cut(berths[at], ashore[at].0 / 2, ashore[at].1 / 2)),
     inspections,
     inspections,
+    [:lift(0), :lift(1)],
     berths.map(berth => Job.replace(berth, is_new: berth.position == 0)),
     List.filled_by(6, at => Job.cut(berths[at], in_water[at].0, in_water[at].1)),
   ]
@@ -296,6 +299,10 @@ fn Yard.write_lines(edit self) {
     if entries.is_empty() { laid_up = @buoys[buoy].laid_up }
     for position, before in @buoys[buoy].listed {
       id = before else continue
+      if @spares.has(id) and @pieces[id].listed?.buoy == buoy and not entries.is_empty() {
+        @pieces[id].taken_off = @today
+      }
+
       if pieces[position] is not none or pieces.has(before) { continue }
       if entries.is_empty() {
         laid_up.push((id, @today))
@@ -350,5 +357,6 @@ fn Yard.write_entry(edit self, berth: Berth, id: Int) -> Text {
   }
 
   piece.marks = ""
+  piece.taken_off = none
   entry
 }

@@ -556,6 +556,13 @@ pub spec fn Harbor.has_lifted_line(self, mooring: Str, date: Date) -> Bool {
   }
 }
 
+pub fn Harbor.was_lifted_on(self, mooring: Str, date: Date) -> Bool {
+  claim result == @has_lifted_line(mooring, date)
+
+  listing = @listings.get(mooring)?.get(@listings_before(date, mooring).size) else return false
+  listing.date == date and listing.parts.is_empty()
+}
+
 // Returns the parts that came ashore with a mooring that's still lifted, at most so many days
 // before the date, and haven't been borrowed since. They're by mooring, and from the seabed up.
 pub fn Harbor.laid_up(self, date: Date, max_days: Int) -> List<PartId> {

@@ -177,10 +177,11 @@ test "a spare is vouched for, and was neither left off nor lifted within a year"
     2025-10-02 Z: lifted
     """)
   expect plan == """
-    2026-12-01 A: S1 20 from:U/S1@2025-10-01; S2 22 new; S3 25 new; S4 28 new; S5 32 from:Y/S1@2025-10-01; S6 38 new
+    2026-12-01 A: S1 20 from:U/S1@2025-10-01; S2 22 new; S3 25 new; S4 28 new; S5 32 new; S6 38 new
     # order shackle 22: 1
     # order shackle 25: 1
     # order shackle 28: 1
+    # order shackle 32: 1
     # order shackle 38: 1
 
     """
@@ -211,6 +212,18 @@ test "a part that went unmeasured for over 180 days before it was replaced is no
     # order shackle 25: 1
 
     """
+}
+
+test "a measurement anywhere on a chain counts toward those 180 days" {
+  log = """
+    2026-10-01 A: C1 20x8 used 16@0
+    2023-10-01 X: C1 20x10 new
+    2025-10-01 X: C1 20x10 19.8@0 19.8@10
+    2026-09-01 X: C1 20x10 {each("", "19.7@10")}
+    2026-10-01 X: C1 20x10 new
+    """
+  mark = if log.contains("19.7") { "from:X/C1@2026-09-01 cut:0/2" } else { "new" }
+  expect plan_for(log).starts_with("2026-12-01 A: C1 20x8 {mark}\n")
 }
 
 test "a whole spare has the same size and length, and turning comes first" {
@@ -717,7 +730,14 @@ fn plain_is_turned(yard: Yard, piece: Piece, terms: Terms) -> Bool {
 }
 
 fn plain_is_available(yard: Yard, id: Int, terms: Terms) -> Bool {
-  home = yard.buoys[yard.pieces[id].listed?.buoy else panic("every piece has been listed")]
+  piece = yard.pieces[id]
+  measurements = (piece.links + piece.offcuts).flat_map(link => link.measurements)
+  if piece.taken_off is some(date)
+      and measurements.all(one => time.days_between(one.date, date) > 180) {
+    return false
+  }
+
+  home = yard.buoys[piece.listed?.buoy else panic("every piece has been listed")]
   not yard.buoys.any(buoy => buoy.dropped.has(id)) and not home.laid_up.any(((other, date)) => {
     other == id and time.days_between(date, terms.date) <= 365
   })

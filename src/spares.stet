@@ -10,6 +10,9 @@ import ./wear { Rate, Wear }
 // The parts of a lifted mooring are kept for it for this many days.
 const days_reserved = 365
 
+// A part that was taken off its mooring has to have been measured this shortly before.
+const max_days_to_landing = 180
+
 // `fitted` is the part as it would be if it were fitted on the day of the work.
 data Spare { id: PartId, fitted: Part, spots: List<Wear>, thinnest: Thickness }
 
@@ -82,8 +85,8 @@ pub fn Spares.new(harbor: Harbor, terms: Terms) -> Spares {
   Spares { by_shape }
 }
 
-// Returns the parts ashore that are neither reported left off nor kept for a lifted mooring, in the
-// history's order.
+// Returns the parts ashore that aren't reported left off, kept for a lifted mooring or perhaps
+// condemned, in the history's order.
 pub fn available(harbor: Harbor, date: Date) -> List<PartId> {
   claim every id in result { is_available(harbor, id) }
   claim every later in 0..result.size {
@@ -94,10 +97,23 @@ pub fn available(harbor: Harbor, date: Date) -> List<PartId> {
   kept = Set.of(reserved(harbor, date))
   var ids = List<PartId>()
   for id, part in harbor.parts {
-    if part.last().until is not none and not left_off.has(id) and not kept.has(id) { ids.push(id) }
+    landed = part.last().until else continue
+    if left_off.has(id) or kept.has(id) or may_be_condemned(harbor, part, landed) { continue }
+    ids.push(id)
   }
 
   ids
+}
+
+// The line that takes a part off has no place for its measurements, so the crew may have found it
+// far thinner than the log shows. Lifting a mooring says nothing against its parts.
+fn may_be_condemned(harbor: Harbor, part: Part, landed: Date) -> Bool {
+  proved require part.last().until == landed
+  claim result == not is_known_as_landed(harbor, part)
+
+  if harbor.was_lifted_on(part.last().mooring, landed) { return false }
+  measured = part.visits.last_where(visit => not visit.entry.readings.is_empty()) else return true
+  time.days_between(measured.date, landed) > max_days_to_landing
 }
 
 // Returns the parts that the work list says were left off.
