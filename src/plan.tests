@@ -90,6 +90,27 @@ test "a chain isn't turned unless every spot would trade rates" {
   expect plan_for("{first}\n{last} 19.9@4").starts_with("2026-12-01 A: C1 20x8 new\n")
 }
 
+test "a chain isn't turned on a measurement from over 1,095 days before the deadline" {
+  log = """
+    2014-10-01 A: C1 20x8 new
+    2015-10-01 A: C1 20x8 19.7@0 20@8
+    2026-10-01 A: C1 20x8 16.2@0
+    2020-10-01 B: C1 20x8 new
+    2024-11-01 B: C1 20x8 17.6@0 19.8@8
+    2026-10-01 B: C1 20x8 16.4@0
+    2020-10-01 C: C1 20x8 new
+    2024-10-31 C: C1 20x8 17.6@0 19.8@8
+    2026-10-01 C: C1 20x8 16.4@0
+    """
+  expect plan_for(log, "2027-01-05") == """
+    2027-01-05 A: C1 20x8 new
+    2027-01-05 B: C1 20x8 rev
+    2027-01-05 C: C1 20x8 new
+    # order chain 20x8: 2
+
+    """
+}
+
 test "a chain that hangs above another is turned where it is, unless it has just moved" {
   fitted = "2023-10-01 A: C1 30x5 new; C2 20x8 new"
   expect plan_for("{fitted}\n2026-10-01 A: C1 30x5; C2 20x8 16.7@0 19.7@8")
