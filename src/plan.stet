@@ -39,6 +39,14 @@ spec fn can_stay(harbor: Harbor, berth: Berth, terms: Terms) -> Bool {
     )
 }
 
+// The part is still in its place, and none of the measurements that it's judged by is too old.
+spec fn can_be_turned(harbor: Harbor, berth: Berth, terms: Terms) -> Bool {
+  opaque
+  berth.part < harbor.parts.size
+    and harbor.parts[berth.part].is_in(berth.mooring)
+    and wear.is_all_recent(harbor.parts[berth.part], terms.deadline)
+}
+
 // **No spare is fitted twice,** whether whole or cut.
 spec fn takes_no_spare_twice(steps: [Step]) -> Bool {
   every later in 0..steps.size {
@@ -50,7 +58,7 @@ spec fn takes_no_spare_twice(steps: [Step]) -> Bool {
 
 fn remedy_for(harbor: Harbor, berth: Berth, edit spares: Spares, terms: Terms) -> Remedy {
   claim (result is :keep) == can_stay(harbor, berth, terms)
-  claim if result is :turn { harbor.parts[berth.part].is_in(berth.mooring) }
+  claim if result is :turn { can_be_turned(harbor, berth, terms) }
   claim if result is :fit(id) {
     (old spares).has(berth.entry.shape(), id) and not spares.has(berth.entry.shape(), id)
   }
@@ -93,6 +101,11 @@ fn steps_for(harbor: Harbor, moorings: [Standing], terms: Terms) -> List<Step> {
   // A place gets a remedy exactly if its part won't last or has been lent.
   claim every step in result {
     (step.remedy is :keep) == can_stay(harbor, step.berth, terms)
+  }
+
+  // **No chain is turned on old measurements.**
+  claim every step in result {
+    if step.remedy is :turn { can_be_turned(harbor, step.berth, terms) }
   }
 
   // **No part is taken that's in the water or reported left off,** or that doesn't fit its place.

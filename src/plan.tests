@@ -728,6 +728,26 @@ test "a plan only takes metal that's really ashore and wasn't left off, and each
   }
 }
 
+// Some links go unmeasured for years in this harbor. Whatever the plan does with old metal, whether
+// it turns it, fits it or cuts it, the crew has to have seen that metal lately.
+test "a plan never rehangs metal on the strength of an old measurement" (
+  days: List<List<Job>>,
+  seed: u32,
+) {
+  round: List<Job> = [:inspect(0), :inspect(1), :inspect(2)]
+  yard = crew.yard_after(List.filled(8, round) + days, seed)
+  harbor = yard.harbor()
+  for terms in terms_to_try(yard) {
+    for part in harbor_of(yard.log.join("\n") + "\n" + report(harbor, terms)).parts {
+      [.., _, last] = part.visits else continue
+      if last.date != terms.date or not (last.has_moved or last.entry.is_reversed) { continue }
+      for spot in wear.of(part) {
+        expect time.days_between(spot.latest.date, terms.deadline) <= 1095
+      }
+    }
+  }
+}
+
 fn from_mark(piece: Piece) -> Text {
   listed = piece.listed else panic("every piece has been listed")
   "from:{listed.place}@{listed.date}"

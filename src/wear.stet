@@ -76,8 +76,22 @@ spec fn is_vouched_for(part: Part, spot: Length, deadline: Date) -> Bool {
     }
   }
 
-  is_watched and any date: Date {
+  is_watched and is_recent(part, spot, deadline)
+}
+
+spec fn is_recent(part: Part, spot: Length, deadline: Date) -> Bool {
+  any date: Date {
     is_known_on(part, spot, date) and time.days_between(date, deadline) <= 1095
+  }
+}
+
+// Every measured spot that hasn't been cut off was measured at most 1,095 days before the deadline.
+pub spec fn is_all_recent(part: Part, deadline: Date) -> Bool {
+  every visit in part.visits {
+    every reading in visit.entry.readings {
+      spot = visit.hanging.spot_at(reading.height)
+      part.last().hanging.height_of(spot) is none or is_recent(part, spot, deadline)
+    }
   }
 }
 
