@@ -126,8 +126,8 @@ The plan:
   up. A part *lasts* if it's neither at its limit nor due by the deadline, so one with no rate
   lasts.
 - Each part that doesn't last, or has been lent, gets the first of these that serves:
-  1. It's turned, if it's a chain that's still there, every measured spot would trade rates, and it
-     would then last.
+  1. It's turned, if it's a chain that's still there, every measured spot still on it would trade
+     rates and was last measured at most 1,095 days before the deadline, and it would then last.
   2. A spare is fitted, unturned, of the kind, size and length on the mooring's last line. It has to
      last with every spot wearing at the faster of the spare's fastest rate and the old part's, for
      all its time in the water since that spot was last measured. A lent part's fastest rate

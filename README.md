@@ -106,7 +106,7 @@ in the work list's order, that can be added to the logs once the work is done. A
 limit, is due by the deadline or has been lent gets the first of these that serves:
 
 1. `rev`, if it's a chain that's still there, all its measured spots would trade rates with their
-   partners, and it would then last.
+   partners and were last measured at most 1,095 days before the deadline, and it would then last.
 2. `from:` a spare of the same kind, size and length that would last at its own fastest rate and at
    the old part's. The one whose thinnest spot is thickest is taken.
 3. `from:` and `cut:`, if it's a chain that can be cut from a longer spare of the same size. Cuts

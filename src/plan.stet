@@ -82,6 +82,7 @@ fn remedy_for(harbor: Harbor, berth: Berth, edit spares: Spares, terms: Terms) -
 // This tries the turn on a copy, so that it's judged just as the next work list will judge it.
 fn is_worth_turning(part: Part, terms: Terms) -> Bool {
   if part.kind() is not :chain { return false }
+  if wear.of(part).any(spot => spot.is_out_of_date(terms.deadline)) { return false }
 
   turned = part.relisted(terms.date, Entry { ..part.last().entry.unmarked(), is_reversed: true })
   wear.of(turned).all(spot => spot.trade is not none)

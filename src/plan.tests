@@ -111,6 +111,16 @@ test "a chain isn't turned on a measurement from over 1,095 days before the dead
     """
 }
 
+test "an old measurement of metal that has been cut off doesn't stop a turn" {
+  plan = plan_for("""
+    2019-10-01 A: C1 20x10 new
+    2020-10-01 A: C1 20x10 19.9@10
+    2023-10-01 A: C1 20x8 cut:0/2 19@0 19.9@8
+    2026-10-01 A: C1 20x8 16.7@0 19.7@8
+    """)
+  expect plan == "2026-12-01 A: C1 20x8 rev\n# nothing to order\n"
+}
+
 test "a chain that hangs above another is turned where it is, unless it has just moved" {
   fitted = "2023-10-01 A: C1 30x5 new; C2 20x8 new"
   expect plan_for("{fitted}\n2026-10-01 A: C1 30x5; C2 20x8 16.7@0 19.7@8")
@@ -767,6 +777,7 @@ fn plain_is_turned(yard: Yard, piece: Piece, terms: Terms) -> Bool {
   turned.hangs.push(Hang { days_in_water: piece.days_in_water + wait, is_only_turn: true })
   piece.is_chain
     and plain.spots(turned).all(spot => spot.old_pace is not none)
+    and plain.spots(piece).all(spot => time.days_between(spot.measured, terms.deadline) <= 1095)
     and plain_lasts(yard, turned, terms)
 }
 

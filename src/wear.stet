@@ -30,8 +30,11 @@ pub data Wear {
 }
 
 pub fn Wear.needs_measuring(self, deadline: Date) -> Bool {
-  @days_watched < min_days_watched
-    or time.days_between(@latest.date, deadline) > max_days_unmeasured
+  @days_watched < min_days_watched or @is_out_of_date(deadline)
+}
+
+pub fn Wear.is_out_of_date(self, deadline: Date) -> Bool {
+  time.days_between(@latest.date, deadline) > max_days_unmeasured
 }
 
 spec fn measures(visit: Visit, spot: Length) -> Bool {
