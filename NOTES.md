@@ -1,12 +1,7 @@
 # Notes
 
 ## Open questions about the spec
-Should `work` forget the rate of metal that has been cut off? The ticket on cutting spares says that
-what's cut off doesn't count against a spare, but also that `work` is unchanged. And `work` gives a
-part that was just fitted its fastest rate, even if that was measured on the offcut. So with a spare
-that went from `20x12 new` to `10@0 19@6 19.2@12` in two years, a plan that cut off the worn end
-would leave its mooring for "this winter", against rule 9. For now rule 9 wins: the plan passes over
-just those cuts, and takes the next best or orders new.
+None.
 
 ## Rules that must always hold
 1. A part is never in two moorings at once.
@@ -154,6 +149,7 @@ Cutting a spare:
 - A cut *serves* if it keeps a measured spot, no kept spot needed measuring again before the cut,
   and the kept spots last as a whole spare's do, at the faster of their own fastest rate and the old
   part's. How thin the offcut is, and when it was measured, don't matter.
-- For rule 9, the kept spots also have to last at the part's fastest rate, which may be an offcut's.
+- For rule 9, the kept spots also have to last at the part's fastest rate, which may be an offcut's,
+  since `work` keeps that rate. The plan passes over a cut that fails this.
 - The cut that wastes the least chain is taken. A tie goes to the one whose thinnest kept spot is
   thickest, then to the first part in the history, and then to cutting the bottom.
