@@ -81,6 +81,8 @@ fn remedy_for(harbor: Harbor, berth: Berth, edit spares: Spares, terms: Terms) -
 
 // This tries the turn on a copy, so that it's judged just as the next work list will judge it.
 fn is_worth_turning(part: Part, terms: Terms) -> Bool {
+  claim if result { wear.is_all_recent(part, terms.deadline) }
+
   if part.kind() is not :chain { return false }
   if wear.of(part).any(spot => spot.is_out_of_date(terms.deadline)) { return false }
 

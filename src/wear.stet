@@ -139,6 +139,13 @@ pub fn of(part: Part) -> List<Wear> {
     }
   }
 
+  claim every wear in result {
+    every deadline: Date {
+      wear.is_out_of_date(deadline)
+        != is_recent(part, part.last().hanging.spot_at(wear.height), deadline)
+    }
+  }
+
   // Only a chain that was turned, and not fitted, moved or cut with it or since, trades rates.
   claim every wear in result { wear.trade is none or was_last_turned(part) }
 
@@ -170,6 +177,13 @@ pub fn of(part: Part) -> List<Wear> {
       wear.height <= part.last().hanging.length() and every deadline: Date {
         (wear.days_watched >= 180 and time.days_between(wear.latest.date, deadline) <= 1095)
           == is_vouched_for(part, part.last().hanging.spot_at(wear.height), deadline)
+      }
+    }
+
+    invariant every wear in spots {
+      wear.height <= part.last().hanging.length() and every deadline: Date {
+        (time.days_between(wear.latest.date, deadline) <= 1095)
+          == is_recent(part, part.last().hanging.spot_at(wear.height), deadline)
       }
     }
 
@@ -429,6 +443,11 @@ proof fn trail_tells(part: Part, spot: Length, trail: [Point], hung_on: Date, da
   claim every deadline: Date {
     is_vouched_for(part, spot, deadline)
       == (days_watched >= 180 and time.days_between(trail[trail.size - 1].date, deadline) <= 1095)
+  }
+
+  claim every deadline: Date {
+    is_recent(part, spot, deadline)
+      == (time.days_between(trail[trail.size - 1].date, deadline) <= 1095)
   }
 
   prove every point in trail {
