@@ -148,18 +148,26 @@ spec fn Harbor.was_inspected(self, mooring: Str, date: Date) -> Bool {
   any listing in listings_of(@listings, mooring) { listing.date == date }
 }
 
-spec fn Harbor.has_entry(self, date: Date, mooring: Str, entry: Entry) -> Bool {
+// The entry is in some part's history, with so many centimeters of chain below it.
+spec fn Harbor.has_entry(self, date: Date, mooring: Str, entry: Entry, below: Int) -> Bool {
   opaque
   any part in @parts {
     any visit in part.visits {
-      visit.date == date and visit.mooring == mooring and visit.entry == entry
+      visit.date == date
+        and visit.mooring == mooring
+        and visit.entry == entry
+        and visit.chain_below.units == below
     }
   }
 }
 
+spec fn centimeters_of(entries: [Entry]) -> Int { entries.sum(entry => entry.length.units) }
+
 pub spec fn Harbor.has_recorded(self, inspection: Inspection) -> Bool {
-  @was_inspected(inspection.mooring, inspection.date)
-    and every entry in inspection.entries { @has_entry(inspection.date, inspection.mooring, entry) }
+  @was_inspected(inspection.mooring, inspection.date) and every at, entry in inspection.entries {
+    below = centimeters_of(inspection.entries[..at])
+    @has_entry(inspection.date, inspection.mooring, entry, below)
+  }
 }
 
 // Nothing that had been recorded has been lost.
@@ -168,7 +176,11 @@ pub spec fn Harbor.has_all_of(self, before: Harbor) -> Bool {
     every date: Date {
       (not before.was_inspected(mooring, date) or @was_inspected(mooring, date))
         and every entry: Entry {
-          if before.has_entry(date, mooring, entry) { @has_entry(date, mooring, entry) }
+          every below: Int {
+            if before.has_entry(date, mooring, entry, below) {
+              @has_entry(date, mooring, entry, below)
+            }
+          }
         }
     }
   }
@@ -190,6 +202,7 @@ pub fn Harbor.record(edit self, inspection: Inspection) {
   @begin_listing(date, mooring)
   var chain_below: Meters = 0
   for at, entry in inspection.entries {
+    invariant chain_below.units == centimeters_of(inspection.entries[..at])
     invariant every later in at..inspection.entries.size {
       @awaits(date, mooring, inspection.entries[later].label)
     }
@@ -251,7 +264,10 @@ fn Harbor.fit(edit self, date: Date, mooring: Str, entry: Entry, chain_below: Me
   proved require @is_up_to(date) and @awaits(date, mooring, entry.label)
   proved require every reading in entry.readings { reading.height <= entry.length }
   claim @is_up_to(date)
-  claim if succeeds { @has_all_of(old self) and @has_entry(date, mooring, entry) }
+  claim if succeeds {
+    @has_all_of(old self) and @has_entry(date, mooring, entry, chain_below.units)
+  }
+
   claim every label: Text {
     if label != entry.label and (old self).awaits(date, mooring, label) {
       @awaits(date, mooring, label)

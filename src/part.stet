@@ -166,7 +166,7 @@ pub fn Part.new(date: Date, mooring: Str, entry: Entry, chain_below: Meters) -> 
   claim result.visits.size == 1 and result.last().entry == entry
   claim result.last().date == date and result.is_in(mooring)
   claim result.was_at(mooring, entry.label, date)
-  claim result.last().days_in_water == 0
+  claim result.last().days_in_water == 0 and result.last().chain_below == chain_below
 
   visit = Visit {
     date,
@@ -278,6 +278,8 @@ pub fn Part.inspect(edit self, date: Date, mooring: Str, entry: Entry, chain_bel
   claim if succeeds {
     @visits.size == old @visits.size + 1 and @last().entry == entry and @is_in(mooring)
   }
+
+  claim if succeeds { @last().chain_below == chain_below }
 
   // Earlier measurements are kept, and stay on the same spots.
   claim every at, visit in old @visits {

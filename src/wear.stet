@@ -431,6 +431,22 @@ pub fn faster(one: Rate?, other: Rate?) -> Rate? {
   if a.loss * b.days >= b.loss * a.days { a } else { b }
 }
 
+// **The measurements that vouch for a spot were taken at its present height above the seabed.**
+// That goes for each visit from the one at this position on, however the parts below were changed.
+pub proof fn stays_at_its_height(part: Part, at: Int, height: Length) {
+  require 0 <= at < part.visits.size and has_hung_since(part, part.visits[at].date)
+  require height <= part.last().hanging.length()
+  claim every visit in part.visits[at..] {
+    visit.chain_below == part.last().chain_below
+      and visit.hanging.length() == part.last().hanging.length()
+      and visit.hanging.has_at(height, part.last().hanging.spot_at(height))
+  }
+
+  decreases part.visits.size - at
+
+  if at + 1 < part.visits.size { stays_at_its_height(part, at + 1, height) }
+}
+
 // A spot's trail has all that's needed to tell whether its history vouches for it.
 proof fn trail_tells(part: Part, spot: Length, trail: [Point], hung_on: Date, days_watched: Int) {
   require trail.size > 0 and is_in_order(trail)
