@@ -579,18 +579,53 @@ pub fn Harbor.was_lifted_on(self, mooring: Str, date: Date) -> Bool {
   listing.date == date and listing.parts.is_empty()
 }
 
+// The part came ashore at most so many days before the date, and every line that its mooring has
+// had since it was last listed says `lifted`.
+pub spec fn Harbor.is_laid_up(self, id: Int, date: Date, max_days: Int) -> Bool {
+  if not (0 <= id < @parts.size) { return false }
+  last = @parts[id].last()
+  last.until is some(landed)
+    and time.days_between(landed, date) <= max_days
+    and every listing in listings_of(@listings, last.mooring) {
+      listing.date <= last.date or listing.parts.size == 0
+    }
+}
+
 // Returns the parts that came ashore with a mooring that's still lifted, at most so many days
 // before the date, and haven't been borrowed since. They're by mooring, and from the seabed up.
 pub fn Harbor.laid_up(self, date: Date, max_days: Int) -> List<PartId> {
-  @listings.keys().sorted().flat_map(mooring => @laid_up_with(mooring, date, max_days))
+  claim every id: PartId { result.has(id) == @is_laid_up(id, date, max_days) }
+
+  names = @listings.keys().sorted()
+  prove every part in @parts { names.has(part.last().mooring) }
+  names.flat_map(mooring => @laid_up_with(mooring, date, max_days))
 }
 
 fn Harbor.laid_up_with(self, mooring: Str, date: Date, max_days: Int) -> List<PartId> {
+  claim every id: PartId {
+    result.has(id) == (@is_laid_up(id, date, max_days) and @parts[id].last().mooring == mooring)
+  }
+
   listings = @listings.get(mooring) else panic("a mooring is known from its inspections")
   laid = listings.last_where(listing => not listing.parts.is_empty()) else return []
+  prove every listing in listings { listing.date <= laid.date or listing.parts.size == 0 }
+  prove every id, part in @parts {
+    if @is_laid_up(id, date, max_days) and part.last().mooring == mooring {
+      is_listed(@listings, id, part.last())
+        and part.last().date == laid.date
+        and laid.parts.get(part.last().entry.label) == id
+        and laid.parts.values().has(id)
+    }
+  }
+
+  prove every label, id in laid.parts {
+    @parts[id].was_at(mooring, label, laid.date) and @parts[id].last().date >= laid.date
+  }
+
+  prove every id in laid.parts.values() { id < @parts.size and @parts[id].last().date >= laid.date }
   laid.parts.values().filter(id => {
     last = @parts[id].last()
-    last.date == laid.date
+    last.mooring == mooring
       and last.until is some(landed)
       and time.days_between(landed, date) <= max_days
   })

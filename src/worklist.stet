@@ -208,6 +208,11 @@ pub fn winter_moorings(harbor: Harbor, limit: Percent, deadline: Date) -> List<S
 
 // Returns the parts that are at their limits, of the moorings that were lately lifted.
 fn worn_while_lifted(harbor: Harbor, limit: Percent, deadline: Date) -> List<PartId> {
+  claim every id: PartId {
+    result.has(id)
+      == (harbor.is_laid_up(id, deadline, 730) and has_reached_limit(harbor.parts[id], limit))
+  }
+
   lifted = harbor.laid_up(deadline, max_days_lifted)
   lifted.filter(id => forecast.is_at_limit(harbor.parts[id], limit))
 }
