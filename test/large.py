@@ -74,3 +74,21 @@ with open("log", "a") as log:
     log.write(plan)
 
 assert run("work", "--until", "2020-11-01").count("  measure  ") == MOORINGS * 3
+
+# Each V mooring has swapped its chains, and each W was lifted with a worn-out shackle.
+with open("log", "a") as log:
+    for mooring in range(MOORINGS):
+        log.write(f"2016-10-01 V{mooring}: C1 22x8 new; C2 22x6 new\n")
+        log.write(f"2019-10-01 V{mooring}: C1 22x8 21@0; C2 22x6 21.9@0\n")
+        log.write(f"2019-10-02 V{mooring}: C2 22x6; C1 22x8\n")
+        log.write(f"2016-10-01 W{mooring}: C1 22x8 new; S1 28 new\n")
+        log.write(f"2019-10-01 W{mooring}: C1 22x8 21@0; S1 28 22\n")
+        log.write(f"2019-10-02 W{mooring}: lifted\n")
+
+work = run("work", "--until", "2020-11-01")
+assert work.count("  measure  ") == MOORINGS * 4
+assert work.count(" is lifted: S1 is at its limit\n") == work.count(" is lifted") == MOORINGS
+
+plan = run("plan", "--date", "2019-12-03", "--until", "2020-11-01")
+assert plan.count(" is lifted: replace S1\n") == plan.count("\n") - 1 == MOORINGS
+assert plan.endswith(f"# order shackle 28: {MOORINGS}\n")
