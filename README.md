@@ -149,6 +149,8 @@ Proved, of following the parts:
   and a `from:` entry with the part that its mark names. Every entry of an accepted log is filed.
 - When a chain is marked `rev` or `cut:`, each measurement stays with the metal that was measured.
   Listing a part again, or taking it ashore, changes none of its earlier measurements.
+- Each entry is filed with the length of the chains before it on its line. A part counts as moved
+  exactly if it's marked `from:`, or that length has changed since it was last listed.
 - An entry marked `new` or `used` starts a history of its own, and adds nothing to any other.
 - A log with an unreadable line or a senseless field is refused. An unmarked or borrowed entry is
   accepted exactly if its mark names a part that's free to be there, and its kind, size, length and
@@ -163,17 +165,22 @@ Proved, of the work list:
 - If nothing has been borrowed, is at its limit or is due, the work is "later" exactly if no part's
   forecast is unknown, no measured spot needs measuring again, and the mooring's last line left no
   part off. That a part with no measurements gets an unknown forecast is only tested.
+- The two measurements that vouch for a spot were taken at its present height above the seabed, as
+  the lines give it, and the spot has been at that height on every line since.
 - A mooring's row has a note for each part that its last line left off.
+- A part is named after the table exactly if metal that's still on it has measured at its limit, it
+  came ashore at most 730 days before the deadline with a mooring that's still lifted, and it hasn't
+  been borrowed since. The day that it came ashore, and the order of those lines, are only tested.
 - A spot's thickness is the least that was measured on that metal of that part. Given the spot's
   rate and when it was measured, its date is the last day in the water before a straight line goes
   below the limit. A part's date is no later than any of its spots'. Which spot a row shows is only
   tested.
 - If a spot trades rates with its partner, that line bends at the turn, from the old rate to the new
   one. Such a spot always needs measuring again, so "later" never rests on a traded rate. No spot
-  trades rates if its chain was fitted or cut with the turn, or has been since.
+  trades rates if its chain was fitted, moved or cut with the turn, or has been since.
 - The rate of a series of measurements is the fastest average from any of them to the latest.
-  Making that series, counting the days to a turn, finding partners and choosing whose rate a spot
-  gets are only tested.
+  Making that series, counting the days to a turn, finding partners, the loss since a turn and
+  choosing whose rate a spot gets are only tested.
 
 Proved, of the remedies that a plan chooses:
 - A mooring with a part that's at its limit or due by the deadline is chosen for the plan, and each
@@ -181,6 +188,10 @@ Proved, of the remedies that a plan chooses:
   lasts.
 - No spare is fitted twice, whether whole or cut. The logs show each one ashore, and the work list
   doesn't say that it was left off. That it isn't being kept for a lifted mooring is only tested.
+- Each spare came ashore by a `lifted` line, or at most 180 days after it was last measured. The day
+  that it came ashore is only tested.
+- A chain is only turned if each measured spot still on it was last measured at most 1,095 days
+  before the deadline.
 - Once any cut is made, a spare has the kind, size and length that its place asks for. Reading those
   from the mooring's last line, and finding the places of lent parts, are only tested.
 - A cut only ever takes the place of an order, and changes no other remedy.
@@ -202,6 +213,7 @@ Only tested:
   by the deadline makes the work "now" or "this winter". This too is tested with steady wear.
 - That with a plan's lines added, the logs are accepted and no mooring is for "now" or "this
   winter".
+- What a plan orders for lifted moorings, and that no work is left if they're laid again with it.
 - Whether a plan turns a chain, fits a spare, cuts one or orders new, which spare and which end it
   takes, and its lines and order. The crew's own records have to give the same plan.
 - Which line is blamed for a conflict, and the day that a part went ashore, against a plain model of
