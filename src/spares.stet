@@ -30,8 +30,8 @@ pub spec fn Spares.has(self, shape: Shape, id: Int) -> Bool {
   @by_shape.get(shape) is some(spares) and any spare in spares { spare.id == id }
 }
 
-// The part is ashore, no mooring on the work list has left it off, and the crew can't have taken it
-// off for wear that the log doesn't show.
+// The part is ashore, no mooring on the work list has left it off, and it wasn't taken off long
+// after its last measurement.
 pub spec fn is_available(harbor: Harbor, id: Int) -> Bool {
   0 <= id < harbor.parts.size
     and harbor.parts[id].last().until is not none
