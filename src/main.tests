@@ -3,7 +3,7 @@ import server/scenarios { CommandResult, run_command, write_file }
 import ./legacy { Legacy }
 
 // Runs a test's commands on a machine where the file "log" has these lines.
-fn with_log(lines: [Str], scene: fn()) {
+pub fn with_log(lines: [Str], scene: fn()) {
   scenarios.run(main, autostart: false, files: [("log", lines.join("\n"))], scene)
 }
 
