@@ -1,6 +1,7 @@
 // How fast each spot of a part is wearing. This sees only the one part, so no other's wear can
 // get into its figures.
 import time { Date }
+import ./hanging { Hanging }
 import ./inspection { Length, Millimeters, Thickness }
 import ./part { Part, Visit }
 
@@ -9,6 +10,10 @@ import ./part { Part, Visit }
 const min_days_watched = 180
 const max_days_unmeasured = 1095
 
+// The thickness at a turn may only be an estimate, so a loss since then is spread over at least
+// this many days.
+const min_days_averaged = 180
+
 // The days are days in the water.
 pub data Rate { loss: Thickness, days: Int } where days > 0
 
@@ -16,6 +21,9 @@ pub fn Rate.per_year(self) -> F64 { F64(@loss) * 365.25 / F64(@days) }
 
 // Metal doesn't grow, so the thickness is the least that the spot has measured up to this date.
 pub data Point { date: Date, days_in_water: Int, thickness: Thickness }
+
+// Each measured spot has a *trail* of points, oldest first.
+type Trails = Map<Length, List<Point>>
 
 // A spot that has traded rates wore at its old rate for so many days, from its latest measurement
 // up to the turn. That's 0 if it has been measured since.
@@ -157,8 +165,6 @@ pub fn of(part: Part) -> List<Wear> {
 
   trails = trails_of(part)
   fastest = fastest_of(trails)
-
-  is_used = part.first().entry.origin is :used
   turn = last_turn(part)
   hung_on = part.visits[last_rehung(part.visits)].date
   prove every date: Date { has_hung_since(part, date) == (date >= hung_on) }
@@ -189,40 +195,39 @@ pub fn of(part: Part) -> List<Wear> {
 
     height = part.last().hanging.height_of(spot) else continue
     trail = trails.get(spot) else panic("every measured spot has a trail")
-
-    // Wear depends on where metal hangs. Until a spot has been watched where it is now, it may be
-    // where the wear is worst.
     days_watched = days_spanned(trail, hung_on)
     proof trail_tells(part, spot, trail, hung_on, days_watched)
-    var rate = if days_watched > 0 { rate_of(trail) } else { fastest }
 
-    // A spot that has swapped places with a partner will wear as the partner did.
-    var trade: Trade? = none
-    if turn is some(last)
-        and trails.get(part.last().hanging.turned().spot_at(height)) is some(partner) {
-      own = rate_of(points_since(trail, last.date))
-      if days_watched >= min_days_watched {
-        rate = own
-      } else if last.old_rate(trail) is some(old_rate) and last.old_rate(partner) is some(traded) {
-        rate = faster(faster(traded, own), last.shown_rate(trail, old_rate))
-        days = max(last.days_in_water - trail[trail.size - 1].days_in_water, 0)
-        trade = Trade { old_rate, days }
-      }
-    }
-
-    // One measurement of used metal says nothing of how fast it wears. The others' rate can give it
-    // a date, but can't show that it will last.
-    if is_used and trail.size == 1 and rate?.loss == 0 { rate = none }
-    spots.push(Wear { height, latest: trail[trail.size - 1], rate, days_watched, trade })
+    // The rules for turns come first, and the usual ones cover any spot that they don't.
+    pace = turn?.pace_at(height, trails, days_watched)
+      else Pace { rate: usual_rate(part, trail, days_watched, fastest) }
+    latest = trail[trail.size - 1]
+    spots.push(Wear { height, latest, rate: pace.rate, days_watched, trade: pace.trade })
   }
 
   spots
 }
 
+// How fast a spot wears, as a Wear has it.
+data Pace { rate: Rate?, trade: Trade? = none }
+
+// Returns the rate of a spot that the rules for turns don't cover. `fastest` is the part's.
+fn usual_rate(part: Part, trail: [Point], days_watched: Int, fastest: Rate?) -> Rate? {
+  if days_watched > 0 { return rate_of(trail) }
+
+  // One measurement of used metal says nothing of how fast it wears. The others' rate can give it
+  // a date, but can't show that it will last.
+  if part.first().entry.origin is :used and trail.size == 1 and fastest?.loss == 0 { return none }
+
+  // Wear depends on where metal hangs. Until a spot has been watched where it is now, it may be
+  // where the wear is worst.
+  fastest
+}
+
 // Returns the fastest rate of any spot, even one that has been cut off, by all of its measurements.
 pub fn fastest_rate(part: Part) -> Rate? { fastest_of(trails_of(part)) }
 
-fn fastest_of(trails: Map<Length, List<Point>>) -> Rate? {
+fn fastest_of(trails: Trails) -> Rate? {
   var fastest: Rate? = none
   for _, trail in trails { fastest = faster(fastest, rate_of(trail)) }
   fastest
@@ -248,8 +253,14 @@ fn last_rehung(visits: [Visit]) -> Int {
     else panic("the first visit is marked new or used")
 }
 
-// A line that only turned a chain, and how the chain came to hang where it did until then.
-data Turn { date: Date, days_in_water: Int, hung_before: Date, follows_turn: Bool }
+// A line that only turned a chain. Two measured spots that it made swap heights are *partners*.
+data Turn {
+  date: Date,
+  days_in_water: Int,
+  hanging: Hanging,    // how the chain has hung since
+  hung_before: Date,   // when it came to hang where it did until the turn
+  follows_turn: Bool,  // that was by a turn too
+}
 
 // Returns none unless the last line to fit, move, turn or cut the part only turned it.
 fn last_turn(part: Part) -> Turn? {
@@ -263,8 +274,26 @@ fn last_turn(part: Part) -> Turn? {
   Turn {
     date: visit.date,
     days_in_water: visit.days_in_water,
+    hanging: visit.hanging,
     hung_before: before.date,
     follows_turn: is_only_turned(before),
+  }
+}
+
+// Returns how fast the measured spot at this height wears. That's none if it has no partner, or if
+// too little is known of the two to trade their rates.
+fn Turn.pace_at(self, height: Length, trails: Trails, days_watched: Int) -> Pace? {
+  partner = try trails.get(@hanging.turned().spot_at(height))
+  trail = trails.get(@hanging.spot_at(height)) else panic("every measured spot has a trail")
+  own = rate_of(points_since(trail, @date))
+  if days_watched >= min_days_watched { return Pace { rate: own } }
+
+  // Until then it will wear as its partner did, unless it has shown faster wear since the turn.
+  old_rate = try @old_rate(trail)
+  partners_rate = try @old_rate(partner)
+  Pace {
+    rate: faster(faster(partners_rate, own), @shown_rate(trail, old_rate)),
+    trade: Trade { old_rate, days: max(@days_in_water - trail[trail.size - 1].days_in_water, 0) },
   }
 }
 
@@ -277,7 +306,6 @@ fn Turn.old_rate(self, trail: [Point]) -> Rate? {
 }
 
 // Returns the wear that a spot's latest measurement shows since the turn, or none if it shows none.
-// That's spread over at least 180 days, since the thickness at the turn may only be an estimate.
 fn Turn.shown_rate(self, trail: [Point], old_rate: Rate) -> Rate? {
   before = points_up_to(trail, @date).last() else panic("an old rate comes from measurements")
   latest = trail[trail.size - 1]
@@ -287,7 +315,7 @@ fn Turn.shown_rate(self, trail: [Point], old_rate: Rate) -> Rate? {
   at_turn: Millimeters = before.thickness - Millimeters.units(worn)
   if at_turn <= latest.thickness { return none }
 
-  days = max(latest.days_in_water - @days_in_water, min_days_watched)
+  days = max(latest.days_in_water - @days_in_water, min_days_averaged)
   Rate { loss: at_turn - latest.thickness, days }
 }
 
@@ -312,7 +340,7 @@ fn days_spanned(trail: [Point], since: Date) -> Int {
 }
 
 // The trails end no thicker than any of the visit's first `count` readings.
-spec fn has_readings(trails: Map<Length, List<Point>>, visit: Visit, count: Int) -> Bool {
+spec fn has_readings(trails: Trails, visit: Visit, count: Int) -> Bool {
   every at, reading in visit.entry.readings {
     if at < count {
       reading.height <= visit.hanging.length()
@@ -346,14 +374,13 @@ spec fn has_date(trail: [Point], date: Date) -> Bool {
   any point in trail { point.date == date }
 }
 
-// Returns each spot's measurements, oldest first.
-fn trails_of(part: Part) -> Map<Length, List<Point>> {
+fn trails_of(part: Part) -> Trails {
   claim every visit in part.visits { has_readings(result, visit, visit.entry.readings.size) }
   claim every spot, trail in result { ends_in_reading(part, spot, trail) }
   claim every spot, trail in result { is_dated_rightly(part, spot, trail, part.last().date) }
 
   first = part.first()
-  var trails = Map<Length, List<Point>>()
+  var trails = Trails()
   for done, visit in part.visits {
     invariant every earlier in part.visits[..done] {
       has_readings(trails, earlier, earlier.entry.readings.size)
