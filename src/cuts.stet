@@ -3,8 +3,8 @@ import ./forecast { Percent }
 import ./harbor { Harbor, PartId }
 import ./inspection { Cut, Length, Shape, Thickness }
 import ./part { Part }
-import ./plan { Terms }
 import ./spares { is_available }
+import ./terms { Terms }
 import ./wear { Rate, Wear }
 
 // `fitted` is the chain as it would be if it were fitted whole on the day of the work, and `rate`

@@ -9,6 +9,7 @@ import ./legacy
 import ./logbook { Line }
 import ./plan
 import ./sheet
+import ./terms { Terms }
 import ./worklist
 
 const default_limit: Percent = 80
@@ -85,7 +86,7 @@ fn run(command: Command, today: Date) -> Text {
     }
     :plan(logs, options) => {
       deadline = options.until else worklist.default_deadline(today)
-      terms = plan.Terms { date: options.date, limit: options.limit, deadline }
+      terms = Terms { date: options.date, limit: options.limit, deadline }
       plan.report(logbook.follow(read_lines(logs), today), terms)
     }
     :sheet(logs, options) => sheet.report(logbook.follow(read_lines(logs), today), options.date)

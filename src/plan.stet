@@ -2,17 +2,15 @@
 // order for that.
 import time { Date }
 import ./cuts { Stock, keeps_worn_spot, leaves_shape }
-import ./forecast { Percent, is_due_by }
+import ./forecast { is_due_by }
 import ./harbor { Berth, Harbor, PartId, Standing }
 import ./inspection { Cut, Entry, Shape }
 import ./part { Part }
 import ./sheet { TooEarly }
 import ./spares { Spares, is_available, is_free }
+import ./terms { Terms }
 import ./wear
 import ./worklist
-
-// The work is done on the date, and what's then in the water has to last until the deadline.
-pub data Terms { date: Date, limit: Percent, deadline: Date }
 
 // The day of the work is after the deadline.
 pub data TooLate { deadline: Date }

@@ -1,4 +1,5 @@
 import ./crew { Hang, Job, Piece, Trims, Yard }
+import ./forecast { Percent }
 import ./logbook
 import ./plain { Pace, Spot }
 

@@ -4,7 +4,7 @@ import ./forecast
 import ./harbor { Harbor, LeftOff, PartId }
 import ./inspection { Entry, Shape, Thickness }
 import ./part { Part }
-import ./plan { Terms }
+import ./terms { Terms }
 import ./wear { Rate, Wear }
 
 // The parts of a lifted mooring are kept for it for this many days.
