@@ -187,7 +187,7 @@ Proved, of the remedies that a plan chooses:
   part in a chosen mooring is considered. A part is left as it is exactly if it's still there and
   lasts.
 - No spare is fitted twice, whether whole or cut. The logs show each one ashore, and the work list
-  doesn't say that it was left off. That it isn't being kept for a lifted mooring is only tested.
+  doesn't say that it was left off. Nor is it being kept for a lifted mooring.
 - Each spare came ashore by a `lifted` line, or at most 180 days after it was last measured. The day
   that it came ashore is only tested.
 - A chain is only turned if each measured spot still on it was last measured at most 1,095 days

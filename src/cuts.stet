@@ -1,9 +1,10 @@
 // The chains ashore that a plan may cut down to fit a place.
+import time { Date }
 import ./forecast { Percent }
 import ./harbor { Harbor, PartId }
 import ./inspection { Cut, Length, Shape, Thickness }
 import ./part { Part }
-import ./spares { is_available }
+import ./spares { is_spare }
 import ./terms { Terms }
 import ./wear { Rate, Wear }
 
@@ -68,17 +69,17 @@ spec fn Chain.describes(self, part: Part) -> Bool {
     }
 }
 
-pub spec fn Stock.is_from(self, harbor: Harbor) -> Bool {
+pub spec fn Stock.is_from(self, harbor: Harbor, date: Date) -> Bool {
   every chain in @chains {
-    is_available(harbor, chain.id) and chain.describes(harbor.parts[chain.id])
+    is_spare(harbor, chain.id, date) and chain.describes(harbor.parts[chain.id])
   }
 }
 
 pub fn Stock.new(harbor: Harbor, terms: Terms) -> Stock {
-  claim result.is_from(harbor)
+  claim result.is_from(harbor, terms.date)
 
   var chains =
-    spares.available(harbor, terms.date).filter_map(id => chain_from(id, harbor.parts[id], terms))
+    spares.spare_ids(harbor, terms.date).filter_map(id => chain_from(id, harbor.parts[id], terms))
   chains.sort_by(chain => (chain.size, chain.length))
   Stock { chains }
 }
@@ -193,10 +194,10 @@ pub proof fn offer_is_sound(
   stock: Stock,
   offer: Offer,
   shape: Shape,
-  limit: Percent,
+  terms: Terms,
 ) {
-  require stock.is_from(harbor) and stock.offers(offer, shape, limit)
-  claim is_available(harbor, offer.spare)
+  require stock.is_from(harbor, terms.date) and stock.offers(offer, shape, terms.limit)
+  claim is_spare(harbor, offer.spare, terms.date)
     and leaves_shape(harbor.parts[offer.spare], offer.cut, shape)
-    and not keeps_worn_spot(harbor.parts[offer.spare], offer.cut, limit)
+    and not keeps_worn_spot(harbor.parts[offer.spare], offer.cut, terms.limit)
 }

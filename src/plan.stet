@@ -7,7 +7,7 @@ import ./harbor { Berth, Harbor, PartId, Standing }
 import ./inspection { Cut, Entry, Shape }
 import ./part { Part }
 import ./sheet { TooEarly }
-import ./spares { Spares, is_available, is_free }
+import ./spares { Spares, is_spare, is_spare_of_shape }
 import ./terms { Terms }
 import ./wear
 import ./worklist
@@ -111,7 +111,9 @@ fn steps_for(harbor: Harbor, moorings: [Standing], terms: Terms) -> List<Step> {
 
   // **No part is taken that's in the water or reported left off,** or that doesn't fit its place.
   claim every step in result {
-    if step.remedy is :fit(id) { is_free(harbor, step.berth.entry.shape(), id) }
+    if step.remedy is :fit(id) {
+      is_spare_of_shape(harbor, id, terms.date, step.berth.entry.shape())
+    }
   }
 
   claim every step in result { step.remedy is not :cut(_, _) }
@@ -121,7 +123,7 @@ fn steps_for(harbor: Harbor, moorings: [Standing], terms: Terms) -> List<Step> {
   for berth in moorings.flat_map(mooring => harbor.berths(mooring.name)) {
     invariant every step in steps {
       if step.remedy is :fit(id) {
-        is_free(harbor, step.berth.entry.shape(), id)
+        is_spare_of_shape(harbor, id, terms.date, step.berth.entry.shape())
           and not spares.has(step.berth.entry.shape(), id)
       }
     }
@@ -145,11 +147,10 @@ fn with_cuts(harbor: Harbor, steps: [Step], terms: Terms) -> List<Step> {
         or (step.remedy is :order and result[at].remedy is :cut(_, _)))
   }
 
-  // **A cut spare is free to take, fits its place and keeps no spot that has measured at its
-  // limit.**
+  // **What's cut is a spare, fits its place and keeps no spot that has measured at its limit.**
   claim every step in result {
     if step.remedy is :cut(id, cut) {
-      is_available(harbor, id)
+      is_spare(harbor, id, terms.date)
         and leaves_shape(harbor.parts[id], cut, step.berth.entry.shape())
         and not keeps_worn_spot(harbor.parts[id], cut, terms.limit)
     }
@@ -165,7 +166,7 @@ fn with_cuts(harbor: Harbor, steps: [Step], terms: Terms) -> List<Step> {
     if step.remedy is not :order { continue }
     old_rate = wear.fastest_rate(harbor.parts[step.berth.part])
     offer = stock.best_for(step.berth.entry.shape(), old_rate, taken, terms) else continue
-    proof cuts.offer_is_sound(harbor, stock, offer, step.berth.entry.shape(), terms.limit)
+    proof cuts.offer_is_sound(harbor, stock, offer, step.berth.entry.shape(), terms)
     taken.add(offer.spare)
     planned[at].remedy = :cut(offer.spare, offer.cut)
   }

@@ -782,7 +782,7 @@ fn plain_is_turned(yard: Yard, piece: Piece, terms: Terms) -> Bool {
     and plain_lasts(yard, turned, terms)
 }
 
-fn plain_is_available(yard: Yard, id: Int, terms: Terms) -> Bool {
+fn plain_is_spare(yard: Yard, id: Int, terms: Terms) -> Bool {
   piece = yard.pieces[id]
   measurements = (piece.links + piece.offcuts).flat_map(link => link.measurements)
   if piece.taken_off is some(date)
@@ -853,8 +853,7 @@ fn plain_buoy(yard: Yard, name: Str) -> read crew.Buoy {
 // Marks each place in the moorings, from the crew's own records.
 fn plain_places(yard: Yard, names: [Text], terms: Terms) -> List<PlainPlace> {
   var places = List<PlainPlace>()
-  var spares =
-    yard.spares.filter(id => plain_is_available(yard, id, terms)).map(id => yard.pieces[id])
+  var spares = yard.spares.filter(id => plain_is_spare(yard, id, terms)).map(id => yard.pieces[id])
   spares.retain(spare => not plain.spots(spare).is_empty())
   spares.sort_by(spare => plain_rank(spare))
 

@@ -30,17 +30,22 @@ pub spec fn Spares.has(self, shape: Shape, id: Int) -> Bool {
   @by_shape.get(shape) is some(spares) and any spare in spares { spare.id == id }
 }
 
-// The part is ashore, no mooring on the work list has left it off, and it wasn't taken off long
-// after its last measurement.
-pub spec fn is_available(harbor: Harbor, id: Int) -> Bool {
+// A *spare* is a part ashore that no mooring on the work list has left off, that isn't kept for a
+// lifted mooring on this date, and that wasn't taken off long after its last measurement.
+pub spec fn is_spare(harbor: Harbor, id: Int, date: Date) -> Bool {
   0 <= id < harbor.parts.size
     and harbor.parts[id].last().until is not none
-    and not is_reported(harbor, id)
-    and is_known_as_landed(harbor, harbor.parts[id])
+    and not is_reported_left_off(harbor, id)
+    and not harbor.is_laid_up(id, date, 365)
+    and was_lifted_or_just_measured(harbor, harbor.parts[id])
+}
+
+pub spec fn is_spare_of_shape(harbor: Harbor, id: Int, date: Date, shape: Shape) -> Bool {
+  is_spare(harbor, id, date) and harbor.parts[id].last().entry.shape() == shape
 }
 
 // The part came ashore because its whole mooring did, or at most 180 days after a measurement.
-spec fn is_known_as_landed(harbor: Harbor, part: Part) -> Bool {
+spec fn was_lifted_or_just_measured(harbor: Harbor, part: Part) -> Bool {
   opaque
   landed = part.last().until else return false
   harbor.has_lifted_line(part.last().mooring, landed) or any visit in part.visits {
@@ -48,11 +53,7 @@ spec fn is_known_as_landed(harbor: Harbor, part: Part) -> Bool {
   }
 }
 
-pub spec fn is_free(harbor: Harbor, shape: Shape, id: Int) -> Bool {
-  is_available(harbor, id) and harbor.parts[id].last().entry.shape() == shape
-}
-
-spec fn is_reported(harbor: Harbor, id: Int) -> Bool {
+spec fn is_reported_left_off(harbor: Harbor, id: Int) -> Bool {
   opaque
   any name: Text {
     (harbor.has_lent(name) or any part in harbor.parts { part.is_in(name) })
@@ -63,16 +64,16 @@ spec fn is_reported(harbor: Harbor, id: Int) -> Bool {
 pub fn Spares.new(harbor: Harbor, terms: Terms) -> Spares {
   claim every shape: Shape {
     every id: Int {
-      if result.has(shape, id) { is_free(harbor, shape, id) }
+      if result.has(shape, id) { is_spare_of_shape(harbor, id, terms.date, shape) }
     }
   }
 
-  ids = available(harbor, terms.date)
+  ids = spare_ids(harbor, terms.date)
   var by_shape = Map<Shape, List<Spare>>()
   for done, id in ids {
     invariant every shape, spares in by_shape {
       are_distinct(spares) and every spare in spares {
-        ids[..done].has(spare.id) and is_free(harbor, shape, spare.id)
+        ids[..done].has(spare.id) and is_spare_of_shape(harbor, spare.id, terms.date, shape)
       }
     }
 
@@ -85,10 +86,9 @@ pub fn Spares.new(harbor: Harbor, terms: Terms) -> Spares {
   Spares { by_shape }
 }
 
-// Returns the parts ashore that aren't reported left off, kept for a lifted mooring or perhaps
-// condemned, in the history's order.
-pub fn available(harbor: Harbor, date: Date) -> List<PartId> {
-  claim every id in result { is_available(harbor, id) }
+// Returns the spares in the history's order, whether or not they're fit for anything.
+pub fn spare_ids(harbor: Harbor, date: Date) -> List<PartId> {
+  claim every id in result { is_spare(harbor, id, date) }
   claim every later in 0..result.size {
     every earlier in 0..later { result[earlier] < result[later] }
   }
@@ -109,7 +109,7 @@ pub fn available(harbor: Harbor, date: Date) -> List<PartId> {
 // far thinner than the log shows. Lifting a mooring says nothing against its parts.
 fn may_be_condemned(harbor: Harbor, part: Part, landed: Date) -> Bool {
   proved require part.last().until == landed
-  claim result == not is_known_as_landed(harbor, part)
+  claim result == not was_lifted_or_just_measured(harbor, part)
 
   if harbor.was_lifted_on(part.last().mooring, landed) { return false }
   measured = part.visits.last_where(visit => not visit.entry.readings.is_empty()) else return true
@@ -119,7 +119,7 @@ fn may_be_condemned(harbor: Harbor, part: Part, landed: Date) -> Bool {
 // Returns the parts that the work list says were left off.
 fn reported_parts(harbor: Harbor) -> Set<PartId> {
   claim every id: PartId {
-    if is_reported(harbor, id) { result.has(id) }
+    if is_reported_left_off(harbor, id) { result.has(id) }
   }
 
   moorings = harbor.moorings()
