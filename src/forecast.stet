@@ -108,7 +108,8 @@ spec fn lasts(part: Part, spot: Wear, rate: Rate, limit: Percent, days: Int) -> 
     >= part.size().units * limit * rate.days
 }
 
-fn outlook_of(part: Part, spot: Wear, limit: Percent) -> Outlook {
+// This is inline because a plan may try every spare in every place.
+inline fn outlook_of(part: Part, spot: Wear, limit: Percent) -> Outlook {
   claim (result is :worn_out) == (spot.latest.thickness * 100 <= part.size() * limit)
   claim (result is :unknown) == (result is not :worn_out and spot.rate is none)
 

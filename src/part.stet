@@ -64,6 +64,9 @@ pub type Part { pub readonly visits: List<Visit>, thinnest: Map<Length, Thicknes
   // **A replacement inherits nothing.** An entry marked new or used only ever begins a history.
   claim every at, visit in @visits { (visit.entry.origin is :new | :used) == (at == 0) }
 
+  // Its last entry has its kind and size, and the length that's left of it.
+  claim has_shape(@visits[0].entry, @visits[@visits.size - 1])
+
   // Only the time that it spent in a mooring counts toward its wear.
   claim @visits[0].days_in_water == 0
   claim every at in 1..@visits.size {
@@ -88,6 +91,12 @@ spec fn is_noted(thinnest: Map<Length, Thickness>, visit: Visit) -> Bool {
       and thinnest.get(visit.hanging.spot_at(reading.height)) is some(least)
       and least <= reading.thickness
   }
+}
+
+spec fn has_shape(first: Entry, visit: Visit) -> Bool {
+  kind_of(visit.entry.label) == kind_of(first.label)
+    and visit.entry.size == first.size
+    and visit.entry.length == visit.hanging.length()
 }
 
 spec fn days_stayed(visit: Visit) -> Int {
@@ -300,7 +309,10 @@ pub fn Part.inspect(edit self, date: Date, mooring: Str, entry: Entry, chain_bel
   hanging = rehung(before.hanging, entry)
   has_moved = entry.origin is :borrowed(_) or chain_below != before.chain_below
   visit = Visit { date, mooring, entry, hanging, chain_below, has_moved, days_in_water }
-  for reading in entry.readings {
+  for done, reading in entry.readings {
+    // Without this, the proof takes a long search.
+    invariant every earlier in entry.readings[..done] { not @has_grown(entry, earlier) }
+
     thinnest = @thinnest.get(visit.spot_of(reading)) else continue
     if reading.thickness > thinnest + tolerance { fail Mismatch.grew(reading, thinnest) }
   }

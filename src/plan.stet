@@ -7,8 +7,9 @@ import ./harbor { Berth, Harbor, PartId, Standing }
 import ./inspection { Cut, Entry, Shape }
 import ./part { Part }
 import ./sheet { TooEarly }
-import ./spares { Spares, is_spare, is_spare_of_shape }
+import ./spares { Spare, are_distinct, is_spare, is_spare_of_shape }
 import ./terms { Terms }
+import ./uncut { Shelf }
 import ./wear
 import ./worklist
 
@@ -54,16 +55,16 @@ spec fn takes_no_spare_twice(steps: [Step]) -> Bool {
   }
 }
 
-fn remedy_for(harbor: Harbor, berth: Berth, edit spares: Spares, terms: Terms) -> Remedy {
+fn remedy_for(harbor: Harbor, berth: Berth, edit shelf: Shelf, terms: Terms) -> Remedy {
   claim (result is :keep) == can_stay(harbor, berth, terms)
   claim if result is :turn { can_be_turned(harbor, berth, terms) }
   claim if result is :fit(id) {
-    (old spares).has(berth.entry.shape(), id) and not spares.has(berth.entry.shape(), id)
+    (old shelf).has(berth.entry.shape(), id) and not shelf.has(berth.entry.shape(), id)
   }
 
   claim every shape: Shape {
     every id: Int {
-      if spares.has(shape, id) { (old spares).has(shape, id) }
+      if shelf.has(shape, id) { (old shelf).has(shape, id) }
     }
   }
 
@@ -73,7 +74,7 @@ fn remedy_for(harbor: Harbor, berth: Berth, edit spares: Spares, terms: Terms) -
     if is_worth_turning(part, terms) { return :turn }
   }
 
-  spare = spares.take_for(berth.entry.shape(), wear.fastest_rate(part), terms) else return :order
+  spare = shelf.take_for(berth.entry.shape(), wear.fastest_rate(part), terms) else return :order
   :fit(spare)
 }
 
@@ -90,7 +91,14 @@ fn is_worth_turning(part: Part, terms: Terms) -> Bool {
 }
 
 // Returns a step for each place in the moorings, in order, before any spare is cut.
-fn steps_for(harbor: Harbor, moorings: [Standing], terms: Terms) -> List<Step> {
+fn steps_for(
+  harbor: Harbor,
+  moorings: [Standing],
+  take ashore: List<Spare>,
+  terms: Terms,
+) -> List<Step> {
+  proved require are_distinct(ashore)
+  proved require every spare in ashore { spare.is_from(harbor, terms.date) }
   claim every mooring in moorings {
     every id, part in harbor.parts {
       if part.is_in(mooring.name) {
@@ -119,23 +127,24 @@ fn steps_for(harbor: Harbor, moorings: [Standing], terms: Terms) -> List<Step> {
   claim every step in result { step.remedy is not :cut(_, _) }
   claim takes_no_spare_twice(result)
 
-  var spares = Spares(harbor, terms), steps = List<Step>()
+  var shelf = Shelf(ashore, terms), steps = List<Step>()
   for berth in moorings.flat_map(mooring => harbor.berths(mooring.name)) {
     invariant every step in steps {
       if step.remedy is :fit(id) {
         is_spare_of_shape(harbor, id, terms.date, step.berth.entry.shape())
-          and not spares.has(step.berth.entry.shape(), id)
+          and not shelf.has(step.berth.entry.shape(), id)
       }
     }
 
-    steps.push(Step { berth, remedy: remedy_for(harbor, berth, edit spares, terms) })
+    steps.push(Step { berth, remedy: remedy_for(harbor, berth, edit shelf, terms) })
   }
 
   steps
 }
 
 // Cuts what it can of the order from longer spares that the steps have left.
-fn with_cuts(harbor: Harbor, steps: [Step], terms: Terms) -> List<Step> {
+fn with_cuts(harbor: Harbor, steps: [Step], stock: Stock, terms: Terms) -> List<Step> {
+  proved require stock.is_from(harbor, terms.date)
   proved require every step in steps { step.remedy is not :cut(_, _) }
   proved require takes_no_spare_twice(steps)
   claim takes_no_spare_twice(result)
@@ -156,7 +165,6 @@ fn with_cuts(harbor: Harbor, steps: [Step], terms: Terms) -> List<Step> {
     }
   }
 
-  stock = Stock(harbor, terms)
   var planned = copy steps, taken = Set.of(steps.filter_map(step => step.remedy.spare()))
   for at, step in steps {
     invariant every other in planned {
@@ -190,7 +198,9 @@ pub fn report(harbor: Harbor, terms: Terms) -> Text {
   if terms.date > terms.deadline { fail TooLate { deadline: terms.deadline } }
 
   moorings = worklist.winter_moorings(harbor, terms.limit, terms.deadline)
-  steps = with_cuts(harbor, steps_for(harbor, moorings, terms), terms)
+  ashore = spares.find(harbor, terms)
+  stock = Stock(ashore)
+  steps = with_cuts(harbor, steps_for(harbor, moorings, ashore, terms), stock, terms)
   var entries = Map<Text, List<Entry>>()
   for step in steps {
     entries.get_or_insert(step.berth.mooring, []).push(entry_for(harbor, step))

@@ -1,8 +1,9 @@
-// The parts ashore that a plan may fit.
+// Which parts ashore a plan may fit, and whether one would serve. uncut.stet chooses among them
+// for a spare to fit whole, and cuts.stet for one to cut.
 import time { Date }
 import ./forecast
 import ./harbor { Harbor, LeftOff, PartId }
-import ./inspection { Entry, Shape, Thickness }
+import ./inspection { Cut, Entry, Length, Shape, Thickness }
 import ./part { Part }
 import ./terms { Terms }
 import ./wear { Rate, Wear }
@@ -12,23 +13,6 @@ const days_reserved = 365
 
 // A part that was taken off its mooring has to have been measured this shortly before.
 const max_days_to_landing = 180
-
-// `fitted` is the part as it would be if it were fitted on the day of the work.
-data Spare { id: PartId, fitted: Part, spots: List<Wear>, thinnest: Thickness }
-
-// The spares that would last at their own rates, and haven't been taken. The best come first.
-pub type Spares { by_shape: Map<Shape, List<Spare>> }
-  claim every _, spares in @by_shape { are_distinct(spares) }
-
-spec fn are_distinct(spares: [Spare]) -> Bool {
-  every later in 0..spares.size {
-    every earlier in 0..later { spares[earlier].id != spares[later].id }
-  }
-}
-
-pub spec fn Spares.has(self, shape: Shape, id: Int) -> Bool {
-  @by_shape.get(shape) is some(spares) and any spare in spares { spare.id == id }
-}
 
 // A *spare* is a part ashore that no mooring on the work list has left off, that isn't kept for a
 // lifted mooring on this date, and that wasn't taken off long after its last measurement.
@@ -61,33 +45,8 @@ spec fn is_reported_left_off(harbor: Harbor, id: Int) -> Bool {
   }
 }
 
-pub fn Spares.new(harbor: Harbor, terms: Terms) -> Spares {
-  claim every shape: Shape {
-    every id: Int {
-      if result.has(shape, id) { is_spare_of_shape(harbor, id, terms.date, shape) }
-    }
-  }
-
-  ids = spare_ids(harbor, terms.date)
-  var by_shape = Map<Shape, List<Spare>>()
-  for done, id in ids {
-    invariant every shape, spares in by_shape {
-      are_distinct(spares) and every spare in spares {
-        ids[..done].has(spare.id) and is_spare_of_shape(harbor, spare.id, terms.date, shape)
-      }
-    }
-
-    part = harbor.parts[id]
-    spare = spare_from(id, part, terms) else continue
-    by_shape.get_or_insert(part.last().entry.shape(), []).push(spare)
-  }
-
-  for _, edit spares in by_shape { spares.sort_by(spare => -spare.thinnest.units) }
-  Spares { by_shape }
-}
-
 // Returns the spares in the history's order, whether or not they're fit for anything.
-pub fn spare_ids(harbor: Harbor, date: Date) -> List<PartId> {
+fn spare_ids(harbor: Harbor, date: Date) -> List<PartId> {
   claim every id in result { is_spare(harbor, id, date) }
   claim every later in 0..result.size {
     every earlier in 0..later { result[earlier] < result[later] }
@@ -136,20 +95,6 @@ fn reported_parts(harbor: Harbor) -> Set<PartId> {
 // Returns the parts that a plan of this date keeps for their lifted moorings.
 pub fn reserved(harbor: Harbor, date: Date) -> List<PartId> { harbor.laid_up(date, days_reserved) }
 
-// Returns none unless the measurements vouch for the part, and it would last.
-fn spare_from(id: PartId, part: Part, terms: Terms) -> Spare? {
-  claim if result is some(spare) { spare.id == id }
-
-  spots = wear.of(part)
-  thinnest = try spots.map(spot => spot.latest.thickness).min()
-  if spots.any(spot => spot.needs_measuring(terms.deadline)) { return none }
-
-  // The work list gives every spot of a part that was just fitted the part's fastest rate.
-  fitted = as_fitted(part, terms.date)
-  if not forecast.will_last(fitted, terms.limit, terms.deadline) { return none }
-  Spare { id, fitted, spots, thinnest }
-}
-
 // Returns a part ashore as it would be if it were fitted whole on the date.
 pub fn as_fitted(part: Part, date: Date) -> Part {
   claim result.size() == part.size()
@@ -158,21 +103,107 @@ pub fn as_fitted(part: Part, date: Date) -> Part {
   part.relisted(date, Entry { ..last.entry.unmarked(), origin: :borrowed(last.source()) })
 }
 
-// Takes the best spare that would also last at the rate of the part that it replaces.
-pub fn Spares.take_for(edit self, shape: Shape, old_rate: Rate?, terms: Terms) -> PartId? {
-  claim if result is some(id) { (old self).has(shape, id) and not @has(shape, id) }
-  claim every other: Shape {
-    every id: Int {
-      if @has(other, id) { (old self).has(other, id) }
+// All that a plan needs to judge a spare, whether whole or cut.
+pub data Spare {
+  id: PartId,
+  shape: Shape,
+  fitted: Part,  // as it would be if it were fitted whole on the day of the work
+  spots: List<Wear>,
+  doubtful: List<Length>,  // the heights of those that need measuring again
+  rate: Rate,              // its fastest
+}
+
+// This is true to a spare in the harbor, and overlooks no measurement of the metal that's left.
+pub spec fn Spare.is_from(self, harbor: Harbor, date: Date) -> Bool {
+  is_spare_of_shape(harbor, @id, date, @shape) and @describes(harbor.parts[@id])
+}
+
+spec fn Spare.describes(self, part: Part) -> Bool {
+  @fitted.size() == part.size() and every visit in part.visits {
+    every reading in visit.entry.readings {
+      if part.last().hanging.height_of(visit.hanging.spot_at(reading.height)) is some(height) {
+        any spot in @spots {
+          spot.height == height and spot.latest.thickness <= reading.thickness
+        }
+      }
+    }
+  }
+}
+
+pub spec fn are_distinct(spares: [Spare]) -> Bool {
+  every later in 0..spares.size {
+    every earlier in 0..later { spares[earlier].id != spares[later].id }
+  }
+}
+
+// Returns the spares that have a spot which the measurements vouch for, in the history's order.
+pub fn find(harbor: Harbor, terms: Terms) -> List<Spare> {
+  claim are_distinct(result) and every spare in result { spare.is_from(harbor, terms.date) }
+
+  ids = spare_ids(harbor, terms.date)
+  var spares = List<Spare>()
+  for done, id in ids {
+    invariant every spare in spares {
+      ids[..done].has(spare.id) and spare.is_from(harbor, terms.date)
+    }
+
+    if spare_from(id, harbor.parts[id], terms) is some(spare) { spares.push(spare) }
+  }
+
+  spares
+}
+
+fn spare_from(id: PartId, part: Part, terms: Terms) -> Spare? {
+  claim if result is some(spare) {
+    spare.id == id and spare.shape == part.last().entry.shape() and spare.describes(part)
+  }
+
+  spots = wear.of(part)
+  doubtful = spots.filter(spot => spot.needs_measuring(terms.deadline)).map(spot => spot.height)
+  if doubtful.size == spots.size { return none }
+
+  Spare {
+    id,
+    shape: part.last().entry.shape(),
+    fitted: as_fitted(part, terms.date),
+    spots,
+    doubtful,
+    rate: wear.fastest_rate(part) else panic("a spot that's vouched for has been measured twice"),
+  }
+}
+
+pub fn Spare.keeps(self, cut: Cut, height: Length) -> Bool {
+  cut.bottom <= height <= @shape.length - cut.top
+}
+
+// Returns none if the cut keeps no measured spot.
+pub fn Spare.thinnest_kept(self, cut: Cut) -> Thickness? {
+  var thinnest: Thickness? = none
+  for spot in @spots {
+    if @keeps(cut, spot.height) {
+      thinnest = min(spot.latest.thickness, thinnest else spot.latest.thickness)
     }
   }
 
-  edit spares = @by_shape.get(shape) else return none
-  at = try spares.find_where(spare => spare.will_last_at(old_rate, terms))
-  spares.remove(at).id
+  thinnest
 }
 
-fn Spare.will_last_at(self, old_rate: Rate?, terms: Terms) -> Bool {
-  rate = old_rate else return true
-  @spots.all(spot => forecast.will_last_at(@fitted, spot, rate, terms.limit, terms.deadline))
+// Whether the measurements vouch for each spot that the cut keeps, and it would last in place of a
+// part that wore at the old rate. For a whole spare, the cut takes nothing off.
+pub fn Spare.serves(self, cut: Cut, old_rate: Rate?, terms: Terms) -> Bool {
+  claim if result {
+    every spot in @spots {
+      if @keeps(cut, spot.height) { spot.latest.thickness * 100 > @fitted.size() * terms.limit }
+    }
+  }
+
+  if @doubtful.any(height => @keeps(cut, height)) { return false }
+
+  // The kept spots' own rates would do, but for the next work list. That gives them the fastest
+  // rate of the whole part, offcut and all, and mustn't find work left for this winter.
+  rate = wear.faster(@rate, old_rate) else @rate
+  @spots.all(spot => {
+    not @keeps(cut, spot.height)
+      or forecast.will_last_at(@fitted, spot, rate, terms.limit, terms.deadline)
+  })
 }
