@@ -260,8 +260,8 @@ spec fn Harbor.is_meant(self, part: Part, date: Date, mooring: Str, entry: Entry
   }
 }
 
-// Records an entry in the history of the part that it's about and in today's listing, and returns
-// that part.
+// Records an entry in the history of the part that it's about and in today's listing. The code
+// has no use for the part's id, which is only returned so that the claims can speak of that part.
 fn Harbor.fit(edit self, date: Date, mooring: Str, entry: Entry, chain_below: Meters) -> PartId {
   proved require @is_up_to(date) and @awaits(date, mooring, entry.label)
   proved require every reading in entry.readings { reading.height <= entry.length }

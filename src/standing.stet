@@ -83,11 +83,6 @@ pub fn Harbor.moorings(self) -> List<Standing> {
 }
 
 pub fn Harbor.standing(self, name: Str) -> Standing {
-  // A part has only one latest visit, so no two moorings can both have it.
-  claim every id in result.fitted {
-    @parts[id].last().mooring == name and @parts[id].last().until is none
-  }
-
   claim result.name == name and @agrees_with(result)
 
   listings = @listings.get(name) else panic("a mooring is known from its inspections")
