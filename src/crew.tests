@@ -63,7 +63,7 @@ pub data Buoy {
   left_off: List<Text> = [],                      // what that line left off, unless it was lifted
   lengths: List<Int> = [0, 0, 0, 0],              // of the pieces on that line
   dropped: List<Int> = [],                        // the pieces that it left off
-  laid_up: List<(Int, Date)> = [],                // what came ashore with it, if it's still lifted
+  lifted: List<(Int, Date)> = [],                 // what came ashore with it, if it's still lifted
   last_line: Date? = none,
   is_visited: Bool = false,
 }
@@ -147,8 +147,8 @@ pub fn Yard.fitted(self) -> List<(Piece, Part)> {
 
 // Returns the pieces that came ashore with a buoy that's still lifted and haven't been used since,
 // from the seabed up. Each has its label and the day that it came ashore.
-pub fn Yard.laid_up(self, buoy: Int) -> List<(Text, Piece, Date)> {
-  @buoys[buoy].laid_up.filter_map(((id, landed)) => {
+pub fn Yard.lifted_pieces(self, buoy: Int) -> List<(Text, Piece, Date)> {
+  @buoys[buoy].lifted.filter_map(((id, landed)) => {
     label = try @pieces[id].listed?.place.strip_prefix("B{buoy}/")
     ("{label}", @pieces[id], landed)
   })
@@ -295,8 +295,8 @@ fn Yard.write_lines(edit self) {
 
     @log.push("{@today} B{buoy}: " + if entries.is_empty() { "lifted" } else { entries.join("; ") })
     pieces = @buoys[buoy].pieces
-    var left_off = List<Text>(), dropped = List<Int>(), laid_up = List<(Int, Date)>()
-    if entries.is_empty() { laid_up = @buoys[buoy].laid_up }
+    var left_off = List<Text>(), dropped = List<Int>(), lifted = List<(Int, Date)>()
+    if entries.is_empty() { lifted = @buoys[buoy].lifted }
     for position, before in @buoys[buoy].listed {
       id = before else continue
       if @spares.has(id) and @pieces[id].listed?.buoy == buoy and not entries.is_empty() {
@@ -305,7 +305,7 @@ fn Yard.write_lines(edit self) {
 
       if pieces[position] is not none or pieces.has(before) { continue }
       if entries.is_empty() {
-        laid_up.push((id, @today))
+        lifted.push((id, @today))
       } else {
         left_off.push("{label_at(position)} was left off on {@today}")
         dropped.push(id)
@@ -319,7 +319,7 @@ fn Yard.write_lines(edit self) {
       left_off,
       lengths,
       dropped,
-      laid_up,
+      lifted,
       last_line: @today,
     }
   }

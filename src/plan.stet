@@ -182,9 +182,9 @@ fn with_cuts(harbor: Harbor, steps: [Step], stock: Stock, terms: Terms) -> List<
   planned
 }
 
-// Returns the parts that are kept for a lifted mooring, but wouldn't last if fitted again.
+// Returns the lifted parts that are expected to go back, but wouldn't last if they did.
 fn lifted_to_replace(harbor: Harbor, terms: Terms) -> List<PartId> {
-  spares.reserved(harbor, terms.date).filter(id => {
+  spares.lately_lifted(harbor, terms.date).filter(id => {
     fitted = spares.as_fitted(harbor.parts[id], terms.date)
     not forecast.will_last(fitted, terms.limit, terms.deadline)
   })

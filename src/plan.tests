@@ -692,7 +692,7 @@ fn relaying_lines(yard: Yard, plan: Str, date: Date) -> Text {
   var lines = ""
   for number in 0..3 {
     var entries = List<Text>()
-    for (label, piece, landed) in yard.laid_up(number) {
+    for (label, piece, landed) in yard.lifted_pieces(number) {
       if time.days_between(landed, date) > 365 { continue }
       is_replaced = plan.contains("# B{number} is lifted: replace {label}\n")
       mark: Text = if is_replaced { "new" } else { from_mark(piece) }
@@ -791,7 +791,7 @@ fn plain_is_spare(yard: Yard, id: Int, terms: Terms) -> Bool {
   }
 
   home = yard.buoys[piece.listed?.buoy else panic("every piece has been listed")]
-  not yard.buoys.any(buoy => buoy.dropped.has(id)) and not home.laid_up.any(((other, date)) => {
+  not yard.buoys.any(buoy => buoy.dropped.has(id)) and not home.lifted.any(((other, date)) => {
     other == id and time.days_between(date, terms.date) <= 365
   })
 }
@@ -926,7 +926,7 @@ fn plain_plan(yard: Yard, names: [Text], terms: Terms) -> Text {
   }
 
   for number in 0..3 {
-    for (label, piece, landed) in yard.laid_up(number) {
+    for (label, piece, landed) in yard.lifted_pieces(number) {
       if time.days_between(landed, terms.date) > 365 or plain_lasts_again(piece, terms) { continue }
       text += "# B{number} is lifted: replace {label}\n"
       order.push(plain_item(piece, piece.links.size - 1))

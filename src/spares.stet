@@ -8,19 +8,19 @@ import ./part { Part }
 import ./terms { Terms }
 import ./wear { Rate, Wear }
 
-// The parts of a lifted mooring are kept for it for this many days.
-const days_reserved = 365
+// A lifted part is no spare for this many days, since its mooring may be laid again.
+const max_days_lifted = 365
 
 // A part that was taken off its mooring has to have been measured this shortly before.
 const max_days_to_landing = 180
 
-// A *spare* is a part ashore that no mooring on the work list has left off, that isn't kept for a
-// lifted mooring on this date, and that wasn't taken off long after its last measurement.
+// A *spare* is a part ashore that no mooring on the work list has left off, that isn't one of the
+// last year's lifted parts, and that wasn't taken off long after its last measurement.
 pub spec fn is_spare(harbor: Harbor, id: Int, date: Date) -> Bool {
   0 <= id < harbor.parts.size
     and harbor.parts[id].last().until is not none
     and not is_reported_left_off(harbor, id)
-    and not harbor.is_laid_up(id, date, 365)
+    and not harbor.is_lifted_part(id, date, 365)
     and was_lifted_or_just_measured(harbor, harbor.parts[id])
 }
 
@@ -53,11 +53,11 @@ fn spare_ids(harbor: Harbor, date: Date) -> List<PartId> {
   }
 
   left_off = reported_parts(harbor)
-  kept = Set.of(reserved(harbor, date))
+  lifted = Set.of(lately_lifted(harbor, date))
   var ids = List<PartId>()
   for id, part in harbor.parts {
     landed = part.last().until else continue
-    if left_off.has(id) or kept.has(id) or may_be_condemned(harbor, part, landed) { continue }
+    if left_off.has(id) or lifted.has(id) or may_be_condemned(harbor, part, landed) { continue }
     ids.push(id)
   }
 
@@ -92,8 +92,10 @@ fn reported_parts(harbor: Harbor) -> Set<PartId> {
   Set.of(parts.map(part => part.id))
 }
 
-// Returns the parts that a plan of this date keeps for their lifted moorings.
-pub fn reserved(harbor: Harbor, date: Date) -> List<PartId> { harbor.laid_up(date, days_reserved) }
+// Returns the lifted parts that a plan of this date expects to go back into their moorings.
+pub fn lately_lifted(harbor: Harbor, date: Date) -> List<PartId> {
+  harbor.lifted_parts(date, max_days_lifted)
+}
 
 // Returns a part ashore as it would be if it were fitted whole on the date.
 pub fn as_fitted(part: Part, date: Date) -> Part {

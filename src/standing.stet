@@ -165,7 +165,7 @@ pub fn Harbor.was_lifted_on(self, mooring: Str, date: Date) -> Bool {
 
 // The part came ashore at most so many days before the date, and every line that its mooring has
 // had since it was last listed says `lifted`.
-pub spec fn Harbor.is_laid_up(self, id: Int, date: Date, max_days: Int) -> Bool {
+pub spec fn Harbor.is_lifted_part(self, id: Int, date: Date, max_days: Int) -> Bool {
   if not (0 <= id < @parts.size) { return false }
   last = @parts[id].last()
   last.until is some(landed)
@@ -175,26 +175,26 @@ pub spec fn Harbor.is_laid_up(self, id: Int, date: Date, max_days: Int) -> Bool 
     }
 }
 
-// Returns the parts that came ashore with a mooring that's still lifted, at most so many days
-// before the date, and haven't been borrowed since. They're by mooring, and from the seabed up.
-pub fn Harbor.laid_up(self, date: Date, max_days: Int) -> List<PartId> {
-  claim every id: PartId { result.has(id) == @is_laid_up(id, date, max_days) }
+// A *lifted part* came ashore with a mooring that's still lifted, and hasn't been borrowed since.
+// Returns those that did so at most so many days before the date, by mooring, from the seabed up.
+pub fn Harbor.lifted_parts(self, date: Date, max_days: Int) -> List<PartId> {
+  claim every id: PartId { result.has(id) == @is_lifted_part(id, date, max_days) }
 
   names = @listings.keys().sorted()
   prove every part in @parts { names.has(part.last().mooring) }
-  names.flat_map(mooring => @laid_up_with(mooring, date, max_days))
+  names.flat_map(mooring => @lifted_parts_of(mooring, date, max_days))
 }
 
-fn Harbor.laid_up_with(self, mooring: Str, date: Date, max_days: Int) -> List<PartId> {
+fn Harbor.lifted_parts_of(self, mooring: Str, date: Date, max_days: Int) -> List<PartId> {
   claim every id: PartId {
-    result.has(id) == (@is_laid_up(id, date, max_days) and @parts[id].last().mooring == mooring)
+    result.has(id) == (@is_lifted_part(id, date, max_days) and @parts[id].last().mooring == mooring)
   }
 
   listings = @listings.get(mooring) else panic("a mooring is known from its inspections")
   laid = listings.last_where(listing => not listing.parts.is_empty()) else return []
   prove every listing in listings { listing.date <= laid.date or listing.parts.size == 0 }
   prove every id, part in @parts {
-    if @is_laid_up(id, date, max_days) and part.last().mooring == mooring {
+    if @is_lifted_part(id, date, max_days) and part.last().mooring == mooring {
       is_listed(@listings, id, part.last())
         and part.last().date == laid.date
         and laid.parts.get(part.last().entry.label) == id

@@ -206,14 +206,14 @@ pub fn winter_moorings(harbor: Harbor, limit: Percent, deadline: Date) -> List<S
   jobs.map(job => harbor.standing(job.mooring))
 }
 
-// Returns the parts that are at their limits, of the moorings that were lately lifted.
+// Returns the lifted parts that are at their limits, and came ashore recently enough to name.
 fn worn_while_lifted(harbor: Harbor, limit: Percent, deadline: Date) -> List<PartId> {
   claim every id: PartId {
     result.has(id)
-      == (harbor.is_laid_up(id, deadline, 730) and has_reached_limit(harbor.parts[id], limit))
+      == (harbor.is_lifted_part(id, deadline, 730) and has_reached_limit(harbor.parts[id], limit))
   }
 
-  lifted = harbor.laid_up(deadline, max_days_lifted)
+  lifted = harbor.lifted_parts(deadline, max_days_lifted)
   lifted.filter(id => forecast.is_at_limit(harbor.parts[id], limit))
 }
 

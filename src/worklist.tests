@@ -733,7 +733,7 @@ test "all metal that has measured at its limit is named, in the water or lately 
         pieces.push((crew.label_at(position), yard.pieces[fitted else continue]))
       }
 
-      for (label, piece, landed) in yard.laid_up(number) {
+      for (label, piece, landed) in yard.lifted_pieces(number) {
         if time.days_between(landed, yard.today) <= 730 { pieces.push((label, piece)) }
       }
 
@@ -821,7 +821,7 @@ fn plain_row(yard: Yard, number: Int, limit: Int, deadline: Date) -> PlainRow? {
 fn plain_lifted(yard: Yard, limit: Int, deadline: Date) -> List<Text> {
   var lines: List<Text> = [""]
   for number in 0..3 {
-    for (label, piece, landed) in yard.laid_up(number) {
+    for (label, piece, landed) in yard.lifted_pieces(number) {
       is_worn = plain.spots(piece).any(spot => spot.thickness * 100 <= spot.size * limit)
       if is_worn and deadline.day_number() - landed.day_number() <= 730 {
         lines.push("B{number} is lifted: {label} is at its limit")
