@@ -4,7 +4,7 @@
 import random
 import time { Date }
 import ./harbor { Harbor }
-import ./logbook
+import ./helpers { days_after, harbor_of }
 import ./part { Part }
 
 type BuoyId = Int where 0 <= it < 3
@@ -129,7 +129,7 @@ pub fn shortening_days(ashore: Trims, in_water: Trims) -> List<List<Job>> {
   ]
 }
 
-pub fn Yard.harbor(self) -> Harbor { logbook.follow(logbook.lines_of("log", @log.join("\n"))) }
+pub fn Yard.harbor(self) -> Harbor { harbor_of(@log.join("\n")) }
 
 // Pairs each piece that's in the water with the part that the program has in its place.
 pub fn Yard.fitted(self) -> List<(Piece, Part)> {
@@ -273,7 +273,7 @@ fn Yard.mark(edit self, berth: Berth, id: Int, mark: Str) {
 fn Yard.pass_time(edit self) {
   days = if @rng.chance(0.2) { 1 } else { @rng.between(100, 500) }
   start = @today
-  @today = start.plus_days(days) else panic("the calendar is long enough")
+  @today = days_after(start, days)
   for id, edit piece in @pieces {
     if @spares.has(id) { continue }
     piece.spells.push((start, days))

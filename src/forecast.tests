@@ -1,14 +1,14 @@
 import ./crew { Job }
-import ./logbook
+import ./helpers { day, harbor_of }
 import ./plain
 
 const next_winter = Date { year: 2023, month: 11, day: 1 }
 
 fn forecast_from(lines: [Str], limit: Percent = 80) -> Forecast {
-  of(logbook.follow(logbook.lines_of("log", lines.join("\n"))).parts[0], limit, next_winter)
+  of(harbor_of(lines.join("\n")).parts[0], limit, next_winter)
 }
 
-fn due(date: Str) -> Outlook { :due(Date.parse(date) else panic("that's a date")) }
+fn due(date: Str) -> Outlook { :due(day(date)) }
 
 test "wear is carried on in a straight line to the limit" {
   lines = ["2021-01-01 A: S1 20 new", "2022-01-01 A: S1 20 18"]

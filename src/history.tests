@@ -1,5 +1,5 @@
 import ./crew { Job }
-import ./logbook
+import ./helpers { harbor_of }
 
 const log = """
   2019-10-01 A: C1 20x8 new 20@0 20@4 20@8; S1 25 used 23
@@ -8,9 +8,7 @@ const log = """
   2022-04-01 B: C2 20x6.5 from:A/C1@2020-10-01 cut:0/1.5 18.1@0 19.3@4 19@6.5
   """
 
-fn histories(mooring: Str?) -> Text {
-  report(logbook.follow(logbook.lines_of("log", log)).parts, mooring)
-}
+fn histories(mooring: Str?) -> Text { report(harbor_of(log).parts, mooring) }
 
 const chain = """
   A/C1@2019-10-01: 20.0 mm chain, now at B/C2
@@ -46,7 +44,7 @@ test "a mooring's parts are shown with their time in other moorings" {
 }
 
 test "a chain that's ashore has no height now" {
-  parts = logbook.follow(logbook.lines_of("log", "{log}\n2023-04-01 B: lifted")).parts
+  parts = harbor_of("{log}\n2023-04-01 B: lifted").parts
   expect report(parts, "B").contains("2023-04-01   ashore\nlast height ")
 }
 
@@ -56,7 +54,7 @@ test "parts that swap places have moved, though they have no from: mark" {
     2026-10-01 A: C1 20x8 18@0 19@8; C2 20x6 19.4@0 19.7@6
     2026-10-02 A: C2 20x6 rev; C1 20x8
     """
-  expect report(logbook.follow(logbook.lines_of("log", swapped)).parts, none) == """
+  expect report(harbor_of(swapped).parts, none) == """
     A/C1@2023-10-01: 20.0 mm chain, now at A/C1
     date        place  work    0 m   8 m
     2023-10-01  A/C1   new       -     -

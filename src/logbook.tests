@@ -1,5 +1,6 @@
 import random
 import ./crew { Job }
+import ./helpers { days_after }
 import ./history
 import ./inspection { Meters, Origin, Source }
 import ./sheet
@@ -43,7 +44,7 @@ test "the same lines in any order give the same reports, or the same conflict" (
   is_line_lost: Bool,
 ) {
   yard = crew.yard_after(days, seed)
-  day = yard.today.plus_days(365) else panic("the calendar is long enough")
+  day = days_after(yard.today, 365)
   var lines = lines_of("log", yard.log.join("\n"))
   if is_line_lost { _ = lines.pop() }
 

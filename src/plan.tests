@@ -1,11 +1,7 @@
 import ./crew { Hang, Job, Piece, Trims, Yard }
 import ./forecast { Percent }
-import ./logbook
+import ./helpers { day, days_after, harbor_of }
 import ./plain { Pace, Spot }
-
-fn day(text: Str) -> Date { Date.parse(text) else panic("that's a date") }
-
-fn harbor_of(text: Str) -> Harbor { logbook.follow(logbook.lines_of("log", text)) }
 
 fn plan_for(log: Str, date: Str = "2026-12-01", limit: Percent = 80) -> Text {
   report(harbor_of(log), Terms { date: day(date), limit, deadline: day("2027-11-01") })
@@ -623,7 +619,7 @@ test "a part that the crew took off as worn out is never fitted again" (
   (label, at) = if is_chain { ("C1", "@4") } else { ("S1", "") }
   needed: Text = if is_chain { "20x8" } else { "20" }
   size: Text = if is_chain { "20x{8 + excess}" } else { "20" }
-  found = day("2025-10-01").plus_days(wait) else panic("the calendar is long enough")
+  found = days_after(day("2025-10-01"), wait)
   successor: Text = match removal {
     :for_new => "; {label} {size} new"
     :for_used => "; {label} {size} used"
@@ -657,8 +653,8 @@ fn terms_to_try(yard: Yard) -> List<Terms> {
   var all = List<Terms>()
   for limit in [75, 80, 85, 88, 91, 94] {
     for (wait, span) in [(1, 0), (30, 400), (366, 500)] {
-      date = yard.today.plus_days(wait) else panic("the calendar is long enough")
-      deadline = date.plus_days(span) else panic("the calendar is long enough")
+      date = days_after(yard.today, wait)
+      deadline = days_after(date, span)
       all.push(Terms { date, limit, deadline })
     }
   }

@@ -1,4 +1,4 @@
-fn day(text: Str) -> Date { Date.parse(text) else panic("that's a date") }
+import ./helpers { day }
 
 test "every field is read" {
   line = "2024-10-03 B7: S1 25 new 24.9; C2 20x6.25 from:B3/C1@2020-01-31 rev cut:2/0 18.2@0 19@6"

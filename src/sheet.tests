@@ -1,6 +1,6 @@
 import ./crew { Job }
+import ./helpers { days_after, harbor_of }
 import ./legacy { Legacy }
-import ./logbook
 
 const log = """
   2020-10-01 A: C1 20x8 new 20@0; S1 25 new; C2 16x4 used
@@ -13,8 +13,6 @@ const log = """
   """
 
 const next_year = Date { year: 2022, month: 10, day: 1 }
-
-fn harbor_of(text: Str) -> Harbor { logbook.follow(logbook.lines_of("log", text)) }
 
 test "a sheet has what is in each mooring now, without the old marks and measurements" {
   expect report(harbor_of(log), next_year) == """
@@ -69,7 +67,7 @@ test "a line that Python gets wrong isn't printed" {
 
 test "a sheet lists what the crew left in each mooring" (days: List<List<Job>>, seed: u32) {
   yard = crew.yard_after(days, seed)
-  date = yard.today.plus_days(1) else panic("the calendar is long enough")
+  date = days_after(yard.today, 1)
   var expected = ""
   for number, buoy in yard.buoys {
     for loan in buoy.loans.filter_map(loan => loan) { expected += "# B{number}: {loan}\n" }

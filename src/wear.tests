@@ -1,10 +1,10 @@
 import ./crew { Job }
-import ./logbook
+import ./helpers { harbor_of }
 import ./plain
 
 // Returns the height and the yearly wear of each spot of the part that the log saw last.
 fn rates(lines: [Str]) -> List<Text> {
-  parts = logbook.follow(logbook.lines_of("log", lines.join("\n"))).parts
+  parts = harbor_of(lines.join("\n")).parts
   of(parts[parts.size - 1]).map(wear => {
     "{wear.height}: {wear.rate.map(rate => rate.per_year().to_fixed(1)) else "unknown"}"
   })

@@ -1,10 +1,6 @@
 import ./crew { Yard }
-import ./logbook
+import ./helpers { day, days_after, harbor_of }
 import ./plain { Verdict }
-
-fn day(text: Str) -> Date { Date.parse(text) else panic("that's a date") }
-
-fn harbor_of(text: Str) -> Harbor { logbook.follow(logbook.lines_of("log", text)) }
 
 const log = """
   2021-01-01 A: C1 20x8 new; S1 20 new
@@ -177,7 +173,7 @@ test "no metal that was measured wears out before the deadline, if the work is f
     }
 
     lines += "\n"
-    date = date.plus_days(365) else panic("the calendar is long enough")
+    date = days_after(date, 365)
   }
 
   is_later = jobs_for(harbor_of(lines), 80, date)[0].action == :later
@@ -201,9 +197,7 @@ data Haul { after: Quarters, handling: Handling, losses: [Loss; 4], is_skipped: 
 type Hauls = List<Haul> where it.size <= 8
 data SteadyLink { tenths: Int, loss: Int, is_measured: Bool = false }
 
-fn quarters_after(date: Date, quarters: Int) -> Date {
-  date.plus_days(90 * quarters) else panic("the calendar is long enough")
-}
+fn quarters_after(date: Date, quarters: Int) -> Date { days_after(date, 90 * quarters) }
 
 // Each link wears at one steady rate until the chain is rehung, and then at another. The chain is
 // 100 mm thick, so each limit that's tried is the lowest that the real metal would go below.
@@ -836,7 +830,7 @@ test "the printed work list is that of a plain model" (days: List<List<crew.Job>
   yard = crew.yard_after(days, seed)
   harbor = yard.harbor()
   for limit in [50, 80, 90] {
-    deadline = yard.today.plus_days(400) else panic("the calendar is long enough")
+    deadline = days_after(yard.today, 400)
     rows = [0, 1, 2].filter_map(number => plain_row(yard, number, limit, deadline))
     printed =
       report(harbor, limit, deadline).lines()[3..].map(line => line.words().list().join(" "))

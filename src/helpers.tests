@@ -1,0 +1,12 @@
+// Helpers that the tests of several modules use.
+import time { Date }
+import ./harbor { Harbor }
+import ./logbook
+
+pub fn day(text: Str) -> Date { Date.parse(text) else panic("that's a date") }
+
+pub fn days_after(date: Date, days: Int) -> Date {
+  date.plus_days(days) else panic("the calendar is long enough")
+}
+
+pub fn harbor_of(log: Str) -> Harbor { logbook.follow(logbook.lines_of("log", log)) }
