@@ -10,18 +10,20 @@ import ./part { Part }
 type BuoyId = Int where 0 <= it < 3
 type Position = Int where 0 <= it < 4  // The even ones are for chains, and the odd for shackles.
 type Offcut = Int where 0 <= it <= 2
-data Berth { buoy: BuoyId, position: Position }
 
-pub type Job =
+// Where a piece can hang.
+data Hook { buoy: BuoyId, position: Position }
+
+pub type Chore =
   | inspect(BuoyId)
   | lift(BuoyId)
-  | turn(Berth)
-  | cut(Berth, bottom: Offcut, top: Offcut)
-  | replace(Berth, is_new: Bool)
-  | remove(Berth)
-  | swap(Berth, Berth)
-  | borrow(Berth, lender: Berth)
-  | refit(Berth, spare: u8)
+  | turn(Hook)
+  | cut(Hook, bottom: Offcut, top: Offcut)
+  | replace(Hook, is_new: Bool)
+  | remove(Hook)
+  | swap(Hook, Hook)
+  | borrow(Hook, lender: Hook)
+  | refit(Hook, spare: u8)
 
 // Thicknesses are in tenths of a millimeter.
 pub data Measurement { date: Date, place: Text, days_in_water: Int, thickness: Int }
@@ -56,13 +58,15 @@ pub data Listed {
   was_there_before: Bool,
 }
 
+// A piece that a line left off, and what the reports should say of that.
+pub data Omission { piece: Int, warning: Text }
+
 pub data Buoy {
   pieces: List<Int?> = [none, none, none, none],  // by position
   loans: List<Text?> = [none, none, none, none],  // what was borrowed since its last line
   listed: List<Int?> = [none, none, none, none],  // the pieces on its last line
-  left_off: List<Text> = [],                      // what that line left off, unless it was lifted
   lengths: List<Int> = [0, 0, 0, 0],              // of the pieces on that line
-  dropped: List<Int> = [],                        // the pieces that it left off
+  left_off: List<Omission> = [],                  // by that line, unless it was lifted
   lifted: List<(Int, Date)> = [],                 // what came ashore with it, if it's still lifted
   last_line: Date? = none,
   is_visited: Bool = false,
@@ -78,20 +82,20 @@ pub data Yard {
   log: List<Text> = [],
 }
 
-// Lays the moorings, and then does each day's jobs. The lines of the log are shuffled.
-pub fn yard_after(days: [List<Job>], seed: u32, skip_chance: F64 = 0.5) -> Yard {
+// Lays the moorings, and then does each day's chores. The lines of the log are shuffled.
+pub fn yard_after(days: [List<Chore>], seed: u32, skip_chance: F64 = 0.5) -> Yard {
   var yard = Yard { rng: random.new(seed), skip_chance }
   for buoy in 0..3 {
     for position in 0..4 {
       is_new = yard.rng.chance(0.7)
-      yard.work(:replace(Berth { buoy, position }, is_new))
+      yard.work(:replace(Hook { buoy, position }, is_new))
     }
   }
 
   yard.write_lines()
-  for jobs in days {
+  for chores in days {
     yard.pass_time()
-    for job in jobs { yard.work(job) }
+    for chore in chores { yard.work(chore) }
     yard.write_lines()
   }
 
@@ -103,11 +107,11 @@ pub fn yard_after(days: [List<Job>], seed: u32, skip_chance: F64 = 0.5) -> Yard 
 pub type Turns = List<[Bool; 6]> where it.size <= 8
 
 // Returns days of work in which chains are turned often, and nothing else is done.
-pub fn turning_days(turns: Turns) -> List<List<Job>> {
+pub fn turning_days(turns: Turns) -> List<List<Chore>> {
   turns.map(is_turned => List.filled_by(6, at => if is_turned[at] {
-    Job.turn(Berth { buoy: at / 2, position: at % 2 * 2 })
+    Chore.turn(Hook { buoy: at / 2, position: at % 2 * 2 })
   } else {
-    Job.inspect(at / 2)
+    Chore.inspect(at / 2)
   }))
 }
 
@@ -116,16 +120,16 @@ pub type Trims = [(Offcut, Offcut); 6]
 
 // Returns days of work that leave six long chains ashore, and shorter ones in the water. Four
 // come ashore with their moorings, and so are spares however long they had gone unmeasured.
-pub fn shortening_days(ashore: Trims, in_water: Trims) -> List<List<Job>> {
-  berths = List.filled_by(6, at => Berth { buoy: at / 2, position: at % 2 * 2 })
-  inspections = berths.map(berth => Job.inspect(berth.buoy))
+pub fn shortening_days(ashore: Trims, in_water: Trims) -> List<List<Chore>> {
+  hooks = List.filled_by(6, at => Hook { buoy: at / 2, position: at % 2 * 2 })
+  inspections = hooks.map(hook => Chore.inspect(hook.buoy))
   [
-    List.filled_by(6, at => Job.cut(berths[at], ashore[at].0 / 2, ashore[at].1 / 2)),
+    List.filled_by(6, at => Chore.cut(hooks[at], ashore[at].0 / 2, ashore[at].1 / 2)),
     inspections,
     inspections,
     [:lift(0), :lift(1)],
-    berths.map(berth => Job.replace(berth, is_new: berth.position == 0)),
-    List.filled_by(6, at => Job.cut(berths[at], in_water[at].0, in_water[at].1)),
+    hooks.map(hook => Chore.replace(hook, is_new: hook.position == 0)),
+    List.filled_by(6, at => Chore.cut(hooks[at], in_water[at].0, in_water[at].1)),
   ]
 }
 
@@ -154,6 +158,15 @@ pub fn Yard.lifted_pieces(self, buoy: Int) -> List<(Text, Piece, Date)> {
   })
 }
 
+pub fn Yard.is_left_off(self, piece: Int) -> Bool {
+  @buoys.any(buoy => buoy.left_off.any(omission => omission.piece == piece))
+}
+
+// Returns what the reports should say of the buoy's loans, and then of what it left off.
+pub fn Buoy.warnings(self) -> List<Text> {
+  @loans.filter_map(loan => loan) + @left_off.map(omission => omission.warning)
+}
+
 pub fn Piece.last_hang(self) -> Hang { @hangs.last() else panic("it has been fitted") }
 
 pub fn label_at(position: Int) -> Text {
@@ -162,71 +175,71 @@ pub fn label_at(position: Int) -> Text {
 
 pub fn millimeters(tenths: Int) -> Text { "{tenths / 10}.{tenths % 10}" }
 
-fn Berth.place(self) -> Text { "B{@buoy}/{label_at(@position)}" }
+fn Hook.place(self) -> Text { "B{@buoy}/{label_at(@position)}" }
 
-fn Berth.is_for_chain(self) -> Bool { @position % 2 == 0 }
+fn Hook.is_for_chain(self) -> Bool { @position % 2 == 0 }
 
-// A piece may be moved and then turned and cut on one day. Jobs in any other order are skipped.
-fn Yard.work(edit self, job: Job) {
-  match job {
+// A piece may be moved and then turned and cut on one day. Chores in any other order are skipped.
+fn Yard.work(edit self, chore: Chore) {
+  match chore {
     :inspect(buoy) => @buoys[buoy].is_visited = true
-    :lift(buoy) => for position in 0..4 { @work(:remove(Berth { buoy, position })) }
-    :turn(berth) => {
-      id = @chain_without(berth, ["new", "used", "rev", "cut"]) else return
+    :lift(buoy) => for position in 0..4 { @work(:remove(Hook { buoy, position })) }
+    :turn(hook) => {
+      id = @chain_without(hook, ["new", "used", "rev", "cut"]) else return
       @pieces[id].links.reverse()
-      @mark(berth, id, "rev")
+      @mark(hook, id, "rev")
     }
-    :cut(berth, bottom, top) => {
-      id = @chain_without(berth, ["new", "used", "cut"]) else return
+    :cut(hook, bottom, top) => {
+      id = @chain_without(hook, ["new", "used", "cut"]) else return
       edit chain = @pieces[id]
       if bottom + top == 0 or chain.links.size - bottom - top < 2 { return }
       for _ in 0..bottom { chain.offcuts.push(chain.links.remove(0)) }
       for _ in 0..top { chain.offcuts.push(chain.links.remove(chain.links.size - 1)) }
-      @mark(berth, id, "cut:{bottom}/{top}")
+      @mark(hook, id, "cut:{bottom}/{top}")
     }
-    :replace(berth, is_new) => {
-      if not @is_free(berth) { return }
-      @work(:remove(berth))
-      @mark(berth, @buy(berth.is_for_chain(), is_new), if is_new { "new" } else { "used" })
+    :replace(hook, is_new) => {
+      if not @is_free(hook) { return }
+      @work(:remove(hook))
+      @mark(hook, @buy(hook.is_for_chain(), is_new), if is_new { "new" } else { "used" })
     }
-    :remove(berth) => {
-      if not @is_free(berth) { return }
-      if @unhook(berth) is some(id) { @spares.push(id) }
-      @buoys[berth.buoy].is_visited = true
+    :remove(hook) => {
+      if not @is_free(hook) { return }
+      if @unhook(hook) is some(id) { @spares.push(id) }
+      @buoys[hook.buoy].is_visited = true
     }
     :swap(one, other) => {
       if not @can_move(other, one) or @piece_at(one) is none { return }
       ids = [@unhook(other), @unhook(one)]
-      for at, berth in [one, other] { @fit_again(berth, ids[at] else panic("both were there")) }
+      for at, hook in [one, other] { @fit_again(hook, ids[at] else panic("both were there")) }
     }
-    :borrow(berth, lender) => {
-      if not @can_move(lender, berth) { return }
-      @work(:remove(berth))
-      @fit_again(berth, @unhook(lender) else panic("it was there"))
+    :borrow(hook, lender) => {
+      if not @can_move(lender, hook) { return }
+      @work(:remove(hook))
+      @fit_again(hook, @unhook(lender) else panic("it was there"))
       @buoys[lender.buoy].loans[lender.position] =
-        "{label_at(lender.position)} went to {berth.place()} on {@today}"
+        "{label_at(lender.position)} went to {hook.place()} on {@today}"
     }
-    :refit(berth, spare) => {
-      fitting = @spares.filter(id => @pieces[id].is_chain == berth.is_for_chain())
-      if fitting.is_empty() or not @is_free(berth) { return }
+    :refit(hook, spare) => {
+      fitting = @spares.filter(id => @pieces[id].is_chain == hook.is_for_chain())
+      if fitting.is_empty() or not @is_free(hook) { return }
       id = fitting[Int(spare) % fitting.size]
       @spares.retain(other => other != id)
-      @work(:remove(berth))
-      @fit_again(berth, id)
+      @work(:remove(hook))
+      @fit_again(hook, id)
     }
   }
 }
 
-fn Yard.piece_at(self, berth: Berth) -> Int? { @buoys[berth.buoy].pieces[berth.position] }
+fn Yard.piece_at(self, hook: Hook) -> Int? { @buoys[hook.buoy].pieces[hook.position] }
 
-fn Yard.unhook(edit self, berth: Berth) -> Int? { @buoys[berth.buoy].pieces[berth.position].take() }
+fn Yard.unhook(edit self, hook: Hook) -> Int? { @buoys[hook.buoy].pieces[hook.position].take() }
 
-// Whether the berth is empty, or its piece hasn't been worked on today.
-fn Yard.is_free(self, berth: Berth) -> Bool {
-  @piece_at(berth).map(id => @pieces[id].marks.is_empty()) else true
+// Whether the hook is empty, or its piece hasn't been worked on today.
+fn Yard.is_free(self, hook: Hook) -> Bool {
+  @piece_at(hook).map(id => @pieces[id].marks.is_empty()) else true
 }
 
-fn Yard.can_move(self, from: Berth, to: Berth) -> Bool {
+fn Yard.can_move(self, from: Hook, to: Hook) -> Bool {
   from != to
     and from.is_for_chain() == to.is_for_chain()
     and @piece_at(from) is not none
@@ -234,9 +247,9 @@ fn Yard.can_move(self, from: Berth, to: Berth) -> Bool {
     and @is_free(to)
 }
 
-fn Yard.chain_without(self, berth: Berth, marks: [Str]) -> Int? {
-  id = try @piece_at(berth)
-  if berth.is_for_chain() and not marks.any(mark => @pieces[id].marks.contains(mark)) {
+fn Yard.chain_without(self, hook: Hook, marks: [Str]) -> Int? {
+  id = try @piece_at(hook)
+  if hook.is_for_chain() and not marks.any(mark => @pieces[id].marks.contains(mark)) {
     id
   } else {
     none
@@ -255,18 +268,18 @@ fn Yard.buy(edit self, is_chain: Bool, is_new: Bool) -> Int {
 }
 
 // The crew may leave out the date if the lender's last two lines both had the piece.
-fn Yard.fit_again(edit self, berth: Berth, id: Int) {
+fn Yard.fit_again(edit self, hook: Hook, id: Int) {
   listed = @pieces[id].listed else panic("a piece isn't moved on the day that it's bought")
   is_plain = listed.was_there_before and @buoys[listed.buoy].last_line == listed.date
   date: Text = if is_plain and @rng.chance(0.7) { "" } else { "@{listed.date}" }
-  @mark(berth, id, "from:{listed.place}{date}")
+  @mark(hook, id, "from:{listed.place}{date}")
 }
 
-// Leaves the piece in the berth, with a mark for today's line.
-fn Yard.mark(edit self, berth: Berth, id: Int, mark: Str) {
+// Leaves the piece in the hook, with a mark for today's line.
+fn Yard.mark(edit self, hook: Hook, id: Int, mark: Str) {
   @pieces[id].marks += " {mark}"
-  @buoys[berth.buoy].pieces[berth.position] = id
-  @buoys[berth.buoy].is_visited = true
+  @buoys[hook.buoy].pieces[hook.position] = id
+  @buoys[hook.buoy].is_visited = true
 }
 
 // Lets a day or many months go by, in which each link in the water wears by its own amount.
@@ -289,13 +302,13 @@ fn Yard.write_lines(edit self) {
     if not @buoys[buoy].is_visited { continue }
     var entries = List<Text>()
     for position in 0..4 {
-      berth = Berth { buoy, position }
-      if @piece_at(berth) is some(id) { entries.push(@write_entry(berth, id)) }
+      hook = Hook { buoy, position }
+      if @piece_at(hook) is some(id) { entries.push(@write_entry(hook, id)) }
     }
 
     @log.push("{@today} B{buoy}: " + if entries.is_empty() { "lifted" } else { entries.join("; ") })
     pieces = @buoys[buoy].pieces
-    var left_off = List<Text>(), dropped = List<Int>(), lifted = List<(Int, Date)>()
+    var left_off = List<Omission>(), lifted = List<(Int, Date)>()
     if entries.is_empty() { lifted = @buoys[buoy].lifted }
     for position, before in @buoys[buoy].listed {
       id = before else continue
@@ -307,32 +320,24 @@ fn Yard.write_lines(edit self) {
       if entries.is_empty() {
         lifted.push((id, @today))
       } else {
-        left_off.push("{label_at(position)} was left off on {@today}")
-        dropped.push(id)
+        warning = "{label_at(position)} was left off on {@today}"
+        left_off.push(Omission { piece: id, warning })
       }
     }
 
     lengths = pieces.map(fitted => fitted.map(id => @pieces[id].links.size - 1) else 0)
-    @buoys[buoy] = Buoy {
-      pieces,
-      listed: pieces,
-      left_off,
-      lengths,
-      dropped,
-      lifted,
-      last_line: @today,
-    }
+    @buoys[buoy] = Buoy { pieces, listed: pieces, lengths, left_off, lifted, last_line: @today }
   }
 }
 
 // Measures some of the links. Rust sometimes makes one seem up to a millimeter thicker.
-fn Yard.write_entry(edit self, berth: Berth, id: Int) -> Text {
-  below = @buoys[berth.buoy].pieces[..berth.position].filter_map(fitted => fitted)
+fn Yard.write_entry(edit self, hook: Hook, id: Int) -> Text {
+  below = @buoys[hook.buoy].pieces[..hook.position].filter_map(fitted => fitted)
   chain_below = below.sum(other => @pieces[other].links.size - 1)
   edit piece = @pieces[id]
-  (date, place, days_in_water) = (@today, berth.place(), piece.days_in_water)
+  (date, place, days_in_water) = (@today, hook.place(), piece.days_in_water)
   length: Text = if piece.is_chain { "x{piece.links.size - 1}" } else { "" }
-  var entry = "{label_at(berth.position)} {millimeters(piece.size)}{length}{piece.marks}"
+  var entry = "{label_at(hook.position)} {millimeters(piece.size)}{length}{piece.marks}"
   for height, edit link in piece.links {
     if @rng.chance(@skip_chance) { continue }
     thickness = link.thickness + if @rng.chance(0.2) { @rng.between(1, 10) } else { 0 }
@@ -343,7 +348,7 @@ fn Yard.write_entry(edit self, berth: Berth, id: Int) -> Text {
   was_there_before = not ["new", "used", "from"].any(mark => piece.marks.contains(mark))
   has_moved = was_there_before and piece.listed?.chain_below != chain_below
   piece.listed = Listed {
-    buoy: berth.buoy,
+    buoy: hook.buoy,
     place,
     date,
     days_in_water,
@@ -351,7 +356,7 @@ fn Yard.write_entry(edit self, berth: Berth, id: Int) -> Text {
     was_there_before,
   }
 
-  if piece.first_entry is none { piece.first_entry = (date, "B{berth.buoy}/{berth.position}") }
+  if piece.first_entry is none { piece.first_entry = (date, "B{hook.buoy}/{hook.position}") }
   if has_moved or not piece.marks.is_empty() {
     piece.hangs.push(Hang { days_in_water, is_only_turn: piece.marks == " rev" and not has_moved })
   }

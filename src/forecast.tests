@@ -1,4 +1,4 @@
-import ./crew { Job }
+import ./crew { Chore }
 import ./helpers { day, harbor_of }
 import ./plain
 
@@ -75,7 +75,7 @@ fn expect_plain_outlooks(yard: crew.Yard) {
   }
 }
 
-test "each part's outlook is that of a plain model" (days: List<List<Job>>, seed: u32) {
+test "each part's outlook is that of a plain model" (days: List<List<Chore>>, seed: u32) {
   expect_plain_outlooks(crew.yard_after(days, seed))
 }
 

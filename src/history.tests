@@ -1,4 +1,4 @@
-import ./crew { Job }
+import ./crew { Chore }
 import ./helpers { harbor_of }
 
 const log = """
@@ -89,7 +89,7 @@ fn printed_measurements(section: Str) -> List<Text> {
 }
 
 test "every measurement is printed in its own piece's table, under its own link" (
-  days: List<List<Job>>,
+  days: List<List<Chore>>,
   seed: u32,
 ) {
   yard = crew.yard_after(days, seed)

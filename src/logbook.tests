@@ -1,12 +1,15 @@
 import random
-import ./crew { Job }
+import ./crew { Chore }
 import ./helpers { days_after }
 import ./history
 import ./inspection { Meters, Origin, Source }
 import ./sheet
 import ./worklist
 
-test "every measurement ends up on the link that was measured" (days: List<List<Job>>, seed: u32) {
+test "every measurement ends up on the link that was measured" (
+  days: List<List<Chore>>,
+  seed: u32,
+) {
   yard = crew.yard_after(days, seed)
   truth = yard.pieces.map(
     piece => (piece.links + piece.offcuts)
@@ -39,7 +42,7 @@ fn reports(lines: [Line], day: Date) -> Text {
 
 // A log that has lost a line often contradicts itself.
 test "the same lines in any order give the same reports, or the same conflict" (
-  days: List<List<Job>>,
+  days: List<List<Chore>>,
   seed: u32,
   is_line_lost: Bool,
 ) {

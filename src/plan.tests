@@ -1,4 +1,4 @@
-import ./crew { Hang, Job, Piece, Trims, Yard }
+import ./crew { Chore, Hang, Piece, Trims, Yard }
 import ./forecast { Percent }
 import ./helpers { day, days_after, harbor_of }
 import ./plain { Pace, Spot }
@@ -642,10 +642,10 @@ test "a part that the crew took off as worn out is never fitted again" (
 
 // The rest of this file tries plans on the model crew's harbor.
 
-// A harbor that's inspected all over before each day's jobs, so that it has spares worth fitting.
-fn busy_yard(days: [List<Job>], seed: u32) -> Yard {
-  round: List<Job> = [:inspect(0), :inspect(1), :inspect(2)]
-  crew.yard_after(days.flat_map(jobs => [round, round, jobs]), seed, skip_chance: 0.2)
+// A harbor that's inspected all over before each day's chores, so that it has spares worth fitting.
+fn busy_yard(days: [List<Chore>], seed: u32) -> Yard {
+  round: List<Chore> = [:inspect(0), :inspect(1), :inspect(2)]
+  crew.yard_after(days.flat_map(chores => [round, round, chores]), seed, skip_chance: 0.2)
 }
 
 // Limits and dates that call for anything from no work to replacing every part.
@@ -670,7 +670,7 @@ fn winter_rows(harbor: Harbor, terms: Terms) -> List<Text> {
 }
 
 test "with a plan's lines added, the logs are accepted and no work is left for this winter" (
-  days: List<List<Job>>,
+  days: List<List<Chore>>,
   seed: u32,
 ) {
   yard = busy_yard(days, seed)
@@ -703,7 +703,7 @@ fn relaying_lines(yard: Yard, plan: Str, date: Date) -> Text {
 }
 
 test "a plan orders all that it takes to lay the lifted moorings again, with no work left" (
-  days: List<List<Job>>,
+  days: List<List<Chore>>,
   seed: u32,
 ) {
   yard = busy_yard(days + [[:lift(0)]], seed)
@@ -720,13 +720,13 @@ test "a plan orders all that it takes to lay the lifted moorings again, with no 
 }
 
 test "a plan only takes metal that's really ashore and wasn't left off, and each piece once" (
-  days: List<List<Job>>,
+  days: List<List<Chore>>,
   seed: u32,
 ) {
   yard = busy_yard(days, seed)
   harbor = yard.harbor()
   for terms in terms_to_try(yard) {
-    var ashore = yard.spares.filter(id => not yard.buoys.any(buoy => buoy.dropped.has(id)))
+    var ashore = yard.spares.filter(id => not yard.is_left_off(id))
     for word in report(harbor, terms).words() {
       if not word.starts_with("from:") { continue }
       at = ashore.find_where(id => from_mark(yard.pieces[id]) == word.trim_suffix(";"))
@@ -738,10 +738,10 @@ test "a plan only takes metal that's really ashore and wasn't left off, and each
 // Some links go unmeasured for years in this harbor. Whatever the plan does with old metal, whether
 // it turns it, fits it or cuts it, the crew has to have seen that metal lately.
 test "a plan never rehangs metal on the strength of an old measurement" (
-  days: List<List<Job>>,
+  days: List<List<Chore>>,
   seed: u32,
 ) {
-  round: List<Job> = [:inspect(0), :inspect(1), :inspect(2)]
+  round: List<Chore> = [:inspect(0), :inspect(1), :inspect(2)]
   yard = crew.yard_after(List.filled(8, round) + days, seed)
   harbor = yard.harbor()
   for terms in terms_to_try(yard) {
@@ -787,7 +787,7 @@ fn plain_is_spare(yard: Yard, id: Int, terms: Terms) -> Bool {
   }
 
   home = yard.buoys[piece.listed?.buoy else panic("every piece has been listed")]
-  not yard.buoys.any(buoy => buoy.dropped.has(id)) and not home.lifted.any(((other, date)) => {
+  not yard.is_left_off(id) and not home.lifted.any(((other, date)) => {
     other == id and time.days_between(date, terms.date) <= 365
   })
 }
@@ -906,9 +906,7 @@ fn plain_plan(yard: Yard, names: [Text], terms: Terms) -> Text {
   for line in plain_places(yard, names, terms).chunks_by(place => place.mooring) {
     name = line[0].mooring
     buoy = plain_buoy(yard, name)
-    for warning in buoy.loans.filter_map(loan => loan) + buoy.left_off {
-      text += "# {name}: {warning}\n"
-    }
+    for warning in buoy.warnings() { text += "# {name}: {warning}\n" }
 
     var entries = List<Text>()
     for place in line {
@@ -934,7 +932,7 @@ fn plain_plan(yard: Yard, names: [Text], terms: Terms) -> Text {
   if order.is_empty() { text + "# nothing to order\n" } else { text }
 }
 
-test "the printed plan is that of a plain model" (days: List<List<Job>>, seed: u32) {
+test "the printed plan is that of a plain model" (days: List<List<Chore>>, seed: u32) {
   yard = busy_yard(days, seed)
   harbor = yard.harbor()
   for terms in terms_to_try(yard) {
@@ -942,7 +940,7 @@ test "the printed plan is that of a plain model" (days: List<List<Job>>, seed: u
   }
 }
 
-// The crew's random jobs seldom leave a long chain ashore while a shorter one wears out.
+// The crew's random chores seldom leave a long chain ashore while a shorter one wears out.
 fn yard_with_long_spares(ashore: Trims, in_water: Trims, seed: u32) -> Yard {
   crew.yard_after(crew.shortening_days(ashore, in_water), seed, skip_chance: 0.2)
 }

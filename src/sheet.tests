@@ -1,4 +1,4 @@
-import ./crew { Job }
+import ./crew { Chore }
 import ./helpers { days_after, harbor_of }
 import ./legacy { Legacy }
 
@@ -65,13 +65,12 @@ test "a line that Python gets wrong isn't printed" {
   expect report(harbor_of(log), next_year) fails legacy.Miswritten { .. }
 }
 
-test "a sheet lists what the crew left in each mooring" (days: List<List<Job>>, seed: u32) {
+test "a sheet lists what the crew left in each mooring" (days: List<List<Chore>>, seed: u32) {
   yard = crew.yard_after(days, seed)
   date = days_after(yard.today, 1)
   var expected = ""
   for number, buoy in yard.buoys {
-    for loan in buoy.loans.filter_map(loan => loan) { expected += "# B{number}: {loan}\n" }
-    for warning in buoy.left_off { expected += "# B{number}: {warning}\n" }
+    for warning in buoy.warnings() { expected += "# B{number}: {warning}\n" }
 
     var entries = List<Text>()
     for position, fitted in buoy.pieces {

@@ -1,4 +1,4 @@
-import ./crew { Job }
+import ./crew { Chore }
 import ./helpers { harbor_of }
 import ./plain
 
@@ -139,7 +139,7 @@ fn expect_plain_spots(yard: crew.Yard) {
 }
 
 test "each spot's thickness and rate are those of a plain model" (
-  days: List<List<Job>>,
+  days: List<List<Chore>>,
   seed: u32,
 ) {
   expect_plain_spots(crew.yard_after(days, seed))

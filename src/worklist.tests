@@ -715,7 +715,7 @@ test "a lifted mooring's parts come from the seabed up, and only until it's laid
 }
 
 test "all metal that has measured at its limit is named, in the water or lately lifted" (
-  days: List<List<crew.Job>>,
+  days: List<List<crew.Chore>>,
   seed: u32,
 ) {
   yard = crew.yard_after(days, seed)
@@ -768,8 +768,8 @@ fn plain_row(yard: Yard, number: Int, limit: Int, deadline: Date) -> PlainRow? {
 
   if parts.is_empty() and notes.is_empty() { return none }
   var level = if notes.is_empty() { 3 } else { 0 }
-  for warning in yard.buoys[number].left_off {
-    notes.push(warning)
+  for omission in yard.buoys[number].left_off {
+    notes.push(omission.warning)
     level = min(level, 2)
   }
 
@@ -826,7 +826,7 @@ fn plain_lifted(yard: Yard, limit: Int, deadline: Date) -> List<Text> {
   if lines.size > 1 { lines } else { [] }
 }
 
-test "the printed work list is that of a plain model" (days: List<List<crew.Job>>, seed: u32) {
+test "the printed work list is that of a plain model" (days: List<List<crew.Chore>>, seed: u32) {
   yard = crew.yard_after(days, seed)
   harbor = yard.harbor()
   for limit in [50, 80, 90] {
