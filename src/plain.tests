@@ -1,5 +1,6 @@
-// A plain model of the forecasts, written from NOTES.md. It works from the crew's own record of
-// each link, and never sees the log or a Part.
+// A plain model of the forecasts, written from README.md and NOTES.md. It works from the crew's own
+// record of each link, and never sees the log or a Part. plain_worklist.tests and plain_plan.tests
+// build on it.
 import time { Date }
 import ./crew { Link, Piece, Yard }
 import ./forecast { Outlook }
