@@ -1,6 +1,7 @@
 // Tries plans on drawn inputs, most of which are the model crew's harbors.
 import time { Date }
 import ./crew { Chore, Trims, Yard }
+import ./harbor { Harbor }
 import ./helpers { day, days_after, harbor_of }
 import ./plain_plan { from_mark }
 import ./plan { plan_for, winter_rows }
@@ -13,7 +14,7 @@ type UnmeasuredDays = Int where 181 <= it <= 380
 
 // X's part is sound when it's last measured, but is worn out when the crew next looks at it. That
 // day's line has no place to say so. A needs one just like it, or one that can be cut from it.
-test "a part that the crew took off as worn out is never fitted again" (
+test "a part that was taken off over 180 days after it was last measured isn't fitted again" (
   is_chain: Bool,
   excess: Excess,
   removal: Removal,
@@ -53,6 +54,13 @@ fn busy_yard(days: [List<Chore>], seed: u32) -> Yard {
   crew.yard_after(days.flat_map(chores => [round, round, chores]), seed, skip_chance: 0.2)
 }
 
+// The crew's random chores seldom leave a long chain ashore while a shorter one wears out.
+fn yard_with_long_spares(ashore: Trims, in_water: Trims, seed: u32) -> Yard {
+  crew.yard_after(crew.shortening_days(ashore, in_water), seed, skip_chance: 0.2)
+}
+
+fn harbor_with(yard: Yard, lines: Str) -> Harbor { harbor_of(yard.log.join("\n") + "\n" + lines) }
+
 // Limits and dates that call for anything from no work to replacing every part.
 fn terms_to_try(yard: Yard) -> List<Terms> {
   var all = List<Terms>()
@@ -67,17 +75,30 @@ fn terms_to_try(yard: Yard) -> List<Terms> {
   all
 }
 
+// The work is for "now" if any metal that's left has measured at its limit, and a chain of the
+// wrong size or length is refused.
+fn expect_no_work_left(yard: Yard) {
+  harbor = yard.harbor()
+  for terms in terms_to_try(yard) {
+    after = harbor_with(yard, plan.report(harbor, terms))
+    expect winter_rows(after, terms).is_empty()
+    expect after.moorings().size == harbor.moorings().size
+  }
+}
+
 test "with a plan's lines added, the logs are accepted and no work is left for this winter" (
   days: List<List<Chore>>,
   seed: u32,
 ) {
-  yard = busy_yard(days, seed)
-  harbor = yard.harbor()
-  for terms in terms_to_try(yard) {
-    after = harbor_of(yard.log.join("\n") + "\n" + plan.report(harbor, terms))
-    expect winter_rows(after, terms).is_empty()
-    expect after.moorings().size == harbor.moorings().size
-  }
+  expect_no_work_left(busy_yard(days, seed))
+}
+
+test "with cut spares fitted, the logs are accepted and no work is left for this winter" (
+  ashore: Trims,
+  in_water: Trims,
+  seed: u32,
+) {
+  expect_no_work_left(yard_with_long_spares(ashore, in_water, seed))
 }
 
 // Returns the lines that lay the moorings again that were lifted in the last year. They get their
@@ -109,7 +130,7 @@ test "a plan orders all that it takes to lay the lifted moorings again, with no 
   for terms in terms_to_try(yard) {
     printed = plan.report(harbor, terms)
     work = printed + relaying_lines(yard, printed, terms.date)
-    expect winter_rows(harbor_of(yard.log.join("\n") + "\n" + work), terms).is_empty()
+    expect winter_rows(harbor_with(yard, work), terms).is_empty()
 
     orders = printed.lines().filter(line => line.starts_with("# order "))
     ordered = orders.sum(line => line.words().last()?.to_int() else panic("an order has a count"))
@@ -143,7 +164,7 @@ test "a plan never rehangs metal on the strength of an old measurement" (
   yard = crew.yard_after(List.filled(8, round) + days, seed)
   harbor = yard.harbor()
   for terms in terms_to_try(yard) {
-    for part in harbor_of(yard.log.join("\n") + "\n" + plan.report(harbor, terms)).parts {
+    for part in harbor_with(yard, plan.report(harbor, terms)).parts {
       [.., _, last] = part.visits else continue
       if last.date != terms.date or not (last.has_moved or last.entry.is_reversed) { continue }
       for spot in wear.of(part) {
@@ -153,39 +174,17 @@ test "a plan never rehangs metal on the strength of an old measurement" (
   }
 }
 
-test "the printed plan is that of a plain model" (days: List<List<Chore>>, seed: u32) {
-  yard = busy_yard(days, seed)
+fn expect_plain_plans(yard: Yard) {
   harbor = yard.harbor()
   for terms in terms_to_try(yard) {
     expect plan.report(harbor, terms) == plain_plan.report(yard, winter_rows(harbor, terms), terms)
   }
 }
 
-// The crew's random chores seldom leave a long chain ashore while a shorter one wears out.
-fn yard_with_long_spares(ashore: Trims, in_water: Trims, seed: u32) -> Yard {
-  crew.yard_after(crew.shortening_days(ashore, in_water), seed, skip_chance: 0.2)
+test "the printed plan is that of a plain model" (days: List<List<Chore>>, seed: u32) {
+  expect_plain_plans(busy_yard(days, seed))
 }
 
 test "a plan cuts spares as the plain model does" (ashore: Trims, in_water: Trims, seed: u32) {
-  yard = yard_with_long_spares(ashore, in_water, seed)
-  harbor = yard.harbor()
-  for terms in terms_to_try(yard) {
-    expect plan.report(harbor, terms) == plain_plan.report(yard, winter_rows(harbor, terms), terms)
-  }
-}
-
-// The work is for "now" if any metal that's left has measured at its limit, and a chain of the
-// wrong size or length is refused.
-test "with cut spares fitted, the logs are accepted and no work is left for this winter" (
-  ashore: Trims,
-  in_water: Trims,
-  seed: u32,
-) {
-  yard = yard_with_long_spares(ashore, in_water, seed)
-  harbor = yard.harbor()
-  for terms in terms_to_try(yard) {
-    after = harbor_of(yard.log.join("\n") + "\n" + plan.report(harbor, terms))
-    expect winter_rows(after, terms).is_empty()
-    expect after.moorings().size == harbor.moorings().size
-  }
+  expect_plain_plans(yard_with_long_spares(ashore, in_water, seed))
 }
