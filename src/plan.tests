@@ -1,4 +1,5 @@
-// Worked examples of plans. The tests on drawn inputs are in plan_drawn.tests.
+// Worked examples of plans. Those of spares and cuts are in spares.tests and cuts.tests, and the
+// tests on drawn inputs in plan_drawn.tests.
 import ./forecast { Percent }
 import ./helpers { day, harbor_of }
 
@@ -170,149 +171,6 @@ test "each part gets the first remedy that serves" {
     """
 }
 
-test "the thickest spare that would last is taken, and each only once" {
-  plan = plan_for("""
-    2025-10-01 A: S1 20 used 19
-    2026-10-01 A: S1 20 16
-    2023-10-01 B: S1 20 new; S2 20 new; S3 20 new; S4 20 new
-    2026-10-01 B: S1 20 16.4; S2 20 16.4; S3 20 16.4; S4 20 16.4
-    2023-10-01 X: S1 20 new; S2 20 new; S3 20 new; S4 20 new; S5 25 new
-    2025-10-01 X: S1 20 18; S2 20 18.5; S3 20 18.5; S4 20 17.1; S5 25 24.9
-    2025-10-02 X: lifted
-    """)
-  expect plan == """
-    2026-12-01 A: S1 20 new
-    2026-12-01 B: S1 20 from:X/S2@2025-10-01; S2 20 from:X/S3@2025-10-01; S3 20 from:X/S1@2025-10-01; S4 20 new
-    # order shackle 20: 2
-
-    """
-}
-
-test "a spare is vouched for, and was neither left off nor lifted within a year" {
-  plan = plan_for("""
-    2023-10-01 A: S1 20 new; S2 22 new; S3 25 new; S4 28 new; S5 32 new; S6 38 new
-    2026-10-01 A: S1 20 16; S2 22 17.6; S3 25 20; S4 28 22.4; S5 32 25.6; S6 38 30.4
-    2023-10-01 U: S1 20 new
-    2025-10-01 U: S1 20 19.9
-    2025-11-30 U: lifted
-    2023-10-01 V: S1 22 new
-    2025-10-01 V: S1 22 21.9
-    2025-12-01 V: lifted
-    2023-10-01 W: C1 20x8 new; S1 25 new
-    2025-10-01 W: C1 20x8 19.8@0; S1 25 24.9
-    2025-10-02 W: C1 20x8 19.8@0
-    2023-10-01 X: S1 28 new
-    2024-10-31 X: S1 28 27.9
-    2024-11-02 X: lifted
-    2023-10-01 Y: S1 32 new
-    2025-10-01 Y: S1 32 31.9
-    2026-10-01 Y: S1 32 new
-    2025-10-01 Z: S1 38 used 37.9
-    2025-10-02 Z: lifted
-    """)
-  expect plan == """
-    2026-12-01 A: S1 20 from:U/S1@2025-10-01; S2 22 new; S3 25 new; S4 28 new; S5 32 new; S6 38 new
-    # order shackle 22: 1
-    # order shackle 25: 1
-    # order shackle 28: 1
-    # order shackle 32: 1
-    # order shackle 38: 1
-
-    """
-}
-
-test "a part that went unmeasured for over 180 days before it was replaced is no spare" {
-  log = """
-    2022-10-01 A: S1 25 new
-    2025-10-01 A: S1 25 23.5
-    2026-10-01 A: S1 25 new # the old one measured 19
-    2020-10-01 B: S1 25 new; S2 20 new; S3 22 new; S4 28 new; C1 20x8 new
-    2026-10-01 B: S1 25 20.3; S2 20 16; S3 22 17.6; S4 28 22.4; C1 20x8 16@0 16.5@8
-    2022-10-01 W: S1 20 new; S2 22 new
-    2025-10-01 W: S1 20 19.5; S2 22 21.5
-    2026-03-30 W: S1 20 new; S2 22
-    2026-03-31 W: S1 20; S2 22 new
-    2022-10-01 X: S1 28 new
-    2024-12-01 X: S1 28 27.5
-    2025-10-01 X: lifted
-    2022-10-01 Y: C1 20x12 new
-    2025-10-01 Y: C1 20x12 19.4@0 19.7@12
-    2026-10-01 Y: C1 20x12 new
-    """
-  expect plan_for(log, "2027-01-05") == """
-    2027-01-05 B: S1 25 new; S2 20 from:W/S1@2025-10-01; S3 22 new; S4 28 from:X/S1@2024-12-01; C1 20x8 new
-    # order chain 20x8: 1
-    # order shackle 22: 1
-    # order shackle 25: 1
-
-    """
-}
-
-test "a measurement anywhere on a chain counts toward those 180 days" {
-  log = """
-    2026-10-01 A: C1 20x8 used 16@0
-    2023-10-01 X: C1 20x10 new
-    2025-10-01 X: C1 20x10 19.8@0 19.8@10
-    2026-09-01 X: C1 20x10 {each("", "19.7@10")}
-    2026-10-01 X: C1 20x10 new
-    """
-  mark = if log.contains("19.7") { "from:X/C1@2026-09-01 cut:0/2" } else { "new" }
-  expect plan_for(log).starts_with("2026-12-01 A: C1 20x8 {mark}\n")
-}
-
-test "a whole spare has the same size and length, and turning comes first" {
-  log = """
-    2023-10-01 A: C1 20x8 new
-    2026-10-01 A: C1 20x8 19@0 16.7@4 19.7@8
-    2023-10-01 B: C1 20x8 new
-    2026-10-01 B: C1 20x8 16.7@0 19.7@6
-    2023-10-01 C: C1 20x10 new
-    2026-10-01 C: C1 20x10 16.2@0 19.7@10
-    2023-10-01 D: S1 9.5 new; C1 12.7x6.25 new
-    2026-10-01 D: S1 9.5 7.6; C1 12.7x6.25 10.1@0 12.7@6.25
-    2023-10-01 E: C1 20x8 new
-    2026-10-01 E: C1 20x8 16.7@0 19.7@8
-    2023-10-01 X: C1 20x8 new; C2 20x12 new
-    2025-10-01 X: C1 20x8 19.5@0 19.9@8; C2 20x12 19.9@0
-    2025-10-02 X: lifted
-    """
-  expect plan_for(log, "2027-01-05") == """
-    2027-01-05 D: S1 9.5 new; C1 12.7x6.25 new
-    2027-01-05 C: C1 20x10 from:X/C2@2025-10-01 cut:0/2
-    2027-01-05 A: C1 20x8 from:X/C1@2025-10-01
-    2027-01-05 B: C1 20x8 new
-    2027-01-05 E: C1 20x8 rev
-    # order chain 12.7x6.25: 1
-    # order chain 20x8: 1
-    # order shackle 9.5: 1
-
-    """
-}
-
-// Returns the mark that the plan gives a shackle that's at its limit and has no rate.
-fn mark_for_shackle(others: [Str]) -> Text {
-  plan = plan_for(others.join("\n") + "\n2026-10-01 A: S1 20 used 16")
-  line =
-    plan.lines().first_where(line => line.starts_with("2026-12-01 A: ")) else panic("A is worn")
-  line.trim_prefix("2026-12-01 A: S1 20 ")
-}
-
-test "a spare has to outlast the deadline, and only wears while it's in the water" {
-  (fitted, measured) = ("2024-10-01 X: S1 20 new", "2025-10-01 X: S1 20 18")
-  expect mark_for_shackle([fitted, measured, "2025-10-30 X: lifted"]) == "from:X/S1@2025-10-01"
-  expect mark_for_shackle([fitted, measured, "2025-10-31 X: lifted"]) == "new"
-}
-
-test "a lifted mooring's parts are kept for it for a year, or until it's laid again" {
-  used = "2023-10-01 X: S1 20 new\n2025-10-01 X: S1 20 19.9"
-  (lifted, again) = ("2026-01-01 X: lifted", "2026-06-01 X: lifted")
-  expect mark_for_shackle([used, lifted, each("", again)]) == "new"
-  expect mark_for_shackle([used, lifted, "2026-03-01 X: S2 25 new", each("", again)])
-    == "from:X/S1@2025-10-01"
-  expect mark_for_shackle([used, "2025-11-30 X: lifted", again]) == "from:X/S1@2025-10-01"
-  expect mark_for_shackle([used, "2026-01-01 X: S1 25 new", again]) == "from:X/S1@2025-10-01"
-}
-
 test "a part that's kept for a lifted mooring is ordered if it wouldn't last" {
   log = """
     2022-04-01 A: C1 20x8 new; S1 25 new; S2 20 new
@@ -352,258 +210,4 @@ test "a lifted mooring's part is ordered for 365 days, if it's due by the deadli
   expect plan_for(later, "2027-05-31") == ordered
   expect plan_for(later, "2027-05-31", limit: 75) == "# nothing to order\n"
   expect plan_for("2026-10-01 X: S1 20 used 16.1\n2026-10-02 X: lifted") == "# nothing to order\n"
-}
-
-test "a part that's reported left off isn't a spare, even after another mooring has had it" {
-  lent = """
-    2023-10-01 X: S1 20 new; S2 25 new
-    2024-10-01 Y: S1 20 from:X/S1 19.9
-    2024-11-01 X: S2 25
-    2025-10-01 Y: S1 20 19.8
-    2025-10-02 Y: S1 25 new
-    """
-  expect mark_for_shackle([lent]) == "new"
-  expect mark_for_shackle([lent, "2025-11-01 X: S2 25"]) == "from:Y/S1@2025-10-01"
-}
-
-test "a spare chain is judged by the metal that's left on it, but by the rate of all it had" {
-  spare = """
-    2023-10-01 X: C1 20x10 new
-    2024-10-01 X: C1 20x10 {each("19@0", "15@0")}
-    2024-10-02 X: C1 20x8 cut:2/0 19.9@8
-    2025-10-01 X: C1 20x8 19.8@8
-    2025-10-02 X: lifted
-    2023-10-01 Y: C1 20x8 new
-    2025-10-01 Y: C1 20x8 19.5@0
-    2025-10-02 Y: lifted
-    """
-  source = if spare.contains("19@0") { "X" } else { "Y" }
-  expect plan_for("{spare}\n2026-10-01 A: C1 20x8 used 16@0")
-    == "2026-12-01 A: C1 20x8 from:{source}/C1@2025-10-01\n# nothing to order\n"
-}
-
-test "a longer spare's worn end is cut off, and the offcut is scrap" {
-  log = """
-    2021-10-01 A: C1 20x8 new
-    2026-10-01 A: C1 20x8 16@0 16.5@8
-    2021-10-01 B: C1 20x8 new
-    2026-10-01 B: C1 20x8 16@0 16.5@8
-    2021-10-01 X: C1 20x20 new
-    2025-10-01 X: C1 20x20 15.6@0 18.4@6 19.2@12 19.6@20
-    2025-10-02 X: lifted
-    """
-  expect plan_for(log, "2027-01-05") == """
-    2027-01-05 A: C1 20x8 from:X/C1@2025-10-01 cut:12/0
-    2027-01-05 B: C1 20x8 new
-    # order chain 20x8: 1
-
-    """
-}
-
-test "a spare is cut as it last hung, and a spot exactly at the cut is kept" {
-  log = """
-    2021-10-01 A: C1 20x8 new
-    2026-10-01 A: C1 20x8 16@0 16.5@8
-    2021-10-01 B: C1 20x6.25 new
-    2026-10-01 B: C1 20x6.25 16@0 16.5@6.25
-    2019-10-01 X: C1 20x12 new
-    2023-10-01 X: C1 20x12 16.8@0 19.6@6 19.8@12
-    2023-10-02 X: C1 20x11 rev cut:1/0 19.8@0 19.6@5 16.8@11
-    2025-10-01 X: C1 20x11 19@0 19.4@5 16@11
-    2025-10-02 X: lifted
-    2021-10-01 Y: C1 20x10 new
-    2025-10-01 Y: C1 20x10 19.6@0 16@8 15.8@10
-    2025-10-02 Y: lifted
-    """
-  expect plan_for(log, "2027-01-05") == """
-    2027-01-05 A: C1 20x8 from:X/C1@2025-10-01 cut:0/3
-    2027-01-05 B: C1 20x6.25 from:Y/C1@2025-10-01 cut:0/3.75
-    # nothing to order
-
-    """
-}
-
-test "a spare that fits a later place whole isn't cut for an earlier one" {
-  log = """
-    2021-10-01 A: C1 20x6 new
-    2026-10-01 A: C1 20x6 16@0 16.5@6
-    2021-10-01 B: C1 20x8 new
-    2026-10-01 B: C1 20x8 16@0 16.5@8
-    2021-10-01 C: C1 20x8 new
-    2026-10-01 C: C1 20x8 16@0 16.5@8
-    2021-10-01 X: C1 20x8 new
-    2025-10-01 X: C1 20x8 18.8@0 19.2@8
-    2025-10-02 X: lifted
-    2021-10-01 Y: C1 20x7 new
-    2025-10-01 Y: C1 20x7 19.8@0 19.8@7
-    2025-10-02 Y: lifted
-    """
-  expect plan_for(log, "2027-01-05") == """
-    2027-01-05 A: C1 20x6 from:Y/C1@2025-10-01 cut:1/0
-    2027-01-05 B: C1 20x8 from:X/C1@2025-10-01
-    2027-01-05 C: C1 20x8 new
-    # order chain 20x8: 1
-
-    """
-}
-
-test "the cut that wastes least is taken, then the thickest, the first and the bottom" {
-  log = """
-    2021-10-01 A: C1 20x8 new
-    2026-10-01 A: C1 20x8 16@0 16.5@8
-    2021-10-01 B: C1 20x8 new
-    2026-10-01 B: C1 20x8 16@0 16.5@8
-    2021-10-01 C: C1 20x8 new
-    2026-10-01 C: C1 20x8 16@0 16.5@8
-    2021-10-01 D: C1 20x8 new
-    2026-10-01 D: C1 20x8 16@0 16.5@8
-    2021-10-01 V: C1 20x12 new
-    2025-10-01 V: C1 20x12 19.9@0 19.9@12
-    2025-10-02 V: lifted
-    2021-10-01 W: C1 20x9.5 new
-    2025-10-01 W: C1 20x9.5 19@0 19.2@9.5
-    2025-10-02 W: lifted
-    2021-10-01 X: C1 20x9.5 new
-    2025-10-01 X: C1 20x9.5 19.4@0 19.2@9.5
-    2025-10-02 X: lifted
-    2021-10-01 Y: C1 20x9.5 new
-    2025-10-01 Y: C1 20x9.5 19.2@0 19.2@9.5
-    2025-10-02 Y: lifted
-    """
-  expect plan_for(log, "2027-01-05") == """
-    2027-01-05 A: C1 20x8 from:X/C1@2025-10-01 cut:0/1.5
-    2027-01-05 B: C1 20x8 from:W/C1@2025-10-01 cut:1.5/0
-    2027-01-05 C: C1 20x8 from:Y/C1@2025-10-01 cut:1.5/0
-    2027-01-05 D: C1 20x8 from:V/C1@2025-10-01 cut:4/0
-    # nothing to order
-
-    """
-}
-
-test "a spare to cut is longer and of the same size, and its kept spots are vouched for" {
-  log = """
-    2021-10-01 A: C1 20x8 new
-    2026-10-01 A: C1 20x8 16@0 16.5@8
-    2021-10-01 B: C1 20x8 new
-    2026-10-01 B: C1 20x8 16@0 16.5@8
-    2021-10-01 U: C1 20x7.99 new
-    2025-10-01 U: C1 20x7.99 19.9@0 19.9@7
-    2025-10-02 U: lifted
-    2021-10-01 V: C1 22x9 new
-    2025-10-01 V: C1 22x9 21.9@0 21.9@9
-    2025-10-02 V: lifted
-    2021-10-01 W: C1 20x9 new
-    2025-10-02 W: lifted
-    2021-10-01 X: C1 20x9 used 19.9@0 19.9@9
-    2025-10-01 X: C1 20x9 19.7@0 19.7@4 19.7@9
-    2025-10-02 X: lifted
-    2021-10-01 Y: C1 20x10 used 19.2@0 19.9@10
-    2025-10-01 Y: C1 20x10 18.8@0
-    2025-10-02 Y: lifted
-    """
-  expect plan_for(log, "2027-01-05") == """
-    2027-01-05 A: C1 20x8 from:Y/C1@2025-10-01 cut:0/2
-    2027-01-05 B: C1 20x8 new
-    # order chain 20x8: 1
-
-    """
-}
-
-test "a cut spare can fill a lent part's place, and has to last at the old part's rate" {
-  log = """
-    2024-10-01 A: C1 20x8 new; S1 25 new
-    2026-10-01 A: C1 20x8 15.6@0 16@8; S1 25 19.8
-    2022-10-01 B: C1 20x8 new
-    2026-10-01 B: C1 20x8 19.2@0 19.6@8
-    2026-10-02 C: C1 20x8 from:B/C1
-    2021-10-01 X: C1 20x10 new
-    2025-10-01 X: C1 20x10 17.6@0 17.2@10
-    2025-10-02 X: lifted
-    2021-10-01 Y: C1 20x11 new
-    2025-10-01 Y: C1 20x11 17.6@0 17.2@11
-    2025-10-02 Y: lifted
-    """
-  expect plan_for(log, "2027-01-05") == """
-    # B: C1 went to C/C1 on 2026-10-02
-    2027-01-05 B: C1 20x8 from:X/C1@2025-10-01 cut:0/2
-    2027-01-05 A: C1 20x8 new; S1 25 new
-    # order chain 20x8: 1
-    # order shackle 25: 1
-
-    """
-}
-
-test "no chain is cut that's in the water, was left off or is kept for a lifted mooring" {
-  log = """
-    2021-10-01 A: C1 20x8 new
-    2026-10-01 A: C1 20x8 16@0 16.5@8
-    2021-10-01 B: C1 20x8 new
-    2026-10-01 B: C1 20x8 16@0 16.5@8
-    2021-10-01 W: C1 20x9 new
-    2026-10-01 W: C1 20x9 19.8@0 19.8@9
-    2021-10-01 X: C1 20x9 new; S1 25 new
-    2025-10-01 X: C1 20x9 19.8@0 19.8@9; S1 25 24.8
-    2026-10-01 X: S1 25 24.7
-    2021-10-01 Y: C1 20x9 new
-    2025-10-01 Y: C1 20x9 19.8@0 19.8@9
-    2026-01-05 Y: lifted
-    2021-10-01 Z: C1 20x14 new
-    2025-10-01 Z: C1 20x14 19@0 19.4@14
-    2026-01-04 Z: lifted
-    """
-  expect plan_for(log, "2027-01-05") == """
-    2027-01-05 A: C1 20x8 from:Z/C1@2025-10-01 cut:6/0
-    2027-01-05 B: C1 20x8 new
-    # order chain 20x8: 1
-
-    """
-}
-
-test "a cut isn't made if the offcut's rate would leave its mooring for this winter" {
-  log = """
-    2026-10-01 A: C1 20x8 used 16@0
-    2023-10-01 X: C1 20x12 new
-    2025-10-01 X: C1 20x12 10@0 19@6 19.2@12
-    2025-10-02 X: lifted
-    2023-10-01 Y: C1 20x14 new
-    2025-10-01 Y: C1 20x14 19@0
-    2025-10-02 Y: lifted
-    """
-  from_x = "A: C1 20x8 from:X/C1@2025-10-01 cut:4/0"
-  terms = Terms { date: day("2027-03-28"), limit: 80, deadline: day("2027-11-01") }
-  expect winter_rows(harbor_of("{log}\n2027-03-28 {from_x}"), terms) == ["A"]
-  expect plan_for(log, "2027-03-28")
-    == "2027-03-28 A: C1 20x8 from:Y/C1@2025-10-01 cut:0/6\n# nothing to order\n"
-
-  // A day later, the work list has nothing against it.
-  expect plan_for(log, "2027-03-29") == "2027-03-29 {from_x}\n# nothing to order\n"
-}
-
-// Returns the mark that an 8 m chain with no rate gets, if a 10 m one with these readings is
-// ashore.
-fn mark_beside_spare(readings: Str) -> Text {
-  plan = plan_for("""
-    2026-10-01 A: C1 20x8 used 16@0
-    2015-10-01 X: C1 20x10 new
-    2025-10-01 X: C1 20x10 {readings}
-    2025-10-02 X: lifted
-    """)
-  plan.lines()[0].words().last() else panic("the line has a mark")
-}
-
-test "a spot at its limit has to be wholly cut off, from one end" {
-  expect mark_beside_spare("16@1.99 19@5") == "cut:2/0"
-  expect mark_beside_spare("19@5 16@8.01") == "cut:0/2"
-  expect mark_beside_spare(each("16@2 19@5", "19@5 16@8", "16@0 19@5 16@10")) == "new"
-}
-
-test "a cut has to keep a measured spot" {
-  expect mark_beside_spare("19@1.99") == "cut:0/2"
-  expect mark_beside_spare("19@2") == "cut:2/0"
-  expect mark_beside_spare(each("16@0", "16@10")) == "new"
-}
-
-test "a shackle isn't cut from a chain of its size" {
-  spare = ["2023-10-01 X: C1 20x8 new", "2025-10-01 X: C1 20x8 19.9@0", "2025-10-02 X: lifted"]
-  expect mark_for_shackle(spare) == "new"
 }
