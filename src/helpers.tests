@@ -10,3 +10,7 @@ pub fn days_after(date: Date, days: Int) -> Date {
 }
 
 pub fn harbor_of(log: Str) -> Harbor { logbook.follow(logbook.lines_of("log", log)) }
+
+// Wear for tests to draw, in tenths of a millimeter: in one spell, and before the log begins.
+pub type Loss = Int where 0 <= it <= 15
+pub type TenthsLost = Int where 0 <= it < 40

@@ -13,15 +13,15 @@ const last_winter_month = 3
 // A lifted mooring's worn parts are named until the deadline is more than this after the lift.
 const max_days_lifted = 730
 
-table Action  | title: Str {
-  now         | "now"
-  this_winter | "this winter"
-  measure     | "measure"
-  later       | "later"
+pub table Action | title: Str {
+  now            | "now"
+  this_winter    | "this winter"
+  measure        | "measure"
+  later          | "later"
 }
 
 // `first` is none if all of the mooring's parts have been borrowed.
-data Job { mooring: Text, action: Action, first: Forecast?, notes: List<Text> }
+pub data Job { mooring: Text, action: Action, first: Forecast?, notes: List<Text> }
 
 // Whatever is left in the water this winter, or the coming one, has to last until the next begins.
 pub fn default_deadline(today: Date) -> Date {
@@ -135,7 +135,7 @@ fn job_for(harbor: Harbor, mooring: Standing, limit: Percent, deadline: Date) ->
 }
 
 // Returns a job for each mooring that hasn't been lifted, the most urgent first.
-fn jobs_for(harbor: Harbor, limit: Percent, deadline: Date) -> List<Job> {
+pub fn jobs_for(harbor: Harbor, limit: Percent, deadline: Date) -> List<Job> {
   // **No part in the water is left off the list.**
   claim every part in harbor.parts {
     if part.last().until is none {

@@ -1,6 +1,6 @@
-import ./crew
-import ./helpers { day, days_after, harbor_of }
-import ./plain_worklist
+// Worked examples of the work list. The tests on drawn inputs are in worklist_drawn.tests, and
+// those that simulate wear in worklist_simulated.tests.
+import ./helpers { day, harbor_of }
 
 const log = """
   2021-01-01 A: C1 20x8 new; S1 20 new
@@ -55,28 +55,6 @@ test "the deadline is the start of the winter after this one or the coming one" 
   expect default_deadline(day("2027-04-01")) == day("2028-11-01")
 }
 
-type Loss = Int where 0 <= it <= 15
-data Year { is_turned: Bool, is_measured: Bool, bottom_loss: Loss, top_loss: Loss }
-
-test "a chain needs work now exactly if it has ever measured at its limit" (years: List<Year>) {
-  var lines = "2000-01-01 A: C1 99x8 new; S1 20 new 20\n", bottom = 99, top = 99, thinnest = 99
-  for at, year in years {
-    bottom = max(bottom - year.bottom_loss, 0)
-    top = max(top - year.top_loss, 0)
-    if year.is_turned { swap(edit bottom, edit top) }
-    if year.is_measured { thinnest = min(bottom, top) }
-
-    mark = if year.is_turned { "rev" } else { "" }
-    readings = if year.is_measured { "{bottom}@0 {top}@8" } else { "" }
-    lines += "{2001 + at}-01-01 A: C1 99x8 {mark} {readings}; S1 20 19\n"
-  }
-
-  harbor = harbor_of(lines)
-  job = job_for(harbor, harbor.moorings()[0], 80, day("2000-01-01"))
-  expect (job.action == :now) == (thinnest <= 79)
-  if thinnest <= 79 { expect job.first?.label == "C1" }
-}
-
 test "the part that wears out first is named, wherever it hangs in a long mooring" {
   worn = each(1..=8)
   entries = List.filled_by(8, at => "S{at + 1} 20 used {if at + 1 == worn { 16 } else { 19 }}")
@@ -93,37 +71,6 @@ test "a mooring with no parts left comes first, even before one with a part that
 test "a new chain isn't named ahead of a shackle that's nearly at its limit" {
   harbor = harbor_of("2021-01-01 A: C1 20x8 new; S1 20 used 16.1")
   expect jobs_for(harbor, 80, day("2023-01-01"))[0].first?.label == "S1"
-}
-
-type TenthsLost = Int where 0 <= it < 40
-type Shackle = new(is_measured: Bool) | used(TenthsLost)
-
-fn Shackle.tenths_left(self) -> Int {
-  if self is :used(lost) { 200 - lost } else { 200 }
-}
-
-// Nothing has a rate on the day that it's laid, so the thinnest metal is the best guess.
-test "of parts with no rate, the thinnest is named, and its mooring comes first" (
-  moorings: List<List<Shackle>>,
-) {
-  var lines = "", thinnest = List<(Int, Text)>()
-  for number, shackles in moorings {
-    weakest = shackles.find_min_by(shackle => shackle.tenths_left()) else continue
-    thinnest.push((shackles[weakest].tenths_left(), "B{number}/S{weakest}"))
-    entries = List.filled_by(
-      shackles.size,
-      at => "S{at} 20 " + match shackles[at] {
-        :new(is_measured) => if is_measured { "new 20" } else { "new" }
-        :used(_) => "used {crew.millimeters(shackles[at].tenths_left())}"
-      },
-    )
-
-    lines += "2021-01-01 B{number}: {entries.join("; ")}\n"
-  }
-
-  jobs = jobs_for(harbor_of(lines), 80, day("2023-01-01"))
-  expect jobs.map(job => "{job.mooring}/{job.first?.label else "-"}")
-    == thinnest.sorted().map(((_, place)) => place)
 }
 
 test "a chain that's wearing out isn't put off because its top isn't wearing" {
@@ -149,252 +96,6 @@ test "a chain that's wearing out isn't put off because its thinnest end has stop
 test "a thin spot that was measured once isn't forgotten while a thick one is measured again" {
   harbor = harbor_of("2000-10-01 A: C1 20x2 used 20@0 18.4@2\n2002-10-01 A: C1 20x2 20@0")
   expect jobs_for(harbor, 80, day("2003-10-01"))[0].action == :measure
-}
-
-type YearlyLoss = Int where 0 <= it <= 9
-type Seasons = List<[Bool; 3]> where it.size <= 8  // which links were measured in each
-
-// Each link comes with its own wear, and goes on at its own steady rate, so the truth is a straight
-// line. This judges the work list by the metal, and knows nothing of how rates are chosen.
-test "no metal that was measured wears out before the deadline, if the work is for later" (
-  lost_before: [TenthsLost; 3],
-  losses: [YearlyLoss; 3],
-  seasons: Seasons,
-) {
-  if seasons.is_empty() { return }
-
-  var lines = "", date = day("2000-10-01"), times_measured = [0, 0, 0]
-  for year, is_measured in seasons {
-    lines += "{date} A: C1 20x2" + if year == 0 { " used" } else { "" }
-    for link in 0..3 {
-      if not is_measured[link] { continue }
-      lines += " {crew.millimeters(200 - lost_before[link] - losses[link] * year)}@{link}"
-      times_measured[link] += 1
-    }
-
-    lines += "\n"
-    date = days_after(date, 365)
-  }
-
-  is_later = jobs_for(harbor_of(lines), 80, date)[0].action == :later
-  does_last = [0, 1, 2].all(link => {
-    times_measured[link] == 0 or 200 - lost_before[link] - losses[link] * seasons.size > 160
-  })
-
-  if is_later { expect does_last }
-  if does_last and times_measured.any(n => n > 1) and not times_measured.has(1) {
-    expect is_later == [0, 1, 2].all(link => {
-      times_measured[link] == 0 or seasons.last_items(3).any(is_measured => is_measured[link])
-    })
-  }
-}
-
-type Handling = left_alone | turned | cut | borrowed | wintered_ashore
-type Quarters = Int where 1 <= it <= 3  // of 90 days each
-
-// The losses are each link's tenths of a millimeter in a quarter, if the chain is rehung.
-data Haul { after: Quarters, handling: Handling, losses: [Loss; 4], is_skipped: [Bool; 4] }
-type Hauls = List<Haul> where it.size <= 8
-data SteadyLink { tenths: Int, loss: Int, is_measured: Bool = false }
-
-fn quarters_after(date: Date, quarters: Int) -> Date { days_after(date, 90 * quarters) }
-
-// Each link wears at one steady rate until the chain is rehung, and then at another. The chain is
-// 100 mm thick, so each limit that's tried is the lowest that the real metal would go below.
-test "no measured metal wears out in a mooring that's for later, however its chain was handled" (
-  is_new: Bool,
-  lost_before: [TenthsLost; 4],
-  losses: [Loss; 4],
-  hauls: Hauls,
-) {
-  var links = List.filled_by(4, at => SteadyLink {
-    tenths: if is_new { 1000 } else { 1000 - lost_before[at] },
-    loss: losses[at],
-  })
-
-  var date = day("2000-10-01"), buoy = 0
-  var lines = "{date} B0: C1 100x3 {if is_new { "new" } else { "used" }}\n"
-  for haul in hauls {
-    source = "from:B{buoy}/C1@{date}"
-    date = quarters_after(date, haul.after)
-    for edit link in links { link.tenths -= link.loss * haul.after }
-
-    var mark = ""
-    match haul.handling {
-      :left_alone => {}
-      :turned => {
-        links.reverse()
-        mark = "rev"
-      }
-      :cut => if links.size > 2 {
-        _ = links.remove(0)
-        mark = "cut:1/0"
-      }
-      :borrowed | :wintered_ashore => {
-        lines += "{date} B{buoy}: lifted\n"
-        if haul.handling is :wintered_ashore { date = quarters_after(date, 2) }
-        buoy += 1
-        mark = source
-      }
-    }
-
-    lines += "{date} B{buoy}: C1 100x{links.size - 1} {mark}"
-    for height, edit link in links {
-      if not mark.is_empty() { link.loss = haul.losses[height] }
-      if haul.is_skipped[height] { continue }
-      link.is_measured = true
-      lines += " {crew.millimeters(link.tenths)}@{height}"
-    }
-
-    lines += "\n"
-    harbor = harbor_of(lines)
-    for quarters in [0, 1, 4, 12] {
-      left = links.filter(link => link.is_measured).map(link => link.tenths - link.loss * quarters)
-      limit = Percent.of((left.min() else continue) / 10 + 1) else continue
-      expect jobs_for(harbor, limit, quarters_after(date, quarters))[0].action != :later
-    }
-  }
-}
-
-// The chain is watched for a year, is turned, and then wears at quite other rates. It's inspected
-// each quarter, but may be measured at any of those inspections or none. Once a link has been
-// measured half a year after the turn, the log shows how it really wears.
-test "wear that has been measured since a turn is never left out of the winter's work" (
-  losses_before: [Loss; 3],
-  losses_after: [Loss; 3],
-  wait: Quarters,
-  seasons: Seasons,
-) {
-  var links = List.filled_by(3, at => SteadyLink {
-    tenths: 1000 - losses_before[at] * 4,
-    loss: losses_before[at],
-  })
-
-  laid = day("2000-10-01")
-  var date = quarters_after(laid, 4)
-  var lines = "{laid} A: C1 100x2 new\n{date} A: C1 100x2"
-  for height, link in links { lines += " {crew.millimeters(link.tenths)}@{height}" }
-
-  for edit link in links { link.tenths -= link.loss * wait }
-  links.reverse()
-  for height, edit link in links { link.loss = losses_after[height] }
-  date = quarters_after(date, wait)
-
-  for since_turn, is_measured in seasons {
-    lines += "\n{date} A: C1 100x2" + if since_turn == 0 { " rev" } else { "" }
-    for height, edit link in links {
-      if not is_measured[height] { continue }
-      link.is_measured = since_turn >= 2
-      lines += " {crew.millimeters(link.tenths)}@{height}"
-    }
-
-    harbor = harbor_of(lines)
-    for quarters in [0, 1, 4, 12] {
-      left = links.filter(link => link.is_measured).map(link => link.tenths - link.loss * quarters)
-      limit = Percent.of((left.min() else continue) / 10 + 1) else continue
-      job = jobs_for(harbor, limit, quarters_after(date, quarters))[0]
-      expect job.action is :now | :this_winter
-    }
-
-    for edit link in links { link.tenths -= link.loss }
-    date = quarters_after(date, 1)
-  }
-}
-
-type Slot = Int where 0 <= it < 3  // counted from the seabed
-data Purchase { is_chain: Bool, lost_before: TenthsLost }
-
-type Rework =
-  | nothing
-  | swap(Slot, Slot)
-  | take_out(Slot)
-  | put_in(Slot, Purchase)
-  | replace(Slot, Purchase)
-  | turn(Slot)
-  | cut(Slot, is_at_bottom: Bool)
-
-// Each rework is followed by up to two more inspections, half a year apart.
-type Revisits = Int where 0 <= it <= 2
-type Reworks = List<(Rework, Revisits)> where it.size <= 6
-
-// The links are a meter apart, and hold the tenths of a millimeter that are left.
-data Metal { label: Text, links: List<Int>, mark: Text }
-
-fn Purchase.metal(self, number: Int) -> Metal {
-  Metal {
-    label: if @is_chain { "C{number}" } else { "S{number}" },
-    links: List.filled(if @is_chain { 3 } else { 1 }, 1000 - @lost_before),
-    mark: "used",
-  }
-}
-
-fn Rework.apply(self, edit mooring: List<Metal>, number: Int) {
-  size = mooring.size
-  match self {
-    :nothing => {}
-    :swap(one, other) => mooring.swap(one % size, other % size)
-    :take_out(slot) => if size > 1 { _ = mooring.remove(slot % size) }
-    :put_in(slot, purchase) => mooring.insert(slot % size, purchase.metal(number))
-    :replace(slot, purchase) => mooring[slot % size] = purchase.metal(number)
-    :turn(slot) => {
-      edit metal = mooring[slot % size]
-      if metal.links.size == 1 { return }
-      metal.links.reverse()
-      metal.mark = "rev"
-    }
-    :cut(slot, is_at_bottom) => {
-      edit metal = mooring[slot % size]
-      if metal.links.size <= 2 { return }
-      _ = metal.links.remove(if is_at_bottom { 0 } else { metal.links.size - 1 })
-      metal.mark = if is_at_bottom { "cut:1/0" } else { "cut:0/1" }
-    }
-  }
-}
-
-// Measures every link.
-fn Metal.entry(self) -> Text {
-  if @links.size == 1 { return "{@label} 100 {@mark} {crew.millimeters(@links[0])}" }
-  readings = List.filled_by(@links.size, at => "{crew.millimeters(@links[at])}@{at}")
-  "{@label} 100x{@links.size - 1} {@mark} {readings.join(" ")}"
-}
-
-// The losses are tenths of a millimeter in a quarter, by meters above the seabed.
-fn worn_for(quarters: Int, take mooring: List<Metal>, losses: [Loss]) -> List<Metal> {
-  var bottom = 0
-  for edit metal in mooring {
-    for at, edit tenths in metal.links { tenths -= losses[bottom + at] * quarters }
-    bottom += metal.links.size - 1
-  }
-
-  mooring
-}
-
-// Here the wear belongs to the height, whichever metal hangs there. As above, each limit that's
-// tried is the lowest that the real metal would go below.
-test "no metal wears out in a mooring that's for later, however its parts changed places" (
-  laid: [Purchase; 3],
-  losses: [Loss; 19],
-  reworks: Reworks,
-) {
-  var steps: List<Rework> = [:nothing, :nothing]
-  for (rework, revisits) in reworks { steps += [rework] + List.filled(revisits, Rework.nothing) }
-
-  var mooring = List.filled_by(3, at => laid[at].metal(at)), date = day("2000-10-01"), lines = ""
-  for at, step in steps {
-    step.apply(edit mooring, 3 + at)
-    lines += "{date} A: {mooring.map(metal => metal.entry()).join("; ")}\n"
-    for edit metal in mooring { metal.mark = "" }
-
-    harbor = harbor_of(lines)
-    for quarters in [1, 4, 12] {
-      left = worn_for(quarters, mooring, losses).flat_map(metal => metal.links)
-      limit = Percent.of((left.min() else continue) / 10 + 1) else continue
-      expect jobs_for(harbor, limit, quarters_after(date, quarters))[0].action != :later
-    }
-
-    mooring = worn_for(2, mooring, losses)
-    date = quarters_after(date, 2)
-  }
 }
 
 test "a worn-out shackle that a remark hides isn't left for later" {
@@ -712,41 +413,4 @@ test "a lifted mooring's parts come from the seabed up, and only until it's laid
 
   laid = "2026-11-01 B: S1 25 new\n2026-11-02 B: {each("S1 25", "lifted")}"
   expect not rows_for("{lifted}\n{laid}").contains("B is lifted")
-}
-
-test "all metal that has measured at its limit is named, in the water or lately lifted" (
-  days: List<List<crew.Chore>>,
-  seed: u32,
-) {
-  yard = crew.yard_after(days, seed)
-  for limit in [80, 90, 95] {
-    lines = report(yard.harbor(), limit, yard.today).lines()
-    for number, buoy in yard.buoys {
-      var pieces = List<(Text, crew.Piece)>()
-      for position, fitted in buoy.pieces {
-        pieces.push((crew.label_at(position), yard.pieces[fitted else continue]))
-      }
-
-      for (label, piece, landed) in yard.lifted_pieces(number) {
-        if time.days_between(landed, yard.today) <= 730 { pieces.push((label, piece)) }
-      }
-
-      for (label, piece) in pieces {
-        measured = piece.links.flat_map(link => link.measurements)
-        if measured.all(one => one.thickness * 100 > piece.size * limit) { continue }
-        expect lines.any(line => line.starts_with("B{number} ") and line.contains(" {label} "))
-      }
-    }
-  }
-}
-
-test "the printed work list is that of a plain model" (days: List<List<crew.Chore>>, seed: u32) {
-  yard = crew.yard_after(days, seed)
-  harbor = yard.harbor()
-  for limit in [50, 80, 90] {
-    deadline = days_after(yard.today, 400)
-    printed =
-      report(harbor, limit, deadline).lines()[3..].map(line => line.words().list().join(" "))
-    expect printed == plain_worklist.report(yard, limit, deadline)
-  }
 }
