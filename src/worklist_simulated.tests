@@ -4,7 +4,7 @@ import time { Date }
 import ./crew
 import ./forecast { Percent }
 import ./helpers { Loss, TenthsLost, day, days_after, harbor_of }
-import ./worklist { jobs_for }
+import ./worklist { Action, jobs_for }
 
 type YearlyLoss = Int where 0 <= it <= 9
 type Seasons = List<[Bool; 3]> where it.size <= 8  // which links were measured in each
@@ -44,6 +44,28 @@ test "no metal that was measured wears out before the deadline, if the work is f
   }
 }
 
+fn quarters_after(date: Date, quarters: Int) -> Date { days_after(date, 90 * quarters) }
+
+// Returns the work for the log's one mooring, with a deadline at each of these numbers of quarters
+// after the date. The limit is the lowest that the real metal would be below by that deadline.
+// `left_after` gives the tenths of a millimeter that it has left, of 100 mm when new.
+fn work_if_worn_out(
+  lines: Str,
+  date: Date,
+  spans: [Int],
+  left_after: fn(Int) -> List<Int>,
+) -> List<Action> {
+  harbor = harbor_of(lines)
+  var work = List<Action>()
+  for quarters in spans {
+    thinnest = left_after(quarters).min() else continue
+    limit = Percent.of(thinnest / 10 + 1) else continue
+    work.push(jobs_for(harbor, limit, quarters_after(date, quarters))[0].action)
+  }
+
+  work
+}
+
 type Handling = left_alone | turned | cut | borrowed | wintered_ashore
 type Quarters = Int where 1 <= it <= 3  // of 90 days each
 
@@ -52,10 +74,12 @@ data Haul { after: Quarters, handling: Handling, losses: [Loss; 4], is_skipped: 
 type Hauls = List<Haul> where it.size <= 8
 data SteadyLink { tenths: Int, loss: Int, is_measured: Bool = false }
 
-fn quarters_after(date: Date, quarters: Int) -> Date { days_after(date, 90 * quarters) }
+// Returns what's left of each measured link after so many more quarters.
+fn measured_after(quarters: Int, links: [SteadyLink]) -> List<Int> {
+  links.filter(link => link.is_measured).map(link => link.tenths - link.loss * quarters)
+}
 
-// Each link wears at one steady rate until the chain is rehung, and then at another. The chain is
-// 100 mm thick, so each limit that's tried is the lowest that the real metal would go below.
+// Each link wears at one steady rate until the chain is rehung, and then at another.
 test "no measured metal wears out in a mooring that's for later, however its chain was handled" (
   is_new: Bool,
   lost_before: [TenthsLost; 4],
@@ -102,12 +126,8 @@ test "no measured metal wears out in a mooring that's for later, however its cha
     }
 
     lines += "\n"
-    harbor = harbor_of(lines)
-    for quarters in [0, 1, 4, 12] {
-      left = links.filter(link => link.is_measured).map(link => link.tenths - link.loss * quarters)
-      limit = Percent.of((left.min() else continue) / 10 + 1) else continue
-      expect jobs_for(harbor, limit, quarters_after(date, quarters))[0].action != :later
-    }
+    work = work_if_worn_out(lines, date, [0, 1, 4, 12], quarters => measured_after(quarters, links))
+    expect not work.has(:later)
   }
 }
 
@@ -143,13 +163,8 @@ test "wear that has been measured since a turn is never left out of the winter's
       lines += " {crew.millimeters(link.tenths)}@{height}"
     }
 
-    harbor = harbor_of(lines)
-    for quarters in [0, 1, 4, 12] {
-      left = links.filter(link => link.is_measured).map(link => link.tenths - link.loss * quarters)
-      limit = Percent.of((left.min() else continue) / 10 + 1) else continue
-      job = jobs_for(harbor, limit, quarters_after(date, quarters))[0]
-      expect job.action is :now | :this_winter
-    }
+    work = work_if_worn_out(lines, date, [0, 1, 4, 12], quarters => measured_after(quarters, links))
+    expect work.all(action => action is :now | :this_winter)
 
     for edit link in links { link.tenths -= link.loss }
     date = quarters_after(date, 1)
@@ -224,8 +239,7 @@ fn worn_for(quarters: Int, take mooring: List<Metal>, losses: [Loss]) -> List<Me
   mooring
 }
 
-// Here the wear belongs to the height, whichever metal hangs there. As above, each limit that's
-// tried is the lowest that the real metal would go below.
+// Here the wear belongs to the height, whichever metal hangs there.
 test "no metal wears out in a mooring that's for later, however its parts changed places" (
   laid: [Purchase; 3],
   losses: [Loss; 19],
@@ -240,12 +254,11 @@ test "no metal wears out in a mooring that's for later, however its parts change
     lines += "{date} A: {mooring.map(metal => metal.entry()).join("; ")}\n"
     for edit metal in mooring { metal.mark = "" }
 
-    harbor = harbor_of(lines)
-    for quarters in [1, 4, 12] {
-      left = worn_for(quarters, mooring, losses).flat_map(metal => metal.links)
-      limit = Percent.of((left.min() else continue) / 10 + 1) else continue
-      expect jobs_for(harbor, limit, quarters_after(date, quarters))[0].action != :later
-    }
+    work = work_if_worn_out(lines, date, [1, 4, 12], quarters => {
+      worn_for(quarters, mooring, losses).flat_map(metal => metal.links)
+    })
+
+    expect not work.has(:later)
 
     mooring = worn_for(2, mooring, losses)
     date = quarters_after(date, 2)
