@@ -33,11 +33,20 @@ pub spec fn has_reached_limit(part: Part, limit: Percent) -> Bool {
   }
 }
 
+// How much a spot can still lose, in thousandths of a millimeter. Thicknesses are in tenths and
+// the limit is a percentage, so that's exact.
+type Margin = Int where it > 0
+
+// Returns none if the spot is at its limit.
+fn margin_of(part: Part, spot: Wear, limit: Percent) -> Margin? {
+  Margin.of(spot.latest.thickness.units * 100 - part.size().units * limit)
+}
+
 // This needs no forecast, so the part may be ashore.
 pub fn is_at_limit(part: Part, limit: Percent) -> Bool {
   claim result == has_reached_limit(part, limit)
 
-  wear.of(part).any(spot => spot.latest.thickness * 100 <= part.size() * limit)
+  wear.of(part).any(spot => margin_of(part, spot, limit) is none)
 }
 
 // The part has to be in the water.
@@ -94,7 +103,8 @@ pub fn will_last_at(part: Part, spot: Wear, rate: Rate, limit: Percent, deadline
   outlook_of(part, Wear { ..spot, rate, trade: none }, limit).outlasts(deadline)
 }
 
-fn Outlook.outlasts(self, deadline: Date) -> Bool {
+// A part that's due on the deadline itself doesn't outlast it.
+pub fn Outlook.outlasts(self, deadline: Date) -> Bool {
   match self {
     :worn_out => false
     :due(date) => date > deadline
@@ -136,8 +146,7 @@ inline fn outlook_of(part: Part, spot: Wear, limit: Percent) -> Outlook {
     }
   }
 
-  margin = spot.latest.thickness.units * 100 - part.size().units * limit
-  if margin <= 0 { return :worn_out }
+  margin = margin_of(part, spot, limit) else return :worn_out
   rate = spot.rate else return :unknown
   days = days_left(margin, rate, spot.trade) else return :steady
 
@@ -162,8 +171,7 @@ spec fn is_last_day(margin: Int, trade: Trade, rate: Rate, days: Int) -> Bool {
 }
 
 // Returns the days in the water that a spot takes to lose its margin, or none if it never does.
-fn days_left(margin: Int, rate: Rate, trade: Trade?) -> Int? {
-  require margin > 0
+fn days_left(margin: Margin, rate: Rate, trade: Trade?) -> Int? {
   claim if trade is some(traded) {
     every days: Int { (result == days) == is_last_day(margin, traded, rate, days) }
   }
@@ -178,9 +186,9 @@ fn days_left(margin: Int, rate: Rate, trade: Trade?) -> Int? {
   to_turn + Int(at_turn * rate.days / (i128(rate.loss.units) * 100 * old_rate.days))
 }
 
-// The margin is in thousandths of a millimeter. This rounds down, so that a date is never late.
-fn days_to_lose(margin: Int, rate: Rate) -> Int {
-  require margin > 0 and rate.loss > 0
+// This rounds down, so that a date is never late.
+fn days_to_lose(margin: Margin, rate: Rate) -> Int {
+  require rate.loss > 0
   claim result * rate.loss.units * 100 <= margin * rate.days < (result + 1) * rate.loss.units * 100
 
   margin * rate.days / (rate.loss.units * 100)

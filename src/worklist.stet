@@ -45,7 +45,7 @@ fn action_for(forecasts: [Forecast], mooring: Standing, deadline: Date) -> Actio
     return :now
   }
 
-  if forecasts.any(part => part.outlook is :due(date) and date <= deadline) { return :this_winter }
+  if forecasts.any(part => not part.outlook.outlasts(deadline)) { return :this_winter }
   if forecasts.any(part => part.outlook is :unknown or not part.to_measure.is_empty()) {
     return :measure
   }
@@ -116,7 +116,9 @@ fn job_for(harbor: Harbor, mooring: Standing, limit: Percent, deadline: Date) ->
     if other.label == first?.label { continue }
     match other.outlook {
       :worn_out => notes.push("{other.label} is at its limit too")
-      :due(date) => if date <= deadline { notes.push("{other.label} is due {date}") }
+      :due(date) => if not other.outlook.outlasts(deadline) {
+        notes.push("{other.label} is due {date}")
+      }
       :unknown => notes.push("{other.label} has no rate yet")
       :steady => {}
     }
