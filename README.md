@@ -1,25 +1,47 @@
 # Mooring chain history reader
 
-Reads a harbor's mooring inspections, and follows each chain and shackle as it's turned, shortened
-and moved between buoys. It prints wear histories, a winter work list and a plan for that work.
+A mooring holds a buoy to the seabed with chains and shackles, which wear thin. At each inspection,
+harbor staff describe the mooring and its measurements in one line of shorthand. This program reads
+a log of those lines, and follows each piece of metal as it's turned, shortened and moved between
+buoys. It then says which moorings need work this winter, what to do to them and what to order. It
+replaces an older reader that was written in Python.
 
+## Try it
 Build it with `stet build`, which needs Python 3.11 and a C compiler. The program is tmp/main, and
 needs the folder main.foreign beside it.
 
-    tmp/main check example/harbor.log
-    tmp/main history example/harbor.log --mooring B7
-    tmp/main work example/harbor.log --limit 80 --until 2027-11-01
-    tmp/main plan example/harbor.log --date 2027-01-18 --until 2027-11-01
-    tmp/main sheet example/harbor.log --date 2027-10-04
-    tmp/main compare example/harbor.log
+example/harbor.log is a small harbor's log. Its *work list* names the part of each mooring that will
+wear out first, and says whether the mooring will last until November 2027:
 
+    $ tmp/main work example/harbor.log --until 2027-11-01
+    Work list for a limit of 80% of size, to last until 2027-11-01
+
+    mooring  work         part       size    mm  measured    mm/year  reaches limit  notes
+    B9       now          S1         28.0  22.4  2025-10-07     1.19  already
+    B4       this winter  C2 at 0 m  16.0  13.5  2025-10-08     0.83  2026-08-11     C1 is due 2027-03-21; S1 is due 2027-01-22
+    B7       measure      C2 at 0 m  20.0  18.5  2025-10-06     1.10  2028-01-11     measure C2 again at 0 m, 4 m
+    B3       measure      S1         25.0  23.0  2025-10-06     0.70  2030-01-13     C2 has no rate yet
+
+B9 has a shackle that's already too thin, and none of B4's three parts will last. The *plan* says
+what to do about them on a given day:
+
+    $ tmp/main plan example/harbor.log --date 2027-01-18 --until 2027-11-01
+    2027-01-18 B9: C1 38x15; S1 28 new; C2 22x9
+    2027-01-18 B4: C1 20x8 rev; S1 25 from:B5/S1@2025-10-08; C2 16x4 from:B5/C1@2025-10-08 cut:2/0
+    # order shackle 28: 1
+
+B9 gets a new shackle, which has to be ordered. B4 has its lower chain turned end for end, and gets
+two spares that came ashore with B5, one of them with its worn bottom 2 m cut off. The plan is
+written in the log's shorthand, so its lines can be added to the log once the work is done.
+
+## The commands
 | Command | What it prints |
 |-|-|
 | `check` | Whether the logs make sense. `history`, `work`, `plan` and `sheet` make the same checks first. |
-| `history` | A table for each part, with a column for each measured spot. A spot is named by its distance from the end that was first at the seabed. |
+| `history` | A table for each part, or with `--mooring B7` for each that has been in B7. Each measured spot has a column, named by its distance from the end that was first at the seabed. |
 | `work` | For each mooring, the part expected to reach its limit first, with the most urgent on top. |
 | `plan` | The lines for this winter's work, with the chains to turn and the spares to fit or cut, and what to order. |
-| `sheet` | A line for each mooring as it stands, for the crew to fill in. Python writes these. |
+| `sheet` | A line for each mooring as it stands, for the crew to fill in on `--date`. Python writes these. |
 | `compare` | Any line that the old Python reader takes differently from this one. |
 
 Each takes one or more files, whose lines may be in any order. The exit code is 1 for a fault in a
@@ -55,12 +77,6 @@ another length than on the mooring's previous line. Every report treats it as if
 shackles swap places with no chain between them.
 
 ## The work list
-
-    mooring  work     part       size    mm  measured    mm/year  reaches limit  notes
-    B9       now      S1         28.0  22.4  2025-10-07     1.19  already
-    B7       measure  C2 at 0 m  20.0  18.5  2025-10-06     1.10  2028-01-11     measure C2 again at 0 m, 4 m
-    B3       measure  S1         25.0  23.0  2025-10-06     0.70  2030-01-13     C2 has no rate yet
-
 A part is at its limit when any spot is down to `--limit` percent of its size. The work is **now**
 if a part has measured that thin, or has been borrowed since the mooring's last line. It's **this
 winter** if a part is expected to get there by `--until`, **measure** if some part's rate isn't
@@ -93,13 +109,6 @@ the part is borrowed, or the deadline is more than 730 days after the lift. **`w
 forecast a lifted mooring,** so it says nothing of a part there that's only near its limit.
 
 ## The plan
-
-    2026-12-01 A: C1 20x8 rev; S1 25 from:D/S1@2025-10-01; S2 20
-    # B: S1 went to C/S1 on 2026-10-02
-    2026-12-01 B: C1 32x12; S1 25 new; S2 20
-    2026-12-01 E: C1 20x8 from:X/C1@2025-10-01 cut:4/0
-    # order shackle 25: 1
-
 `plan` takes `--limit` and `--until` as `work` does. `--date` is the day of the work, which has to
 be after every line and not after the deadline. Each mooring for "now" or "this winter" gets a line,
 in the work list's order, that can be added to the logs once the work is done. A part that's at its
