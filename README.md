@@ -148,89 +148,60 @@ The plan has limits:
   later plan may then take the part for a spare.
 
 ## What's proved, and what's only tested
+What's *proved* holds for every log, and `stet prove` checks it. What's *tested* has been tried on
+worked examples and random logs, by `stet test --scripts`. Many of those logs come from a simulated
+crew, whose own records have to give the same histories, work list, sheets and plan.
+
 The proofs start from a log's lines as the reader takes them, and stop before anything is printed.
-They cover the runs that finish, and don't rule out a crash.
+They cover the runs that finish, and don't rule out a crash. So reading files and lines, the
+options, the exit codes, all printing and the Python module are only tested. Each line that Python
+writes for a sheet or a plan is also read back, on every run, before it's printed.
 
-Proved, of following the parts:
-- A part is never in two moorings at once, and is never listed twice on one day. It counts as in the
-  water exactly if the last line to list it is still its mooring's latest.
-- An unmarked entry is filed with the part that had its label at the mooring's previous inspection,
-  and a `from:` entry with the part that its mark names. Every entry of an accepted log is filed.
-- When a chain is marked `rev` or `cut:`, each measurement stays with the metal that was measured.
-  Listing a part again, or taking it ashore, changes none of its earlier measurements.
-- Each entry is filed with the length of the chains before it on its line. A part counts as moved
-  exactly if it's marked `from:`, or that length has changed since it was last listed.
-- An entry marked `new` or `used` starts a history of its own, and adds nothing to any other.
-- A log with an unreadable line or a senseless field is refused. An unmarked or borrowed entry is
-  accepted exactly if its mark names a part that's free to be there, and its kind, size, length and
-  measurements fit that part's history. NOTES.md has those rules.
+### Following the parts
+These are proved:
+- A part is never in two moorings at once, and is in the water just until a line leaves it out.
+- Every entry is filed with the part that its mark names, and a part counts as moved exactly as "The
+  shorthand" says.
+- Each measurement stays with the metal that was measured, through every turn and cut.
+- A `new` or `used` part starts a history of its own, and inherits no wear.
+- A line with a senseless field is refused. An unmarked or borrowed entry is accepted exactly if it
+  names a part that's free to be there, and agrees with that part's history.
 
-Proved, of the work list:
-- Every part in the water has a row for its mooring. The part that the row names is in that mooring,
-  and none there is forecast to reach its limit sooner.
-- The work is "now" exactly if a part on the mooring's last line has been borrowed, or one in the
-  mooring has ever measured at its limit on metal that hasn't been cut off. If a part is forecast to
-  get there by the deadline, it's "now" or "this winter".
-- If nothing has been borrowed, is at its limit or is due, the work is "later" exactly if no part's
-  forecast is unknown, no measured spot needs measuring again, and the mooring's last line left no
-  part off. That a part with no measurements gets an unknown forecast is only tested.
-- The two measurements that vouch for a spot were taken at its present height above the seabed, as
-  the lines give it, and the spot has been at that height on every line since.
-- A mooring's row has a note for each part that its last line left off.
-- A part is named after the table exactly if metal that's still on it has measured at its limit, it
-  came ashore at most 730 days before the deadline with a mooring that's still lifted, and it hasn't
-  been borrowed since. The day that it came ashore, and the order of those lines, are only tested.
-- A spot's thickness is the least that was measured on that metal of that part. Given the spot's
-  rate and when it was measured, its date is the last day in the water before a straight line goes
-  below the limit. A part's date is no later than any of its spots'. Which spot a row shows is only
-  tested.
-- If a spot trades rates with its partner, that line bends at the turn, from the old rate to the new
-  one. Such a spot always needs measuring again, so "later" never rests on a traded rate. No spot
-  trades rates if its chain was fitted, moved or cut with the turn, or has been since.
-- The rate of a series of measurements is the fastest average from any of them to the latest.
-  Making that series, counting the days to a turn, finding partners, the loss since a turn and
-  choosing whose rate a spot gets are only tested.
+It's only tested that a true log is accepted, that the order of its lines doesn't matter, and that a
+future date is refused. So are which line is blamed for a conflict, and the day that a part went
+ashore.
 
-Proved, of the remedies that a plan chooses:
-- A mooring with a part that's at its limit or due by the deadline is chosen for the plan, and each
-  part in a chosen mooring is considered. A part is left as it is exactly if it's still there and
-  lasts.
-- No spare is fitted twice, whether whole or cut. The logs show each one ashore, and the work list
-  doesn't say that it was left off. Nor is it being kept for a lifted mooring.
-- Each spare came ashore by a `lifted` line, or at most 180 days after it was last measured. The day
-  that it came ashore is only tested.
-- A chain is only turned if each measured spot still on it was last measured at most 1,095 days
-  before the deadline.
-- Once any cut is made, a spare has the kind, size and length that its place asks for. Reading those
-  from the mooring's last line, and finding the places of lent parts, are only tested.
-- A cut only ever takes the place of an order, and changes no other remedy.
-- A cut is at one end of a chain, and keeps no spot that has ever measured at its limit.
-
-Only tested:
-- That a chain which the plan turns, or a spare which it fits whole or cut, will last. The same goes
-  for a spare having no spot that needs measuring again, and a whole spare having none at its limit.
-- That the histories match the real metal, and that a true log is accepted. A model crew turns,
-  cuts, swaps, borrows and replaces chains and shackles, lifts moorings and writes the log.
-- Rates and dates from start to finish, ties, the order of the rows, the other notes, the order and
-  wording of all notes, and all printing. The crew's own records have to give the same work list,
-  sheets and measurements in each table.
-- That no measured metal wears out before the deadline in a mooring that's left for "later". This is
-  tested on new and used chains that are turned, cut, borrowed and kept ashore, wear steadily
-  wherever they hang, and are measured exactly. It's also tested on chains and shackles that change
-  places in a mooring, where the wear is steady at each height above the seabed.
-- That a spot which trades rates, was measured 180 days or more after the turn, and would wear out
-  by the deadline makes the work "now" or "this winter". This too is tested with steady wear.
-- That with a plan's lines added, the logs are accepted and no mooring is for "now" or "this
+### The work list
+These are proved:
+- Each mooring with a part in the water has a row, which names the part that's forecast to reach its
+  limit first.
+- The work is "now" exactly if a part has been borrowed, or has measured at its limit on metal
+  that's still there. A part that's forecast to get there by the deadline makes it at least "this
   winter".
-- What a plan orders for lifted moorings, and that no work is left if they're laid again with it.
-- Whether a plan turns a chain, fits a spare, cuts one or orders new, which spare and which end it
-  takes, and its lines and order. The crew's own records have to give the same plan.
-- Which line is blamed for a conflict, and the day that a part went ashore, against a plain model of
-  the marks on random logs.
-- That the same lines in any order give the same reports.
-- Splitting a file into lines, refusing a future date, the default deadline, a plan's `--date` and
-  the exit codes.
-- The Python module, the reader, and that the two agree, on generated and damaged lines.
+- Otherwise it's "later" exactly if no forecast is unknown, no spot needs measuring again and no
+  part was left off. So "later" rests on measurements that were taken at each spot's present height,
+  and never on a rate that was traded in a turn.
+- Each part that was left off gets a note, and just the right parts of lifted moorings are named.
+- A spot's thickness is the least that it has measured. Given its rates, its date is the last day in
+  the water before it goes below the limit.
 
-Checked on every run: each line that Python writes for a sheet or a plan is read back before it's
-printed.
+**Which rate a spot gets is only tested.** So is the promise that matters most, that no measured
+metal wears out before the deadline in a mooring that's left for "later". That's tried on simulated
+metal, which wears steadily and is measured exactly as it's turned, cut, borrowed and moved. Also
+only tested are that an unmeasured part's forecast is unknown, which spot a row shows, the other
+notes, and the order of rows and notes.
+
+### The plan
+These are proved:
+- Each part that's at its limit or due by the deadline gets a remedy, and a part that's still there
+  and lasts is left as it is.
+- Only spares, as "The plan" defines them, are taken from ashore, and none is fitted twice.
+- Once any cut is made, a spare has the kind, size and length that its place asks for.
+- A cut only takes the place of an order, is at one end, and keeps no spot that has measured at its
+  limit.
+- No chain is turned on a spot that was last measured over 1,095 days before the deadline.
+
+**That the remedies will last is only tested,** by adding a plan's lines to the log and finding no
+work left for this winter. So are which remedy, spare and end the plan chooses, and that a spare
+needs no measuring and, if whole, isn't at its limit. The same goes for reading each place from its
+mooring's last line, filling those of lent parts, and what's ordered for lifted moorings.
