@@ -77,31 +77,30 @@ another length than on the mooring's previous line. Every report treats it as if
 shackles swap places with no chain between them.
 
 ## The work list
-A part is at its limit when any spot is down to `--limit` percent of its size. The work is **now**
-if a part has measured that thin, or has been borrowed since the mooring's last line. It's **this
-winter** if a part is expected to get there by `--until`, **measure** if some part's rate isn't
-known yet, a spot needs measuring again or a part was left off, and otherwise **later**.
+A part is at its limit when any spot is down to `--limit` percent of its size, which is 80 unless
+you say otherwise. `--until` is the *deadline* that parts have to last until. By default that's the
+1 November after this winter, and from 1 April "this winter" is the coming one.
+
+| The work is | If |
+|-|-|
+| now | A part has measured at its limit, or has been borrowed since the mooring's last line. |
+| this winter | A part is expected to reach its limit by the deadline. |
+| measure | A part's rate isn't known yet, a spot needs measuring again or a part was left off. |
+| later | None of those is so. |
 
 `mm` is the least that the spot has ever measured, and `measured` is when it was last measured.
 Forecasts are straight lines through the measurements, and NOTES.md says how they're drawn. A rate
-comes from measuring the same spot twice, so measure a chain at the same heights each year, as well
-as where it's thinnest.
+comes from measuring the same spot twice, and a turned chain is judged by how the metal at each
+height wore before. So **measure a chain at the same heights each year,** and choose some that
+mirror each other, such as both ends and the middle. Measure where it's thinnest, too.
 
 A measured spot needs measuring again unless it has two measurements at least 180 days apart since
 its part was last fitted, moved, turned or cut, and its latest is at most 1,095 days before the
 deadline. A `new` part's full size counts as a measurement on the day that it was new.
 
-When a chain is only turned, two measured spots that swapped heights are partners. If both were
-watched for 180 days where they hung before, each wears at the other's old rate from the turn, or at
-its own since then if that's faster. One measurement after the turn can raise the rate, if it's
-thinner than what the old rate would have left at the turn. Once a spot with a partner has been
-watched for 180 days since the turn, its rate comes from those measurements alone. So measure a
-chain at heights that mirror each other, such as both ends and the middle.
-
 Going ashore needs no mark, so a part can drop off a line by mistake. If a mooring's last line has
 neither a part from the line before nor its label, the work list and the sheet say so until the next
-line, as in `S1 was left off on 2026-10-01`. That has two limits. A replacement under a different
-label is warned of too, and a part that's left off a mooring's first line can't be noticed.
+line, as in `S1 was left off on 2026-10-01`. A replacement under another label is warned of too.
 
 A lifted mooring gets no row. If a part that came ashore with it is at its limit, a line after the
 table says so, as in `A is lifted: C1 is at its limit`. That lasts until the mooring is laid again,
@@ -114,13 +113,14 @@ be after every line and not after the deadline. Each mooring for "now" or "this 
 in the work list's order, that can be added to the logs once the work is done. A part that's at its
 limit, is due by the deadline or has been lent gets the first of these that serves:
 
-1. `rev`, if it's a chain that's still there, all its measured spots would trade rates with their
-   partners and were last measured at most 1,095 days before the deadline, and it would then last.
-2. `from:` a spare of the same kind, size and length that would last at its own fastest rate and at
-   the old part's. The one whose thinnest spot is thickest is taken.
-3. `from:` and `cut:`, if it's a chain that can be cut from a longer spare of the same size. Cuts
-   are chosen last, from the spares that the whole plan's first two steps have left.
-4. `new`, which goes on the order.
+1. It's turned, if it's a chain that's still there and would then last. Each of its measured spots
+   has to have been measured at most 1,095 days before the deadline, and watched for long enough to
+   trade rates with the spot that mirrors it, as NOTES.md explains.
+2. A spare of the same kind, size and length is fitted unturned, if it would last at its own fastest
+   rate and at the old part's. The one whose thinnest spot is thickest is taken.
+3. A chain is cut from a longer spare of the same size. Cuts are chosen last, from the spares that
+   the whole plan's first two steps have left.
+4. A new part is ordered.
 
 A spare is a part that the logs show ashore. It can't be one that the work list says was left off,
 or that came ashore in the 365 days before the work with a mooring that's still lifted. Nor can it
@@ -128,24 +128,37 @@ have come ashore more than 180 days after it was last measured, unless that was 
 since the crew may have found it worn out. The metal that's fitted has to have a measured spot, and
 none that needs measuring again.
 
-A lifted mooring gets no line. But if a part that's kept for it wouldn't last once fitted again on
-`--date`, a new one goes on the order, and the plan says `# A is lifted: replace C1`.
+A lifted mooring gets no line. But if a part that came ashore with it in those 365 days, and hasn't
+been borrowed, wouldn't last once fitted again on `--date`, a new one is ordered. The plan then says
+`# A is lifted: replace C1`.
 
 A cut takes all the excess off the bottom or the top, as the spare last hung, and the rest is fitted
-unturned. A spot exactly at the cut is kept. The kept spots have to last at their own fastest rate
-and at the old part's, however thin the offcut is. The cut that wastes the least chain is taken, and
-then the one whose thinnest kept spot is thickest.
+unturned. The offcut is scrap, and a spot exactly at the cut is kept. The kept spots have to last as
+a whole spare's do. The spare's fastest rate counts even if it's the offcut's, since the next work
+list will go by it. The cut that wastes the least chain is taken, and then the one whose thinnest
+kept spot is thickest.
 
-The plan has limits:
-- It cuts only spares, and only at one end. The offcut is scrap.
+## What to watch for
+In the log:
+- A part that's replaced is no spare unless it was measured in the 180 days before. With yearly
+  inspections, that takes an extra line with its measurements, dated the day before.
+- Once a lift or another line has come since a part was last listed, `from:` with no date can
+  silently name its replacement. Give the date when you mean the old part.
+- The Python module takes no comments, so remove them before you pass it a line.
+
+In the work list:
+- "Later" speaks only for the spots that were measured. One low measurement, oversize new metal or a
+  year that's mistyped into the past can hide wear.
+- A sheet's line ends a "left off" warning, as a plan's or any other does, and doesn't put the part
+  back. A later plan may then take that part for a spare.
+- A part gets no such warning if it's left off a mooring's first line, or off the line that lays a
+  lifted mooring again.
+
+In the plan:
+- The plan can't know that a spare was scrapped, or was condemned within 180 days of its last
+  measurement, so check that each is still in the yard and sound.
 - The metal beside a cut may never have been measured, so **measure the new end before fitting it.**
-- The work list gives a chain that was just fitted its fastest rate, even if that's the offcut's.
-  The plan passes over a cut that this would make due by the deadline, so that it leaves no work for
-  this winter.
-- It can't know that a spare was scrapped, or was condemned within 180 days of its last measurement,
-  so check that each is still in the yard and sound.
-- It doesn't put back a part that was left off. Like any line, the plan's ends that warning, and a
-  later plan may then take the part for a spare.
+- A spare may be judged at a slower rate than the work list shows for its place.
 
 ## What's proved, and what's only tested
 What's *proved* holds for every log, and `stet prove` checks it. What's *tested* has been tried on
@@ -160,8 +173,8 @@ writes for a sheet or a plan is also read back, on every run, before it's printe
 ### Following the parts
 These are proved:
 - A part is never in two moorings at once, and is in the water just until a line leaves it out.
-- Every entry is filed with the part that its mark names, and a part counts as moved exactly as "The
-  shorthand" says.
+- Every entry is filed with the part that its mark names. That part counts as moved exactly if the
+  mark is `from:`, or the length of chain below it has changed.
 - Each measurement stays with the metal that was measured, through every turn and cut.
 - A `new` or `used` part starts a history of its own, and inherits no wear.
 - A line with a senseless field is refused. An unmarked or borrowed entry is accepted exactly if it
@@ -171,31 +184,32 @@ It's only tested that a true log is accepted, that the order of its lines doesn'
 future date is refused. So are which line is blamed for a conflict, and the day that a part went
 ashore.
 
-### The work list
+### Making the work list
 These are proved:
 - Each mooring with a part in the water has a row, which names the part that's forecast to reach its
   limit first.
-- The work is "now" exactly if a part has been borrowed, or has measured at its limit on metal
-  that's still there. A part that's forecast to get there by the deadline makes it at least "this
-  winter".
+- The work is "now" exactly if a part on the mooring's last line has been borrowed, or has measured
+  at its limit on metal that's still there. A part that's forecast to get there by the deadline
+  makes it at least "this winter".
 - Otherwise it's "later" exactly if no forecast is unknown, no spot needs measuring again and no
   part was left off. So "later" rests on measurements that were taken at each spot's present height,
   and never on a rate that was traded in a turn.
 - Each part that was left off gets a note, and just the right parts of lifted moorings are named.
-- A spot's thickness is the least that it has measured. Given its rates, its date is the last day in
-  the water before it goes below the limit.
+- A spot's thickness is the least that it has measured. Given its rates and the days that they start
+  from, its date is the last day in the water before it goes below the limit.
 
-**Which rate a spot gets is only tested.** So is the promise that matters most, that no measured
-metal wears out before the deadline in a mooring that's left for "later". That's tried on simulated
-metal, which wears steadily and is measured exactly as it's turned, cut, borrowed and moved. Also
-only tested are that an unmeasured part's forecast is unknown, which spot a row shows, the other
-notes, and the order of rows and notes.
+**Working out those rates and days is only tested.** So is the main promise, that no measured metal
+wears out before the deadline in a mooring that's left for "later". That's tried on simulated parts
+that are turned, cut, borrowed and moved, but wear steadily and are measured exactly. Also only
+tested are that an unmeasured part's forecast is unknown, which spot a row shows, the other notes,
+and the order of rows and notes.
 
-### The plan
+### Making the plan
 These are proved:
 - Each part that's at its limit or due by the deadline gets a remedy, and a part that's still there
   and lasts is left as it is.
-- Only spares, as "The plan" defines them, are taken from ashore, and none is fitted twice.
+- No spare is fitted twice, and each is ashore and wasn't reported left off. Going by the day that
+  it came ashore, each also meets the rules of 365 and 180 days.
 - Once any cut is made, a spare has the kind, size and length that its place asks for.
 - A cut only takes the place of an order, is at one end, and keeps no spot that has measured at its
   limit.
