@@ -360,6 +360,11 @@ fn Harbor.part_left_at(self, date: Date, place: Place) -> PartId {
   id = previous.parts.get(place.label) else fail Reason.unmarked
   last = @parts[id].last()
   if last.date != previous.date { fail Reason.moved_away(last.place(), last.date) }
+
+  // Without these, the proof takes a long search.
+  prove inspected_before(@listings, place.mooring, date) == previous.date
+  prove @parts[id].was_at(place.mooring, place.label, previous.date)
+  prove last.place() == place
   id
 }
 
