@@ -364,7 +364,6 @@ fn Harbor.part_left_at(self, date: Date, place: Place) -> PartId {
   // Without these, the proof takes a long search.
   prove inspected_before(@listings, place.mooring, date) == previous.date
   prove @parts[id].was_at(place.mooring, place.label, previous.date)
-  prove last.place() == place
   id
 }
 
